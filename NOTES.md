@@ -1,0 +1,21 @@
+# Notes
+
+## Open questions about the spec
+
+- **What does "returned" mean?** Here it's playing on exactly the chosen day after installing, with
+  the install day as day 0. It could also mean playing on that day or any later one, but then an
+  older player would have had more chances than a newer one.
+- **Should players who cost nothing count toward a total's payback?** They do, since a parent is the
+  sum of its children. That flatters the advertising, so filter them out to see it alone.
+- **Whose is a cost that brought no installs?** No player has a share of it, and dropping it would
+  flatter the campaign. It counts from the day when its players would have reached the chosen age.
+
+## Rules that must always hold
+
+1. A player who hasn't had time to reach the chosen age is in neither half of any rate, and nor is
+   their share of the cost.
+2. What a player did after the chosen age doesn't count, so old players have no head start.
+3. A player counts once per day, however often they play.
+4. A parent row's counts are the sums of its children's, and its rates come from those sums.
+5. No player and no cent of cost is lost or counted twice. Each is either counted or too new.
+6. A payback curve follows the same players from end to end, and agrees with its row.
