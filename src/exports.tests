@@ -1,0 +1,49 @@
+const installs_header = "player,date,campaign,country\n"
+
+fn history_of(installs: Str) -> History {
+  var history = History.new()
+  read(edit history, :installs, installs)
+  history
+}
+
+fn origins(installs: Str) -> List<Origin> {
+  history_of(installs).players.map((_, player) => player.origin)
+}
+
+test "columns are found by name, however they're written and whatever else is there" {
+  expect origins("\u{feff}Country;device; Player ;DATE;campaign\r\nUS;x; a ;1970-01-03;\"A;B\"\r\n")
+    == [Origin { campaign: "A;B", country: "US", day: 2 }]
+}
+
+test "a player needs no campaign or country" {
+  expect origins(installs_header + "a,1970-01-01,,")
+    == [Origin { campaign: "(organic)", country: "(unknown)", day: 0 }]
+}
+
+test "a player who installs again belongs to the earliest install, or the first of a tie" {
+  expect origins(installs_header + "a,1970-01-05,X,US\na,1970-01-02,Y,DE\na,1970-01-02,Z,BR")
+    == [Origin { campaign: "Y", country: "DE", day: 1 }]
+}
+
+test "a timestamp falls on its day in UTC" {
+  expect parse_day("1970-01-02T23:59:59Z") == 1
+  expect parse_day("1970-01-02 23:59:59.5") == 1
+  expect parse_day("1970-01-02T23:30:00-01:00") == 2
+  expect parse_day(each("02/01/1970", "1970-02-30", "1970-01-02 late")) is none
+}
+
+test "a file that can't be understood is refused, with its line" {
+  expect origins("") fails BadRow { line: 1, .. }
+  expect origins("player,date,campaign\n") fails BadRow {
+    line: 1,
+    problem: "there's no column named country",
+  }
+
+  expect origins(installs_header + "a,1970-01-01,X,US\n,1970-01-01,X,US") fails BadRow {
+    line: 3,
+    problem: "player is blank",
+  }
+
+  expect origins(installs_header + "a,yesterday,X,US") fails BadRow { line: 2, .. }
+  expect origins(installs_header + "a,1970-01-01,X") fails BadRow { line: 2, .. }
+}

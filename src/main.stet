@@ -1,0 +1,68 @@
+// cohorts FOLDER
+//
+// Loads a game's exports, and shows its advertising results until the analyst quits.
+import cli
+import io
+import screen_io { ScreenIo }
+import system
+import terminal
+import extra/term_ui as ui
+import ./app { App }
+import ./exports { Export }
+import ./history { History }
+import ./view
+
+// Opens a game's advertising results by campaign, country and install week.
+data Options {
+  folder: cli.File,  // holds the exported CSV files
+}
+
+Options is cli.Cli { folder as "FOLDER" }
+
+type CantLoad { message: LogLine }
+
+// How long the program has to finish after a signal such as SIGTERM.
+const time_to_stop = 5s
+
+fn read_folder(folder: Path) -> History {
+  var history = History.new()
+  for export in Export.all {
+    name = "{export.name}.csv"
+    text = io.read_text("{folder}/{name}") catch e { fail CantLoad { message: "{e}" } }
+    exports.read(edit history, export, text) catch e {
+      fail CantLoad { message: system.unquoted_line("{name}, line {e.line}: {e.problem}") }
+    }
+  }
+
+  history
+}
+
+// Takes over the terminal, runs the view until it ends, and then puts the terminal back.
+fn run_on_screen(edit app: App) -> ui.Ending {
+  (ending, received) = terminal.full_screen(time_to_stop, screen => with ScreenIo = screen.io() {
+    ui.run(edit app, (edit draft, edit provider) => with ui.View = edit provider {
+      view.show(edit draft)
+    })
+  })
+
+  // If a signal stopped the program, it exits by that signal once main has returned.
+  if received is some(signal) { Signals.exit_with_signal(signal) }
+  ending
+}
+
+fn main() -> u8 {
+  options = cli.read<Options>("cohorts") catch e { return cli.report(e) }
+  history = read_folder(options.folder.path()) catch e {
+    return io.report(1, "cohorts: {e.message}")
+  }
+
+  var app = App.new(history)
+  ending = run_on_screen(edit app) catch e {
+    return io.report(1, "cohorts: can't use the terminal: {e}")
+  }
+
+  match ending {
+    :quit => 0
+    :interrupted => 130  // as a shell reports Ctrl-C
+  }
+}

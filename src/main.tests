@@ -1,0 +1,60 @@
+// These tests run the real main on a fake terminal. Time is simulated, so waiting takes no time.
+import sockets { FakeSignals }
+import system { FakeDisk, FakeEnv, FakeLog, FakeStdin, FakeStdout }
+import unix { FakeTerminal }
+import ./helpers
+
+fn disk_with_example() -> FakeDisk {
+  var disk = FakeDisk.new()
+  for export in Export.all {
+    disk.files["game/{export.name}.csv"] = copy helpers.example_file(export)
+  }
+
+  disk
+}
+
+with Env = FakeEnv { vars: Map(), arguments: ["game"] },
+  Fs, Disk = disk_with_example(),
+  Log = FakeLog.new(),
+  Signals = FakeSignals.new(),
+  Stdin = FakeStdin { input: [], stays_open: true },
+  Stdout, Console = FakeStdout.new(),
+  Terminal = FakeTerminal.new()
+
+test "q quits, and the terminal is put back" {
+  // If the q were lost, the program would rightly keep running.
+  run_as_written()
+  Stdin.after(2s, "q")
+  expect main() == 0 and Terminal.mode is :normal
+  expect Stdout.out.contains("Video")
+}
+
+test "Ctrl-C isn't a success" {
+  run_as_written()
+  Stdin.after(1s, "\x03")
+  expect main() == 130
+}
+
+test "the terminal is put back after SIGTERM" {
+  run_as_written()  // If the signal were lost, the program would rightly keep running.
+  Signals.after(1s, :term)
+  _ = main()
+  expect Terminal.mode is :normal and Signals.exit_signal == :term
+}
+
+test "it says so if there's no terminal" {
+  Terminal.attached = false
+  expect main() == 1 and Log.lines.any(line => line.contains("can't use the terminal"))
+}
+
+test "a file that's missing is named" {
+  run_as_written()
+  _ = Fs.files.swap_remove("game/installs.csv")
+  expect main() == 1 and Log.lines == [`cohorts: "game/installs.csv": no such file or folder`]
+}
+
+test "a bad row is named by its file and line" {
+  run_as_written()
+  Fs.files["game/installs.csv"] = copy "player,date,campaign,country\n,2026-12-01,X,US".bytes
+  expect main() == 1 and Log.lines == ["cohorts: installs.csv, line 2: player is blank"]
+}
