@@ -5,6 +5,9 @@
 - **What does "returned" mean?** Here it's playing on exactly the chosen day after installing, with
   the install day as day 0. It could also mean playing on that day or any later one, but then an
   older player would have had more chances than a newer one.
+- **Where does the data end?** On the last day before today (UTC) with any play, unless `--through`
+  says. An old export that stopped partway through a day needs that option, or its last day is
+  taken as complete.
 - **Should players who cost nothing count toward a total's payback?** They do, since a parent is the
   sum of its children. That flatters the advertising, so filter them out to see it alone.
 - **Whose is a cost that brought no installs?** No player has a share of it, and dropping it would

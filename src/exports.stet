@@ -1,11 +1,13 @@
 // Reads the CSV files that a game and its ad networks export.
 import csv
 import time
-import ./history { Day, History, Origin }
+import ./days { Day }
+import ./history { History, Origin }
 
 // The files, in the order that they have to be read, and the columns that each has to have.
 pub table Export | columns: [Str] {
   installs       | ["player", "date", "campaign", "country"]
+  plays          | ["player", "date"]
 }
 
 pub data BadRow { line: Int, problem: Text }
@@ -32,6 +34,7 @@ fn read_rows(edit history: History, export: Export, text: Str) {
   while row.next() {
     match export {
       :installs => history.add_install(required_cell(row, "player"), read_origin(row))
+      :plays => history.add_play(required_cell(row, "player"), day_cell(row, "date"))
     }
   }
 }

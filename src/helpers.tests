@@ -1,16 +1,19 @@
 // The files in example/, which are small enough to check by hand.
+import ./dataset { Dataset }
 import ./exports { Export }
 import ./history { History }
 
-pub table example_file(export: Export) -> [u8] { :installs => installs_csv }
+const example_files = embed "../example/"
 
-const installs_csv: [u8] = embed "../example/installs.csv"
+pub fn example_file(export: Export) -> [u8] {
+  (example_files.first_where(((name, _)) => name == "{export.name}.csv") else panic("no file")).1
+}
 
-pub fn example_history() -> History {
+pub fn example() -> Dataset {
   var history = History.new()
   for export in Export.all {
     exports.read(edit history, export, example_file(export).utf8_lossy())
   }
 
-  history
+  Dataset.new(history, history.last_full_day(today: 30_000) else panic("somebody played"))
 }

@@ -6,18 +6,25 @@ import io
 import screen_io { ScreenIo }
 import system
 import terminal
+import time
 import extra/term_ui as ui
 import ./app { App }
+import ./dataset { Dataset }
+import ./days { Age }
 import ./exports { Export }
 import ./history { History }
 import ./view
 
 // Opens a game's advertising results by campaign, country and install week.
 data Options {
-  folder: cli.File,  // holds the exported CSV files
+  folder: cli.File,     // holds the exported CSV files
+  age: Age = 7,         // compare players this many days after they installed
+  through: time.Date?,  // the last day that the data covers in full
 }
 
-Options is cli.Cli { folder as "FOLDER" }
+Options is cli.Cli {
+  folder as "FOLDER", age as "--age DAYS", through as "--through DATE"
+}
 
 type CantLoad { message: LogLine }
 
@@ -37,6 +44,16 @@ fn read_folder(folder: Path) -> History {
   history
 }
 
+fn load(options: Options) -> Dataset {
+  history = read_folder(options.folder.path())
+  today = time.date(Clock.now()).day_number()
+  last_day = options.through?.day_number() else history.last_full_day(today) else fail CantLoad {
+    message: "nobody played before today, so say where the data ends with --through DATE",
+  }
+
+  Dataset.new(history, last_day)
+}
+
 // Takes over the terminal, runs the view until it ends, and then puts the terminal back.
 fn run_on_screen(edit app: App) -> ui.Ending {
   (ending, received) = terminal.full_screen(time_to_stop, screen => with ScreenIo = screen.io() {
@@ -52,11 +69,8 @@ fn run_on_screen(edit app: App) -> ui.Ending {
 
 fn main() -> u8 {
   options = cli.read<Options>("cohorts") catch e { return cli.report(e) }
-  history = read_folder(options.folder.path()) catch e {
-    return io.report(1, "cohorts: {e.message}")
-  }
-
-  var app = App.new(history)
+  dataset = load(options) catch e { return io.report(1, "cohorts: {e.message}") }
+  var app = App.new(dataset, options.age)
   ending = run_on_screen(edit app) catch e {
     return io.report(1, "cohorts: can't use the terminal: {e}")
   }

@@ -13,7 +13,7 @@ fn disk_with_example() -> FakeDisk {
   disk
 }
 
-with Env = FakeEnv { vars: Map(), arguments: ["game"] },
+with Env = FakeEnv { vars: Map(), arguments: ["game", "--through", "2026-12-15"] },
   Fs, Disk = disk_with_example(),
   Log = FakeLog.new(),
   Signals = FakeSignals.new(),
@@ -57,4 +57,24 @@ test "a bad row is named by its file and line" {
   run_as_written()
   Fs.files["game/installs.csv"] = copy "player,date,campaign,country\n,2026-12-01,X,US".bytes
   expect main() == 1 and Log.lines == ["cohorts: installs.csv, line 2: player is blank"]
+}
+
+test "the options choose the age and the last day" {
+  run_as_written()
+  Env.arguments = ["game", "--age", "3", "--through", "2026-12-09"]
+  Stdin.after(1s, "q")
+  expect main() == 0 and Stdout.out.contains("Day 3 ") and Stdout.out.contains("2026-12-09")
+}
+
+test "a negative age is refused" {
+  run_as_written()
+  Env.arguments = ["game", "--age=-1"]
+  expect main() == 2
+}
+
+test "it asks for the last day if no play shows it" {
+  run_as_written()
+  Env.arguments = ["game"]
+  Fs.files["game/plays.csv"] = copy "player,date\nann,9999-01-01".bytes
+  expect main() == 1 and Log.lines.any(line => line.contains("--through DATE"))
 }

@@ -1,0 +1,26 @@
+// The table's columns, and what each shows of a row.
+import ./report { Row }
+import ./tally { Rate }
+
+pub table Column | title: Str {
+  label          | "Campaign"
+  players        | "Players"
+  returned       | "Returned"
+  return_rate    | "Return"
+  new_players    | "Too new"
+}
+
+pub fn Column.cell(self, row: Row) -> Text {
+  tally = row.tally
+  match self {
+    :label => row.label
+    :players => tally.players.with_commas()
+    :returned => tally.returned.with_commas()
+    :return_rate => rate_text(tally.return_rate())
+    :new_players => tally.new_players.with_commas()
+  }
+}
+
+pub fn rate_text(rate: Rate?) -> Text {
+  if rate is some(known) { "{known}" } else { "–" }
+}

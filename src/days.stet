@@ -1,0 +1,21 @@
+// Days, ages, and the rule for who is old enough to count.
+import time
+
+// Days are counted from 1970-01-01, so that they can be subtracted.
+pub type Day = time.DayNumber
+
+// Whole days since installing, with the install day as 0. The limit is the calendar's own length.
+pub const max_age = 3_652_424
+pub type Age = Int where 0 <= it <= max_age
+
+// The age at which players are compared, and the last day that the data covers in full.
+pub data Cutoff { age: Age, last_day: Day }
+
+pub fn Cutoff.is_reached(self, installed: Day) -> Bool { installed + @age <= @last_day }
+
+pub fn date_text(day: Day) -> Text { "{time.Date.from_day_number(day)}" }
+
+test "a player has reached an age once the data covers that whole day" {
+  cutoff = Cutoff { age: 7, last_day: 107 }
+  expect cutoff.is_reached(100) and not cutoff.is_reached(101)
+}
