@@ -22,3 +22,15 @@
 4. A parent row's counts are the sums of its children's, and its rates come from those sums.
 5. No player and no cent of cost is lost or counted twice. Each is either counted or too new.
 6. A payback curve follows the same players from end to end, and agrees with its row.
+
+## Other rules
+
+- A player who installs again belongs to their earliest install, or to the first in the file of two
+  on one day.
+- A purchase doesn't count as playing. Two identical rows are two purchases.
+- A refund counts on its own date.
+- When a cost doesn't divide evenly, each day and country gets its share to within a cent, and the
+  shares add up exactly.
+- A cost that bought nobody belongs to its last day, and to the country "(unknown)" if it names none.
+- Rates are rounded to the nearest tenth of a percent, but never up to 100.0%.
+- Names are compared exactly, apart from spaces around them, so `us` and `US` are two countries.

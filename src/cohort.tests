@@ -1,16 +1,22 @@
 fn installed_on_day_100() -> Cohort {
   var cohort = Cohort.new(Origin { campaign: "A", country: "US", day: 100 })
-  cohort.add_player("keen", [107, 101, 107, 107])
-  cohort.add_player("just missed it", [106, 108])
-  cohort.add_player("never played", [])
+  cohort.add_player(
+    "keen",
+    [107, 101, 107, 107],
+    [Purchase { day: 107, amount: 3 }, Purchase { day: 100, amount: 1 }],
+  )
+  cohort.add_player("just missed it", [106, 108], [Purchase { day: 108, amount: 50 }])
+  cohort.add_player("never played", [], [])
+  cohort.add_cost(10)
   cohort
 }
 
-test "a player returned if they played on that very day, and counts once" {
+test "a return counts once on that very day, and spending counts up to it" {
   expect installed_on_day_100().tally(Cutoff { age: 7, last_day: 107 })
-    == Tally { players: 3, returned: 1 }
+    == Tally { players: 3, returned: 1, cost: 10, revenue: 4 }
 }
 
-test "a cohort that's a day too new is in neither half of the rate" {
-  expect installed_on_day_100().tally(Cutoff { age: 7, last_day: 106 }) == Tally { new_players: 3 }
+test "a cohort that's a day too new is in neither half of a rate, and nor is its cost" {
+  expect installed_on_day_100().tally(Cutoff { age: 7, last_day: 106 })
+    == Tally { new_players: 3, new_cost: 10 }
 }

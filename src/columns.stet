@@ -1,4 +1,5 @@
 // The table's columns, and what each shows of a row.
+import ./money { money_text }
 import ./report { Row }
 import ./tally { Rate }
 
@@ -7,6 +8,9 @@ pub table Column | title: Str {
   players        | "Players"
   returned       | "Returned"
   return_rate    | "Return"
+  cost           | "Cost"
+  revenue        | "Revenue"
+  recovery_rate  | "Payback"
   new_players    | "Too new"
 }
 
@@ -17,6 +21,9 @@ pub fn Column.cell(self, row: Row) -> Text {
     :players => tally.players.with_commas()
     :returned => tally.returned.with_commas()
     :return_rate => rate_text(tally.return_rate())
+    :cost => money_text(tally.cost)
+    :revenue => money_text(tally.revenue)
+    :recovery_rate => rate_text(tally.recovery_rate())
     :new_players => tally.new_players.with_commas()
   }
 }

@@ -1,16 +1,70 @@
-// A history, gathered into cohorts.
+// A history, gathered into cohorts that each carry their share of the costs.
 import ./cohort { Cohort }
 import ./days { Day }
-import ./history { History, Origin }
+import ./history { Cost, History, Origin, no_country }
 
 pub data Dataset { cohorts: List<Cohort>, last_day: Day }
 
 pub fn Dataset.new(history: History, last_day: Day) -> Dataset {
+  var cohorts = gather_players(history)
+  share_costs(edit cohorts, history.costs)
+  Dataset { cohorts, last_day }
+}
+
+// The cohorts are sorted, so that a cost's can be found quickly, and so that the order of the
+// installs doesn't decide who gets an odd cent.
+fn gather_players(history: History) -> List<Cohort> {
   var cohorts = Map<Origin, Cohort>()
   for id, player in history.players {
     edit cohort = cohorts.get_or_insert_by(player.origin, () => Cohort.new(player.origin))
-    cohort.add_player(id, player.play_days)
+    cohort.add_player(id, player.play_days, player.purchases)
   }
 
-  Dataset { cohorts: cohorts.values(), last_day }
+  var sorted = cohorts.values()
+  sorted.sort_by(
+    cohort => (cohort.origin.campaign[..], cohort.origin.day, cohort.origin.country[..])
+  )
+  sorted
+}
+
+// Each cost is shared equally among the players that it bought. One that bought nobody was still
+// spent, so it gets a cohort with no players, after the sorted ones.
+fn share_costs(edit cohorts: List<Cohort>, costs: [Cost]) {
+  sorted_count = cohorts.size
+  for cost in costs {
+    bought = bought_by(cost, cohorts[..sorted_count])
+    if bought.is_empty() {
+      cohorts.push(empty_cohort(cost))
+    } else {
+      share(edit cohorts, bought, cost)
+    }
+  }
+}
+
+// Returns the positions of the cohorts that this cost paid for.
+fn bought_by(cost: Cost, sorted: [Cohort]) -> List<Size> {
+  first = (cost.campaign[..], cost.first_day)
+  last = (cost.campaign[..], cost.last_day)
+  start = sorted.partition_point(cohort => (cohort.origin.campaign[..], cohort.origin.day) < first)
+  end = sorted.partition_point(cohort => (cohort.origin.campaign[..], cohort.origin.day) <= last)
+
+  var positions = List<Size>()
+  for at in start..end {
+    if cost.country is none or cost.country == sorted[at].origin.country { positions.push(at) }
+  }
+
+  positions
+}
+
+fn share(edit cohorts: [Cohort], bought: [Size], cost: Cost) {
+  weights: List<Int> = bought.map(at => cohorts[at].players.size)
+  shares = cost.amount.split_by_weights(weights) else panic("a sorted cohort has players")
+  for index, at in bought { cohorts[at].add_cost(shares[index]) }
+}
+
+fn empty_cohort(cost: Cost) -> Cohort {
+  country = cost.country else no_country
+  var cohort = Cohort.new(Origin { campaign: cost.campaign, country, day: cost.last_day })
+  cohort.add_cost(cost.amount)
+  cohort
 }

@@ -2,18 +2,18 @@
 import csv
 import time
 import ./days { Day }
-import ./history { History, Origin }
+import ./history { Cost, History, Origin, Purchase, TooMuchMoney, no_campaign, no_country }
+import ./money { Money }
 
 // The files, in the order that they have to be read, and the columns that each has to have.
 pub table Export | columns: [Str] {
   installs       | ["player", "date", "campaign", "country"]
   plays          | ["player", "date"]
+  purchases      | ["player", "date", "amount"]
+  costs          | ["campaign", "date", "cost"]
 }
 
 pub data BadRow { line: Int, problem: Text }
-
-const no_campaign = "(organic)"
-const no_country = "(unknown)"
 
 // Adds one file's rows to the history, and stops at the first that can't be understood.
 pub fn read(edit history: History, export: Export, text: Str) fails BadRow {
@@ -32,10 +32,18 @@ fn read_rows(edit history: History, export: Export, text: Str) {
   }
 
   while row.next() {
-    match export {
-      :installs => history.add_install(required_cell(row, "player"), read_origin(row))
-      :plays => history.add_play(required_cell(row, "player"), day_cell(row, "date"))
+    add_row(edit history, export, row) catch TooMuchMoney(_) {
+      fail BadRow { line: row.line, problem: "the amounts are too large to add up" }
     }
+  }
+}
+
+fn add_row(edit history: History, export: Export, row: csv.Reader) {
+  match export {
+    :installs => history.add_install(required_cell(row, "player"), read_origin(row))
+    :plays => history.add_play(required_cell(row, "player"), day_cell(row, "date"))
+    :purchases => history.add_purchase(required_cell(row, "player"), read_purchase(row))
+    :costs => history.add_cost(read_cost(row))
   }
 }
 
@@ -47,7 +55,25 @@ fn read_origin(row: csv.Reader) -> Origin {
   }
 }
 
-// Returns none if the cell is blank.
+fn read_purchase(row: csv.Reader) -> Purchase {
+  Purchase { day: day_cell(row, "date"), amount: money_cell(row, "amount") }
+}
+
+fn read_cost(row: csv.Reader) -> Cost {
+  first_day = day_cell(row, "date")
+  last_day = if cell(row, "end_date") is none { first_day } else { day_cell(row, "end_date") }
+  if last_day < first_day {
+    fail BadRow { line: row.line, problem: "end_date is before date" }
+  }
+
+  amount = money_cell(row, "cost")
+  if amount < 0 { fail BadRow { line: row.line, problem: "cost is negative" } }
+
+  campaign = required_cell(row, "campaign")
+  Cost { campaign, country: cell(row, "country"), first_day, last_day, amount }
+}
+
+// Returns none if the cell is blank, or if the file has no such column.
 fn cell(row: csv.Reader, column: Str) -> Str? {
   from row
 
@@ -65,6 +91,13 @@ fn day_cell(row: csv.Reader, column: Str) -> Day {
   parse_day(required_cell(row, column)) else fail BadRow {
     line: row.line,
     problem: "{column} has to be like 2026-12-31 or 2026-12-31T23:59:00Z",
+  }
+}
+
+fn money_cell(row: csv.Reader, column: Str) -> Money {
+  Money.read(required_cell(row, column)) else fail BadRow {
+    line: row.line,
+    problem: "{column} has to be like 1234.50, with two decimal places at most",
   }
 }
 

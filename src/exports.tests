@@ -55,3 +55,40 @@ test "the data ends on the last day with any play, leaving out today and the fut
   expect history.last_full_day(today: 8) == 5
   expect history.last_full_day(today: 2) is none
 }
+
+fn costs_in(text: Str) -> List<Cost> {
+  var history = History.new()
+  read(edit history, :costs, text)
+  history.costs
+}
+
+test "a cost needs no country or end date" {
+  expect costs_in("campaign,date,cost\nA,1970-01-02,1.500")
+    == [Cost { campaign: "A", country: none, first_day: 1, last_day: 1, amount: 1.5 }]
+}
+
+test "a cost that makes no sense is refused" {
+  for (line, problem) in [
+    ("A,1970-01-02,1970-01-01,1", "end_date is before date"),
+    ("A,1970-01-02,,-1", "cost is negative"),
+    (",1970-01-02,,1", "campaign is blank"),
+    ("A,1970-01-02,,0.001", "cost has to be like 1234.50, with two decimal places at most"),
+    ("A,1970-01-02,,$1", "cost has to be like 1234.50, with two decimal places at most"),
+  ] {
+    _ = costs_in("campaign,date,end_date,cost\n{line}") catch e {
+      expect e == BadRow { line: 2, problem }
+      continue
+    }
+
+    panic("{line} was accepted")
+  }
+}
+
+test "amounts that could overflow a sum are refused, even if refunds cancel them out" {
+  var history = History.new()
+  purchases = "player,date,amount\na,1970-01-01,5e16\na,1970-01-01,-5e16"
+  expect read(edit history, :purchases, purchases) fails BadRow {
+    line: 3,
+    problem: "the amounts are too large to add up",
+  }
+}

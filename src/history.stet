@@ -1,15 +1,30 @@
 // What the exports say about each player, before anything is counted.
 import ./days { Day }
+import ./money { Money }
+
+pub const no_campaign = "(organic)"
+pub const no_country = "(unknown)"
 
 // Where and when a player came from. The players who share one form a cohort.
 pub data Origin { campaign: Text, country: Text, day: Day }
 
-pub data Player { origin: Origin, play_days: List<Day> = [] }
+// A refund is a purchase with a negative amount.
+pub data Purchase { day: Day, amount: Money }
+
+pub data Player { origin: Origin, play_days: List<Day> = [], purchases: List<Purchase> = [] }
+
+// What a campaign spent over some days, in one country or, if there's none, in all of them.
+pub data Cost { campaign: Text, country: Text?, first_day: Day, last_day: Day, amount: Money }
+  where first_day <= last_day and amount >= 0
+
+pub data TooMuchMoney {}
 
 // Every install has to be added before anything that players did.
 pub type History {
   pub readonly players: Map<Text, Player> = Map(),
+  pub readonly costs: List<Cost> = [],
   days_with_play: Set<Day> = Set(),
+  turnover: Int = 0,  // the cents in all the amounts, whatever their signs
 }
 
 pub fn History.new() -> History { History {} }
@@ -26,6 +41,22 @@ pub fn History.add_install(edit self, id: Str, take origin: Origin) {
 pub fn History.add_play(edit self, id: Str, day: Day) {
   @days_with_play.add(day)
   if edit @players.get(id) is some(player) { player.play_days.push(day) }
+}
+
+pub fn History.add_purchase(edit self, id: Str, purchase: Purchase) {
+  @add_turnover(purchase.amount)
+  edit player = @players.get(id) else return
+  if purchase.day >= player.origin.day { player.purchases.push(purchase) }
+}
+
+pub fn History.add_cost(edit self, take cost: Cost) {
+  @add_turnover(cost.amount)
+  @costs.push(cost)
+}
+
+// While the turnover fits in an Int, no sum of some of the amounts can overflow.
+fn History.add_turnover(edit self, amount: Money) {
+  @turnover = Int.of(i128(amount.units).abs() + @turnover) else fail TooMuchMoney {}
 }
 
 // The last day that the exports seem to cover in full. Today isn't over, and a later date is a

@@ -1,20 +1,29 @@
 // The counts behind a row. A tally holds no rate, so rates can't be added or averaged by mistake.
+import ./money { Money }
 
 pub data Tally {
   players: Int = 0,  // who have reached the chosen age
   returned: Int = 0,
+  cost: Money = 0,
+  revenue: Money = 0,
   new_players: Int = 0,  // who haven't
+  new_cost: Money = 0,
 }
 
 pub fn Tally.plus(self, other: Tally) -> Tally {
   Tally {
     players: @players + other.players,
     returned: @returned + other.returned,
+    cost: @cost + other.cost,
+    revenue: @revenue + other.revenue,
     new_players: @new_players + other.new_players,
+    new_cost: @new_cost + other.new_cost,
   }
 }
 
 pub fn Tally.return_rate(self) -> Rate? { rate(@returned, @players) }
+
+pub fn Tally.recovery_rate(self) -> Rate? { rate(@revenue.units, @cost.units) }
 
 // A share of a whole, in tenths of a percent.
 pub data Rate { tenths: i128 }

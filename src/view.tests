@@ -11,17 +11,17 @@ fn screen_after(keys: Str) -> List<Text> {
 test "each campaign has a row, below their total" {
   expect screen_after("")[..6] == [
     "Day 7 after installing Data through 2026-12-15",
-    "Campaign Players Returned Return Too new",
-    "Total 6 4 66.7% 2",
-    "(organic) 1 1 100.0% 0",
-    "Search 1 0 0.0% 1",
-    "Video 4 3 75.0% 1",
+    "Campaign Players Returned Return Cost Revenue Payback Too new",
+    "Total 6 4 66.7% 14.50 13.95 96.2% 2",
+    "(organic) 1 1 100.0% 0.00 0.99 – 0",
+    "Search 1 0 0.0% 2.50 4.99 199.6% 1",
+    "Video 4 3 75.0% 12.00 7.97 66.4% 1",
   ]
 }
 
 test "a younger age counts more players, and one that nobody has reached has no rate" {
-  expect screen_after("[[").has("Total 8 5 62.5% 0")
-  expect screen_after("]]").has("Total 0 0 – 8")
+  expect screen_after("[[").has("Total 8 5 62.5% 21.00 9.97 47.5% 0")
+  expect screen_after("]]").has("Total 0 0 – 0.00 0.00 – 8")
 }
 
 test "the age moves by a day, or to the next usual one, and stops at the ends" {
