@@ -1,7 +1,9 @@
 // What the analyst is looking at. This module knows nothing about the screen.
+import ./cohort { Dimension }
 import ./dataset { Dataset }
 import ./days { Age, Cutoff }
 import ./report { Report }
+import ./scope { Group, Scope }
 
 const usual_ages: [Age] = [0, 1, 3, 7, 14, 30, 60, 90, 180, 365]
 
@@ -9,19 +11,64 @@ const usual_ages: [Age] = [0, 1, 3, 7, 14, 30, 60, 90, 180, 365]
 pub type App {
   pub readonly dataset: Frozen<Dataset>,
   pub readonly cutoff: Cutoff,
+  pub readonly scope: Scope = Scope {},
+  pub readonly dimension: Dimension = :campaign,
   pub readonly report: Frozen<Report>,
-  pub selected: Size = 0,  // 0 is the total, and the report's rows follow it
+  pub readonly selected: Size = 0,  // 0 is the total, and the report's rows follow it
 }
 
 pub fn App.new(take dataset: Dataset, age: Age) -> App {
   cutoff = Cutoff { age, last_day: dataset.last_day }
-  report = Frozen.of(Report.new(dataset.cohorts, cutoff))
+  report = Frozen.of(Report.new(dataset.cohorts, Scope {}, :campaign, cutoff))
   App { dataset: Frozen.of(dataset), cutoff, report }
+}
+
+// Works the report out again, and selects the row that has this label, or else the total.
+fn App.refresh(edit self, label: Text?) {
+  @report = Frozen.of(Report.new(@dataset.cohorts, @scope, @dimension, @cutoff))
+  @selected = if @report.rows.find_where(row => label == row.label) is some(at) {
+    at + 1
+  } else {
+    0
+  }
+}
+
+// Returns none if the total is selected.
+fn App.selected_label(self) -> Text? {
+  if @selected == 0 { none } else { @report.rows[@selected - 1].label }
+}
+
+pub fn App.select(edit self, position: Size) {
+  require position <= @report.rows.size
+
+  @selected = position
+}
+
+pub fn App.descend(edit self) {
+  label = @selected_label() else return
+  inner = @scope.within(Group { dimension: @dimension, label })
+  @dimension = inner.free_dimensions().first() else return
+  @scope = inner
+  @refresh(none)
+}
+
+pub fn App.ascend(edit self) {
+  group = @scope.path.pop() else return
+  @dimension = group.dimension
+  @refresh(group.label)
+}
+
+// Divides the same players another way, as by week when they were by campaign.
+pub fn App.regroup(edit self) {
+  free = @scope.free_dimensions()
+  at = free.find(@dimension) else panic("the rows are divided by a free dimension")
+  @dimension = free[(at + 1) % free.size]
+  @refresh(none)
 }
 
 fn App.set_age(edit self, age: Age) {
   @cutoff.age = age
-  @report = Frozen.of(Report.new(@dataset.cohorts, @cutoff))
+  @refresh(@selected_label())
 }
 
 pub fn App.add_to_age(edit self, change: i8) {

@@ -5,15 +5,32 @@ import ./history { Origin, Purchase }
 import ./money { Money }
 import ./tally { Tally }
 
+pub table Dimension | title: Str {
+  campaign          | "Campaign"
+  country           | "Country"
+  week              | "Week"
+}
+
 pub type Cohort {
   pub readonly origin: Origin,
+  week: Text,
   pub readonly players: List<Text> = [],
   pub readonly purchases: List<Purchase> = [],
   pub readonly cost: Money = 0,
   played: Map<Day, Size> = Map(),  // how many of them played on each day
 }
 
-pub fn Cohort.new(take origin: Origin) -> Cohort { Cohort { origin } }
+pub fn Cohort.new(take origin: Origin) -> Cohort {
+  Cohort { week: days.week_text(origin.day), origin }
+}
+
+pub fn Cohort.label(self, dimension: Dimension) -> Str {
+  match dimension {
+    :campaign => @origin.campaign
+    :country => @origin.country
+    :week => @week
+  }
+}
 
 // `play_days` may be in any order, and may name a day many times.
 pub fn Cohort.add_player(edit self, id: Str, play_days: [Day], purchases: [Purchase]) {

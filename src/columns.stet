@@ -4,7 +4,7 @@ import ./report { Row }
 import ./tally { Rate }
 
 pub table Column | title: Str {
-  label          | "Campaign"
+  label          | "Name"
   players        | "Players"
   returned       | "Returned"
   return_rate    | "Return"

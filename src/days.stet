@@ -13,9 +13,19 @@ pub data Cutoff { age: Age, last_day: Day }
 
 pub fn Cutoff.is_reached(self, installed: Day) -> Bool { installed + @age <= @last_day }
 
+// A week is named by its Monday.
+pub fn week_text(day: Day) -> Text { "{time.Date.from_day_number(day).monday()}" }
+
 pub fn date_text(day: Day) -> Text { "{time.Date.from_day_number(day)}" }
 
 test "a player has reached an age once the data covers that whole day" {
   cutoff = Cutoff { age: 7, last_day: 107 }
   expect cutoff.is_reached(100) and not cutoff.is_reached(101)
 }
+
+test "a week runs from Monday to Sunday, even across a new year" {
+  expect [-4, -3, 3, 4].map(day => week_text(day))
+    == ["1969-12-22", "1969-12-29", "1969-12-29", "1970-01-05"]
+}
+
+test "every day is in a week" (day: Day) { expect week_text(day) <= date_text(day) }

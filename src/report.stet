@@ -1,15 +1,17 @@
 // Adds cohorts up into the rows of a table, and the rows into their parent.
-import ./cohort { Cohort }
+import ./cohort { Cohort, Dimension }
 import ./days { Cutoff }
+import ./scope { Scope }
 import ./tally { Tally }
 
 pub data Row { label: Text, tally: Tally }
 pub data Report { total: Tally, rows: List<Row> }
 
-pub fn Report.new(cohorts: [Cohort], cutoff: Cutoff) -> Report {
+pub fn Report.new(cohorts: [Cohort], scope: Scope, dimension: Dimension, cutoff: Cutoff) -> Report {
   var tallies = Map<Text, Tally>()
   for cohort in cohorts {
-    edit tally = tallies.get_or_insert(cohort.origin.campaign, Tally {})
+    if not scope.includes(cohort) { continue }
+    edit tally = tallies.get_or_insert(cohort.label(dimension), Tally {})
     tally = tally.plus(cohort.tally(cutoff))
   }
 

@@ -1,5 +1,13 @@
 import ./helpers
 
+const down = "\x1b[B"
+const right = "\x1b[C"
+const left = "\x1b[D"
+
+// The keys that select the campaign Video, and then those that go on to select its row for the US.
+const to_video = "{down}{down}{down}"
+const to_video_us = "{to_video}{right}{down}{down}"
+
 // Returns the lines on the screen after these keys are typed, with single spaces between words.
 fn screen_after(keys: Str) -> List<Text> {
   var app = App.new(helpers.example(), 7), session = ui.Session.new((80, 24))
@@ -9,8 +17,10 @@ fn screen_after(keys: Str) -> List<Text> {
 }
 
 test "each campaign has a row, below their total" {
-  expect screen_after("")[..6] == [
+  expect screen_after("")[..8] == [
     "Day 7 after installing Data through 2026-12-15",
+    "All",
+    "─".repeat(80),
     "Campaign Players Returned Return Cost Revenue Payback Too new",
     "Total 6 4 66.7% 14.50 13.95 96.2% 2",
     "(organic) 1 1 100.0% 0.00 0.99 – 0",
@@ -28,4 +38,35 @@ test "the age moves by a day, or to the next usual one, and stops at the ends" {
   for (keys, age) in [("+=", 9), ("-", 6), ("+]", 14), ("+[", 7), ("[[[[-", 0), ("]]]]]]]", 365)] {
     expect screen_after(keys)[0].starts_with("Day {age} ")
   }
+}
+
+test "descending goes from a campaign to its countries, and then to their weeks" {
+  expect screen_after("{to_video}{right}")[4..7] == [
+    "Total 4 3 75.0% 12.00 7.97 66.4% 1",
+    "DE 1 1 100.0% 2.00 0.99 49.5% 0",
+    "US 3 2 66.7% 10.00 6.98 69.8% 1",
+  ]
+
+  weeks = screen_after("{to_video_us}{right}")
+  expect weeks[1] == "All › Video › US"
+  expect weeks[4..7] == [
+    "Total 3 2 66.7% 10.00 6.98 69.8% 1",
+    "2026-11-30 2 1 50.0% 6.00 6.98 116.3% 0",
+    "2026-12-07 1 1 100.0% 4.00 0.00 0.0% 1",
+  ]
+}
+
+test "going back, or changing the age, keeps the same row selected" {
+  expect screen_after("{to_video_us}{right}{left}{right}")[1] == "All › Video › US"
+  expect screen_after("{to_video_us}]{right}")[1] == "All › Video › US"
+  expect screen_after("{to_video}{right}{left}{left}") == screen_after("")
+}
+
+test "the players can be divided by week first" {
+  expect screen_after("gg")[3].starts_with("Week")
+  expect screen_after("gg").has("2026-12-14 0 0 – 0.00 0.00 – 1")
+
+  campaigns = screen_after("gg{down}{right}")
+  expect campaigns[1] == "All › week of 2026-11-30" and campaigns[3].starts_with("Campaign")
+  expect screen_after("gg{down}{right}gg") == campaigns
 }
