@@ -1,11 +1,10 @@
 // What the analyst is looking at. This module knows nothing about the screen.
 import ./cohort { Dimension }
 import ./dataset { Dataset }
-import ./days { Age, Cutoff }
+import ./days { Age, Cutoff, usual_ages }
+import ./detail { Detail }
 import ./report { Report }
 import ./scope { Group, Scope }
-
-const usual_ages: [Age] = [0, 1, 3, 7, 14, 30, 60, 90, 180, 365]
 
 // The state is copied for each key, so whatever is large is frozen.
 pub type App {
@@ -15,6 +14,7 @@ pub type App {
   pub readonly dimension: Dimension = :campaign,
   pub readonly report: Frozen<Report>,
   pub readonly selected: Size = 0,  // 0 is the total, and the report's rows follow it
+  pub readonly opened: Frozen<Detail>? = none,
 }
 
 pub fn App.new(take dataset: Dataset, age: Age) -> App {
@@ -44,10 +44,23 @@ pub fn App.select(edit self, position: Size) {
   @selected = position
 }
 
+pub fn App.open(edit self) {
+  var scope = @scope, tally = @report.total
+  if @selected > 0 {
+    row = @report.rows[@selected - 1]
+    (scope, tally) = (@scope.within(Group { dimension: @dimension, label: row.label }), row.tally)
+  }
+
+  @opened = Frozen.of(Detail.new(@dataset.cohorts, scope, tally, @cutoff))
+}
+
+pub fn App.close(edit self) { @opened = none }
+
+// A row that has no rows below it is opened instead.
 pub fn App.descend(edit self) {
-  label = @selected_label() else return
+  label = @selected_label() else return @open()
   inner = @scope.within(Group { dimension: @dimension, label })
-  @dimension = inner.free_dimensions().first() else return
+  @dimension = inner.free_dimensions().first() else return @open()
   @scope = inner
   @refresh(none)
 }
@@ -69,6 +82,7 @@ pub fn App.regroup(edit self) {
 fn App.set_age(edit self, age: Age) {
   @cutoff.age = age
   @refresh(@selected_label())
+  if @opened is not none { @open() }
 }
 
 pub fn App.add_to_age(edit self, change: i8) {

@@ -8,6 +8,8 @@ pub type Day = time.DayNumber
 pub const max_age = 3_652_424
 pub type Age = Int where 0 <= it <= max_age
 
+pub const usual_ages: [Age] = [0, 1, 3, 7, 14, 30, 60, 90, 180, 365]
+
 // The age at which players are compared, and the last day that the data covers in full.
 pub data Cutoff { age: Age, last_day: Day }
 

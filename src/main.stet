@@ -1,4 +1,4 @@
-// cohorts FOLDER
+// cohorts FOLDER, or cohorts --demo
 //
 // Loads a game's exports, and shows its advertising results until the analyst quits.
 import cli
@@ -11,16 +11,18 @@ import extra/term_ui as ui
 import ./app { App }
 import ./dataset { Dataset }
 import ./days { Age }
+import ./demo
 import ./exports { Export }
 import ./history { History }
 import ./view
 
 // Opens a game's advertising results by campaign, country and install week.
 data Options {
-  folder: cli.File,     // holds the exported CSV files
+  folder: cli.File?,    // holds installs.csv, plays.csv, purchases.csv and costs.csv
+  demo: Bool,           // use made-up players in place of a folder
   age: Age = 7,         // compare players this many days after they installed
   through: time.Date?,  // the last day that the data covers in full
-}
+} where demo == (folder is none), "give either a FOLDER or --demo"
 
 Options is cli.Cli {
   folder as "FOLDER", age as "--age DAYS", through as "--through DATE"
@@ -45,9 +47,12 @@ fn read_folder(folder: Path) -> History {
 }
 
 fn load(options: Options) -> Dataset {
-  history = read_folder(options.folder.path())
+  through = options.through?.day_number()
+  folder = options.folder else return Dataset.new(demo.history(), through else demo.last_day)
+
+  history = read_folder(folder.path())
   today = time.date(Clock.now()).day_number()
-  last_day = options.through?.day_number() else history.last_full_day(today) else fail CantLoad {
+  last_day = through else history.last_full_day(today) else fail CantLoad {
     message: "nobody played before today, so say where the data ends with --through DATE",
   }
 

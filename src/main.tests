@@ -2,6 +2,7 @@
 import sockets { FakeSignals }
 import system { FakeDisk, FakeEnv, FakeLog, FakeStdin, FakeStdout }
 import unix { FakeTerminal }
+import extra/tui
 import ./helpers
 
 fn disk_with_example() -> FakeDisk {
@@ -21,12 +22,19 @@ with Env = FakeEnv { vars: Map(), arguments: ["game", "--through", "2026-12-15"]
   Stdout, Console = FakeStdout.new(),
   Terminal = FakeTerminal.new()
 
+// What a terminal showed just before the program left its full screen.
+fn last_screen() -> Text {
+  var pane = tui.Pane.new(80, 24, 0)
+  _ = pane.push(Stdout.out.cut_bytes("\x1b[?1049l").0)
+  pane.frame(0).text()
+}
+
 test "q quits, and the terminal is put back" {
   // If the q were lost, the program would rightly keep running.
   run_as_written()
   Stdin.after(2s, "q")
   expect main() == 0 and Terminal.mode is :normal
-  expect Stdout.out.contains("Video")
+  expect last_screen().contains("Video")
 }
 
 test "Ctrl-C isn't a success" {
@@ -63,7 +71,7 @@ test "the options choose the age and the last day" {
   run_as_written()
   Env.arguments = ["game", "--age", "3", "--through", "2026-12-09"]
   Stdin.after(1s, "q")
-  expect main() == 0 and Stdout.out.contains("Day 3 ") and Stdout.out.contains("2026-12-09")
+  expect main() == 0 and last_screen().contains("Day 3 ") and last_screen().contains("2026-12-09")
 }
 
 test "a negative age is refused" {
@@ -77,4 +85,20 @@ test "it asks for the last day if no play shows it" {
   Env.arguments = ["game"]
   Fs.files["game/plays.csv"] = copy "player,date\nann,9999-01-01".bytes
   expect main() == 1 and Log.lines.any(line => line.contains("--through DATE"))
+}
+
+test "the demo needs no files" {
+  run_as_written()
+  Env.arguments = ["--demo"]
+  Fs.files.clear()
+  Stdin.after(1s, "q")
+  expect main() == 0
+    and last_screen().contains("Dragon video")
+    and last_screen().contains("2026-12-31")
+}
+
+test "it needs a folder or the demo, and not both" {
+  run_as_written()
+  Env.arguments = if each(true, false) { [] } else { ["game", "--demo"] }
+  expect main() == 2 and Log.lines.any(line => line.contains("either a FOLDER or --demo"))
 }

@@ -4,28 +4,36 @@ import extra/tui { Style }
 import ./app { App }
 import ./columns { Column }
 import ./days
+import ./detail_view
 import ./report { Row }
-
-const heading_style = Style { color: :cyan, bold: true }
-const muted = Style { dim: true }
+import ./scope { Scope }
+import ./styles
 
 // This runs again after every key, so the state changes only inside a handler.
 pub fn show(edit app: App) {
-  heading(app)
-  report_table(edit app)
-  navigation_keys(edit app)
+  if app.opened is some(detail) {
+    heading(app, detail.scope)
+    ui.column(height: :fill, () => detail_view.show(detail, app.cutoff.age))
+    ui.label("← back  + - [ ] age  q quit", style: styles.muted)
+    if is_back_pressed() or ui.is_pressed(:enter) { app.close() }
+  } else {
+    heading(app, app.scope)
+    report_table(edit app)
+    ui.label("→ ← descend, back  Enter open  g group  + - [ ] age  q quit", style: styles.muted)
+    table_keys(edit app)
+  }
+
   age_keys(edit app)
   if ui.is_pressed(:char('q')) { ui.quit() }
-  ui.label("→ ← descend, back  g group  + - [ ] age  q quit", style: muted)
 }
 
-fn heading(app: App) {
+fn heading(app: App, scope: Scope) {
   ui.row(gap: 2, () => {
-    ui.label("Day {app.cutoff.age} after installing", style: heading_style, width: :fill)
-    ui.label("Data through {days.date_text(app.cutoff.last_day)}", style: muted)
+    ui.label("Day {app.cutoff.age} after installing", style: styles.heading, width: :fill)
+    ui.label("Data through {days.date_text(app.cutoff.last_day)}", style: styles.muted)
   })
 
-  ui.label(app.scope.title())
+  ui.label(scope.title())
   ui.separator()
 }
 
@@ -51,9 +59,14 @@ fn alignment(column: Column) -> ui.Align {
   if column is :label { :left } else { :right }
 }
 
-fn navigation_keys(edit app: App) {
+fn is_back_pressed() -> Bool {
+  ui.is_pressed(:left) or ui.is_pressed(:escape) or ui.is_pressed(:backspace)
+}
+
+fn table_keys(edit app: App) {
+  if ui.is_pressed(:enter) { app.open() }
   if ui.is_pressed(:right) { app.descend() }
-  if ui.is_pressed(:left) or ui.is_pressed(:escape) or ui.is_pressed(:backspace) { app.ascend() }
+  if is_back_pressed() { app.ascend() }
   if ui.is_pressed(:char('g')) { app.regroup() }
 }
 

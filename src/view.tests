@@ -70,3 +70,30 @@ test "the players can be divided by week first" {
   expect campaigns[1] == "All › week of 2026-11-30" and campaigns[3].starts_with("Campaign")
   expect screen_after("gg{down}{right}gg") == campaigns
 }
+
+test "opening a row shows its counts and its payback curve" {
+  screen = screen_after("{to_video}\r")
+  expect screen[1] == "All › Video"
+  expect screen[3] == "3 of 4 returned (75.0%) 7.97 of 12.00 recovered (66.4%)"
+  expect screen[4].contains("Payback: not yet, by day 7")
+  expect screen.has("│ day 0: 0.0% day 1: 41.5% day 3: 16.6% day 7: 66.4% │")
+  expect screen_after("{to_video}\r{left}") == screen_after(to_video)
+}
+
+test "the last level opens, and its curve goes as far as all of its players have" {
+  screen = screen_after("{to_video_us}{right}{down}{right}")
+  expect screen[1] == "All › Video › US › week of 2026-11-30"
+  expect screen[4].contains("Payback: on day 7")
+    and screen.any(line => line.contains("day 14: 282.8%"))
+}
+
+test "an opened row follows the age" {
+  expect screen_after("\r[[")[3] == "5 of 8 returned (62.5%) 9.97 of 21.00 recovered (47.5%)"
+  expect screen_after("\r]]")[3] == "Nobody here has reached day 30, so there's no curve yet."
+}
+
+test "a row that cost nothing has a curve of its revenue" {
+  screen = screen_after("{down}\r")
+  expect screen[4].contains("no cost to pay back")
+    and screen.any(line => line.contains("day 7: 0.99"))
+}

@@ -1,0 +1,23 @@
+import ./helpers
+import ./scope { Group }
+
+fn curve_of(campaign: Str, age: days.Age) -> Curve? {
+  dataset = helpers.example()
+  scope = Scope {}.within(Group { dimension: :campaign, label: campaign })
+  Curve.new(dataset.cohorts, scope, Cutoff { age, last_day: dataset.last_day })
+}
+
+test "a curve leaves out the too new at every age, and follows a refund down" {
+  expect curve_of("Video", 7)
+    == Curve { cost: 12, revenue: [0, 4.98, 1.99, 1.99, 1.99, 1.99, 1.99, 7.97] }
+}
+
+test "a curve goes on as far as its youngest player has" {
+  expect curve_of("Search", 7)?.last_age() == 13
+  expect curve_of("Search", 1)?.last_age() == 1
+  expect curve_of("Search", 14) is none
+}
+
+expect Curve { cost: 5, revenue: [1, 5, 4, 5, 9] }.payback_age() == 3
+expect Curve { cost: 5, revenue: [5] }.payback_age() == 0
+expect Curve { cost: 5, revenue: [1, 6, 4] }.payback_age() is none
