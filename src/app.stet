@@ -15,6 +15,7 @@ pub type App {
   pub readonly report: Frozen<Report>,
   pub readonly selected: Size = 0,  // 0 is the total, and the report's rows follow it
   pub readonly opened: Frozen<Detail>? = none,
+  pub selected_player: Size = 0,
 }
 
 pub fn App.new(take dataset: Dataset, age: Age) -> App {
@@ -52,6 +53,7 @@ pub fn App.open(edit self) {
   }
 
   @opened = Frozen.of(Detail.new(@dataset.cohorts, scope, tally, @cutoff))
+  @selected_player = 0
 }
 
 pub fn App.close(edit self) { @opened = none }

@@ -15,6 +15,11 @@ pub data Cutoff { age: Age, last_day: Day }
 
 pub fn Cutoff.is_reached(self, installed: Day) -> Bool { installed + @age <= @last_day }
 
+// The day that the data has to cover before a player counts.
+pub fn Cutoff.day_reached_text(self, installed: Day) -> Text {
+  if Day.of(installed + @age) is some(day) { date_text(day) } else { "after 9999" }
+}
+
 // A week is named by its Monday.
 pub fn week_text(day: Day) -> Text { "{time.Date.from_day_number(day).monday()}" }
 
@@ -31,3 +36,5 @@ test "a week runs from Monday to Sunday, even across a new year" {
 }
 
 test "every day is in a week" (day: Day) { expect week_text(day) <= date_text(day) }
+
+expect Cutoff { age: max_age, last_day: 0 }.day_reached_text(0) == "after 9999"

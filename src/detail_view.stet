@@ -1,23 +1,73 @@
 // The screen for a row that has been opened.
 import extra/term_ui as ui
 import ./chart
+import ./cohort { Cohort }
 import ./columns { rate_text }
 import ./curve { Curve }
-import ./days { Age, usual_ages }
+import ./days { Age, Cutoff, usual_ages }
 import ./detail { Detail }
 import ./money { money_text }
 import ./styles
 import ./tally { Tally }
 
-pub fn show(detail: Detail, age: Age) {
+const player_columns = [
+  ui.TableColumn { title: "Player" },
+  ui.TableColumn { title: "Campaign" },
+  ui.TableColumn { title: "Country", width: :at_most(16) },
+  ui.TableColumn { title: "Installed", width: :fixed(11) },
+  ui.TableColumn { title: "Counts from", width: :fixed(12) },
+]
+
+// Returns the position that's now selected among the players who are too new.
+pub fn show(detail: Detail, cohorts: [Cohort], cutoff: Cutoff, selected: Size) -> Size {
+  payback_panel(detail, cutoff.age)
+  too_new_panel(detail, cohorts, cutoff, selected)
+}
+
+fn payback_panel(detail: Detail, age: Age) {
   if detail.curve is some(curve) {
     ui.text(summary(detail.tally))
-    ui.panel(curve_title(curve), height: :weighted(2), padding: (1, 0), () => {
+    ui.panel(curve_title(curve), height: :weighted(5), padding: (1, 0), () => {
       ui.canvas((edit frame) => chart.draw(edit frame, curve, age))
       ui.label(milestones(curve, age), align: :right)
     })
   } else {
     ui.text("Nobody here has reached day {age}, so there's no curve yet.", style: styles.muted)
+  }
+}
+
+fn too_new_panel(detail: Detail, cohorts: [Cohort], cutoff: Cutoff, selected: Size) -> Size {
+  players = detail.tally.new_players.with_noun("player", "players")
+  title = "Too new to count: {players}, and {money_text(detail.tally.new_cost)} of cost"
+  if detail.too_new.is_empty() {
+    ui.label(title, style: styles.muted)
+    return 0
+  }
+
+  var position = selected
+  ui.panel(title, height: :weighted(3), padding: (1, 0), () => {
+    position = ui.table_list(
+      "too new",
+      player_columns,
+      detail.too_new.size,
+      selected,
+      (at, column) => {
+        found = detail.too_new[at]
+        ui.label(player_cell(cohorts[found.cohort], found.player, column, cutoff))
+      },
+    )
+  })
+
+  position
+}
+
+fn player_cell(cohort: Cohort, player: Size, column: Size, cutoff: Cutoff) -> Text {
+  match column {
+    0 => cohort.players[player]
+    1 => cohort.origin.campaign
+    2 => cohort.origin.country
+    3 => days.date_text(cohort.origin.day)
+    else => cutoff.day_reached_text(cohort.origin.day)
   }
 }
 

@@ -13,8 +13,12 @@ import ./styles
 pub fn show(edit app: App) {
   if app.opened is some(detail) {
     heading(app, detail.scope)
-    ui.column(height: :fill, () => detail_view.show(detail, app.cutoff.age))
-    ui.label("← back  + - [ ] age  q quit", style: styles.muted)
+    ui.column(height: :fill, () => {
+      app.selected_player =
+        detail_view.show(detail, app.dataset.cohorts, app.cutoff, app.selected_player)
+    })
+
+    ui.label("↑ ↓ players  ← back  + - [ ] age  q quit", style: styles.muted)
     if is_back_pressed() or ui.is_pressed(:enter) { app.close() }
   } else {
     heading(app, app.scope)

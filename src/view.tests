@@ -97,3 +97,20 @@ test "a row that cost nothing has a curve of its revenue" {
   expect screen[4].contains("no cost to pay back")
     and screen.any(line => line.contains("day 7: 0.99"))
 }
+
+test "an opened row lists the players who are too new, and the cost that's left out with them" {
+  screen = screen_after("\r")
+  at = screen.find_where(line => line.contains("Too new")) else panic("there's no list")
+  expect screen[at].contains("Too new to count: 2 players, and 6.50 of cost")
+  expect screen[at + 1..at + 5] == [
+    "│ Player Campaign Country Installed Counts from │",
+    "│ ed Video US 2026-12-10 2026-12-17 │",
+    "│ gus Search DE 2026-12-14 2026-12-21 │",
+    "│ │",
+  ]
+
+  expect screen_after("{to_video}\r")
+      .count(line => line.contains("2026-12-1") and line.starts_with("│"))
+    == 1
+  expect screen_after("\r[[").has("Too new to count: 0 players, and 0.00 of cost")
+}
