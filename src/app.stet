@@ -6,6 +6,9 @@ import ./detail { Detail }
 import ./report { Report }
 import ./scope { Group, Scope }
 
+// One tab of the filter.
+pub data Picker { dimension: Dimension, labels: List<Text> }
+
 // The state is copied for each key, so whatever is large is frozen.
 pub type App {
   pub readonly dataset: Frozen<Dataset>,
@@ -16,6 +19,8 @@ pub type App {
   pub readonly selected: Size = 0,  // 0 is the total, and the report's rows follow it
   pub readonly opened: Frozen<Detail>? = none,
   pub selected_player: Size = 0,
+  pub readonly picker: Frozen<Picker>? = none,
+  pub selected_filter: Size = 0,
 }
 
 pub fn App.new(take dataset: Dataset, age: Age) -> App {
@@ -79,6 +84,33 @@ pub fn App.regroup(edit self) {
   at = free.find(@dimension) else panic("the rows are divided by a free dimension")
   @dimension = free[(at + 1) % free.size]
   @refresh(none)
+}
+
+pub fn App.open_filter(edit self, dimension: Dimension) {
+  @picker = Frozen.of(Picker { dimension, labels: @dataset.labels(dimension) })
+  @selected_filter = 0
+}
+
+pub fn App.close_filter(edit self) { @picker = none }
+
+pub fn App.toggle(edit self, dimension: Dimension, label: Str) {
+  @scope.toggle(dimension, label)
+  @refresh(@selected_label())
+}
+
+pub fn App.show_only(edit self, dimension: Dimension, label: Str) {
+  @scope.hidden[dimension] = Set.of(@dataset.labels(dimension).filter(other => other != label))
+  @refresh(@selected_label())
+}
+
+pub fn App.show_all(edit self, dimension: Dimension) {
+  @scope.hidden[dimension] = Set()
+  @refresh(@selected_label())
+}
+
+pub fn App.clear_filter(edit self) {
+  @scope.hidden.clear()
+  @refresh(@selected_label())
 }
 
 fn App.set_age(edit self, age: Age) {

@@ -5,10 +5,10 @@ import ./history { Origin, Purchase }
 import ./money { Money }
 import ./tally { Tally }
 
-pub table Dimension | title: Str {
-  campaign          | "Campaign"
-  country           | "Country"
-  week              | "Week"
+pub table Dimension | title: Str | plural: Str {
+  campaign          | "Campaign" | "campaigns"
+  country           | "Country"  | "countries"
+  week              | "Week"     | "weeks"
 }
 
 pub type Cohort {

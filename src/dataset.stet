@@ -1,5 +1,5 @@
 // A history, gathered into cohorts that each carry their share of the costs.
-import ./cohort { Cohort }
+import ./cohort { Cohort, Dimension }
 import ./days { Day }
 import ./history { Cost, History, Origin, no_country }
 
@@ -9,6 +9,12 @@ pub fn Dataset.new(history: History, last_day: Day) -> Dataset {
   var cohorts = gather_players(history)
   share_costs(edit cohorts, history.costs)
   Dataset { cohorts, last_day }
+}
+
+pub fn Dataset.labels(self, dimension: Dimension) -> List<Text> {
+  var labels = Set<Text>()
+  for cohort in @cohorts { labels.add(cohort.label(dimension)) }
+  labels.keys().sorted()
 }
 
 // The cohorts are sorted, so that a cost's can be found quickly, and so that the order of the

@@ -5,11 +5,22 @@ import ./cohort { Cohort, Dimension }
 pub data Group { dimension: Dimension, label: Text }
 
 pub data Scope {
-  path: List<Group> = [],  // the rows that she has descended through
+  path: List<Group> = [],                     // the rows that she has descended through
+  hidden: Map<Dimension, Set<Text>> = Map(),  // the labels that she has filtered out
 }
 
 pub fn Scope.includes(self, cohort: Cohort) -> Bool {
   @path.all(group => cohort.label(group.dimension) == group.label)
+    and not Dimension.all.any(dimension => @hides(dimension, cohort.label(dimension)))
+}
+
+pub fn Scope.hides(self, dimension: Dimension, label: Str) -> Bool {
+  @hidden.get(dimension) is some(labels) and labels.has(label)
+}
+
+pub fn Scope.toggle(edit self, dimension: Dimension, label: Str) {
+  edit labels = @hidden.get_or_insert(dimension, Set())
+  if labels.has(label) { _ = labels.swap_remove(label) } else { labels.add(label) }
 }
 
 pub fn Scope.within(self, take group: Group) -> Scope { Scope { ..self, path: @path + [group] } }
@@ -23,4 +34,14 @@ pub fn Scope.title(self) -> Text { (["All"] + @path.map(group => group.title()))
 
 fn Group.title(self) -> Text {
   if @dimension is :week { "week of {@label}" } else { @label }
+}
+
+// Returns an empty text if there's no filter.
+pub fn Scope.filter_summary(self) -> Text {
+  counts = Dimension.all.filter_map(dimension => {
+    count = (try @hidden.get(dimension)).size
+    if count == 0 { none } else { count.with_noun(dimension.name, dimension.plural) }
+  })
+
+  if counts.is_empty() { "" } else { "Hiding {counts.join(", ")}" }
 }

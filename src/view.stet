@@ -5,6 +5,7 @@ import ./app { App }
 import ./columns { Column }
 import ./days
 import ./detail_view
+import ./filter_view
 import ./report { Row }
 import ./scope { Scope }
 import ./styles
@@ -23,12 +24,16 @@ pub fn show(edit app: App) {
   } else {
     heading(app, app.scope)
     report_table(edit app)
-    ui.label("→ ← descend, back  Enter open  g group  + - [ ] age  q quit", style: styles.muted)
+    ui.label(
+      "→ ← descend, back  Enter open  g group  f filter  + - [ ] age  q quit",
+      style: styles.muted,
+    )
     table_keys(edit app)
   }
 
   age_keys(edit app)
   if ui.is_pressed(:char('q')) { ui.quit() }
+  if app.picker is some(picker) { filter_view.show(edit app, picker) }
 }
 
 fn heading(app: App, scope: Scope) {
@@ -37,7 +42,11 @@ fn heading(app: App, scope: Scope) {
     ui.label("Data through {days.date_text(app.cutoff.last_day)}", style: styles.muted)
   })
 
-  ui.label(scope.title())
+  ui.row(gap: 2, () => {
+    ui.label(scope.title(), width: :fill)
+    ui.label(scope.filter_summary(), style: styles.warning)
+  })
+
   ui.separator()
 }
 
@@ -72,6 +81,8 @@ fn table_keys(edit app: App) {
   if ui.is_pressed(:right) { app.descend() }
   if is_back_pressed() { app.ascend() }
   if ui.is_pressed(:char('g')) { app.regroup() }
+  if ui.is_pressed(:char('f')) { app.open_filter(app.dimension) }
+  if ui.is_pressed(:char('c')) { app.clear_filter() }
 }
 
 fn age_keys(edit app: App) {

@@ -114,3 +114,33 @@ test "an opened row lists the players who are too new, and the cost that's left 
     == 1
   expect screen_after("\r[[").has("Too new to count: 0 players, and 0.00 of cost")
 }
+
+test "a hidden campaign is left out of the total, and out of what's opened" {
+  screen = screen_after("f \r")
+  expect screen[1] == "All Hiding 1 campaign"
+  expect screen[4..6]
+    == ["Total 5 3 60.0% 14.50 12.96 89.4% 2", "Search 1 0 0.0% 2.50 4.99 199.6% 1"]
+  expect screen_after("f \r\r").any(line => line.contains("day 7: 89.4%"))
+}
+
+test "a filter on countries holds at every level" {
+  only_us = "f{right}{down}o\r"
+  expect screen_after(only_us)[4] == "Total 4 2 50.0% 12.50 11.97 95.8% 1"
+  expect screen_after("{only_us}{down}{down}{right}")[4..7]
+    == ["Total 3 2 66.7% 10.00 6.98 69.8% 1", "US 3 2 66.7% 10.00 6.98 69.8% 1", ""]
+}
+
+test "filters combine, and may leave nobody" {
+  screen = screen_after("fo{right}{right}{down}o\r")
+  expect screen[1] == "All Hiding 2 campaigns, 2 weeks"
+  expect screen[4..6] == ["Total 0 0 – 0.00 0.00 – 0", ""]
+}
+
+test "a filter can be undone" {
+  expect screen_after(each("f  \r", "foa\r", "fo{right}o\rc")) == screen_after("")
+}
+
+test "the filter shows what's ticked" {
+  screen = screen_after("f{down} ").join("\n")
+  expect screen.contains("[x] (organic)") and screen.contains("[ ] Search")
+}
