@@ -33,7 +33,8 @@ pub fn show(edit app: App) {
 
   age_keys(edit app)
   if ui.is_pressed(:char('q')) { ui.quit() }
-  if app.picker is some(picker) { filter_view.show(edit app, picker) }
+  picker = copy app.picker
+  if picker is some(tab) { filter_view.show(edit app, tab) }
 }
 
 fn heading(app: App, scope: Scope) {
