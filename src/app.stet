@@ -1,5 +1,6 @@
 // What the analyst is looking at. This module knows nothing about the screen.
 import ./cohort { Dimension }
+import ./columns { Column }
 import ./dataset { Dataset }
 import ./days { Age, Cutoff, usual_ages }
 import ./detail { Detail }
@@ -15,6 +16,7 @@ pub type App {
   pub readonly cutoff: Cutoff,
   pub readonly scope: Scope = Scope {},
   pub readonly dimension: Dimension = :campaign,
+  pub readonly order: Column = :label,
   pub readonly report: Frozen<Report>,
   pub readonly selected: Size = 0,  // 0 is the total, and the report's rows follow it
   pub readonly opened: Frozen<Detail>? = none,
@@ -31,7 +33,9 @@ pub fn App.new(take dataset: Dataset, age: Age) -> App {
 
 // Works the report out again, and selects the row that has this label, or else the total.
 fn App.refresh(edit self, label: Text?) {
-  @report = Frozen.of(Report.new(@dataset.cohorts, @scope, @dimension, @cutoff))
+  var report = Report.new(@dataset.cohorts, @scope, @dimension, @cutoff)
+  @order.sort(edit report.rows)
+  @report = Frozen.of(report)
   @selected = if @report.rows.find_where(row => label == row.label) is some(at) {
     at + 1
   } else {
@@ -84,6 +88,11 @@ pub fn App.regroup(edit self) {
   at = free.find(@dimension) else panic("the rows are divided by a free dimension")
   @dimension = free[(at + 1) % free.size]
   @refresh(none)
+}
+
+pub fn App.sort_by_next_column(edit self) {
+  @order = Column.all[(Int(@order) + 1) % Column.all.size]
+  @refresh(@selected_label())
 }
 
 pub fn App.open_filter(edit self, dimension: Dimension) {

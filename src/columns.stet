@@ -1,7 +1,7 @@
 // The table's columns, and what each shows of a row.
 import ./money { money_text }
 import ./report { Row }
-import ./tally { Rate }
+import ./tally { Rate, Tally }
 
 pub table Column | title: Str {
   label          | "Name"
@@ -25,6 +25,27 @@ pub fn Column.cell(self, row: Row) -> Text {
     :revenue => money_text(tally.revenue)
     :recovery_rate => rate_text(tally.recovery_rate())
     :new_players => tally.new_players.with_commas()
+  }
+}
+
+// Names go up. Figures go down, and rows that have none come last.
+pub fn Column.sort(self, edit rows: [Row]) {
+  rows.sort_by(row => {
+    figure = @figure(row.tally)
+    (figure is none, -(figure else 0), row.label[..])
+  })
+}
+
+fn Column.figure(self, tally: Tally) -> i128? {
+  match self {
+    :label => none
+    :players => tally.players
+    :returned => tally.returned
+    :return_rate => tally.return_rate()?.tenths
+    :cost => tally.cost.units
+    :revenue => tally.revenue.units
+    :recovery_rate => tally.recovery_rate()?.tenths
+    :new_players => tally.new_players
   }
 }
 

@@ -10,6 +10,8 @@ import ./report { Row }
 import ./scope { Scope }
 import ./styles
 
+const min_name_width = 16
+
 // This runs again after every key, so the state changes only inside a handler.
 pub fn show(edit app: App) {
   if app.opened is some(detail) {
@@ -25,7 +27,7 @@ pub fn show(edit app: App) {
     heading(app, app.scope)
     report_table(edit app)
     ui.label(
-      "→ ← descend, back  Enter open  g group  f filter  + - [ ] age  q quit",
+      "→ ← descend, back  Enter open  g group  f filter  s sort  + - [ ] age  q quit",
       style: styles.muted,
     )
     table_keys(edit app)
@@ -52,21 +54,56 @@ fn heading(app: App, scope: Scope) {
 }
 
 fn report_table(edit app: App) {
-  headings = Column.all.map(column => ui.TableColumn {
-    title: if column is :label { app.dimension.title } else { column.title },
-    width: if column is :label { :fill } else { :fit },
-    align: alignment(column),
-  })
+  ui.with_size((width, _) => {
+    report = app.report
+    total = Row { label: "Total", tally: report.total }
+    shown = columns_that_fit(total, app.order, width)
+    titles = Column.all.map(column => column_title(app, column))
+    headings = shown.map(column => ui.TableColumn {
+      title: titles[Int(column)],
+      width: if column is :label { :fill } else { :fit },
+      align: alignment(column),
+    })
 
-  report = app.report
-  selected = ui.table_list("rows", headings, report.rows.size + 1, app.selected, (at, index) => {
-    row = if at == 0 { Row { label: "Total", tally: report.total } } else { report.rows[at - 1] }
-    column = Column.all[index]
-    style = Style { bold: at == 0, dim: row.tally.players == 0 }
-    ui.label(column.cell(row), style: style, align: alignment(column))
-  })
+    selected = ui.table_list("rows", headings, report.rows.size + 1, app.selected, (at, index) => {
+      row = if at == 0 { total } else { report.rows[at - 1] }
+      column = shown[index]
+      ui.label(
+        column.cell(row),
+        style: cell_style(row, column, is_total: at == 0),
+        align: alignment(column),
+      )
+    })
 
-  app.select(selected)
+    app.select(selected)
+  })
+}
+
+// Drops the counts behind the rates until the names have room. Opening a row still shows them.
+fn columns_that_fit(total: Row, order: Column, width: Int) -> List<Column> {
+  var shown: List<Column> = Column.all
+  for spare in [Column.returned, :revenue, :cost] {
+    needed = shown.sum(column => if column is :label {
+      min_name_width
+    } else {
+      max(column.title.size, column.cell(total).size) + 1
+    })
+
+    if needed > width and spare != order { shown.retain(column => column != spare) }
+  }
+
+  shown
+}
+
+fn column_title(app: App, column: Column) -> Text {
+  if column is :label { return app.dimension.title }
+  if column == app.order { "↓{column.title}" } else { column.title }
+}
+
+fn cell_style(row: Row, column: Column, is_total: Bool) -> Style {
+  is_paid_back = column is :recovery_rate and 0 < row.tally.cost <= row.tally.revenue
+  is_too_new = row.tally.players == 0 and row.tally.cost == 0
+  Style { color: if is_paid_back { :green } else { :usual }, bold: is_total, dim: is_too_new }
 }
 
 fn alignment(column: Column) -> ui.Align {
@@ -82,6 +119,7 @@ fn table_keys(edit app: App) {
   if ui.is_pressed(:right) { app.descend() }
   if is_back_pressed() { app.ascend() }
   if ui.is_pressed(:char('g')) { app.regroup() }
+  if ui.is_pressed(:char('s')) { app.sort_by_next_column() }
   if ui.is_pressed(:char('f')) { app.open_filter(app.dimension) }
   if ui.is_pressed(:char('c')) { app.clear_filter() }
 }

@@ -9,8 +9,8 @@ const to_video = "{down}{down}{down}"
 const to_video_us = "{to_video}{right}{down}{down}"
 
 // Returns the lines on the screen after these keys are typed, with single spaces between words.
-fn screen_after(keys: Str) -> List<Text> {
-  var app = App.new(helpers.example(), 7), session = ui.Session.new((80, 24))
+fn screen_after(keys: Str, width: Int = 80) -> List<Text> {
+  var app = App.new(helpers.example(), 7), session = ui.Session.new((width, 24))
   session.send_keys(keys, uses_alt: false)
   frame = session.render((edit provider) => with ui.View = edit provider { show(edit app) })
   frame.text().lines().map(line => line.words().list().join(" "))
@@ -143,4 +143,21 @@ test "a filter can be undone" {
 test "the filter shows what's ticked" {
   screen = screen_after("f{down} ").join("\n")
   expect screen.contains("[x] (organic)") and screen.contains("[ ] Search")
+}
+
+test "sorting puts the largest first, and a row with no rate last" {
+  screen = screen_after("ssssss")
+  expect screen[3] == "Campaign Players Returned Return Cost Revenue ↓Payback Too new"
+  expect screen[4..8].map(line => Text(line.cut(' ').0))
+    == ["Total", "Search", "Video", "(organic)"]
+  expect screen_after("ssssssss") == screen_after("")
+}
+
+test "sorting keeps the same row selected" {
+  expect screen_after("{to_video}s\r")[1] == "All › Video"
+}
+
+test "a narrow screen keeps the names, the rates and the column that it's sorted by" {
+  expect screen_after("", width: 50)[3] == "Campaign Players Return Payback Too new"
+  expect screen_after("ssss", width: 56)[3] == "Campaign Players Return ↓Cost Payback Too new"
 }
