@@ -23,6 +23,7 @@ pub type App {
   pub selected_player: Size = 0,
   pub readonly picker: Frozen<Picker>? = none,
   pub selected_filter: Size = 0,
+  pub shows_caveats: Bool = false,
 }
 
 pub fn App.new(take dataset: Dataset, age: Age) -> App {

@@ -1,14 +1,15 @@
 // A history, gathered into cohorts that each carry their share of the costs.
+import ./caveats
 import ./cohort { Cohort, Dimension }
 import ./days { Day }
 import ./history { Cost, History, Origin, no_country }
 
-pub data Dataset { cohorts: List<Cohort>, last_day: Day }
+pub data Dataset { cohorts: List<Cohort>, last_day: Day, caveats: List<Text> }
 
 pub fn Dataset.new(history: History, last_day: Day) -> Dataset {
   var cohorts = gather_players(history)
   share_costs(edit cohorts, history.costs)
-  Dataset { cohorts, last_day }
+  Dataset { caveats: caveats.caveats(history, cohorts, last_day), cohorts, last_day }
 }
 
 pub fn Dataset.labels(self, dimension: Dimension) -> List<Text> {

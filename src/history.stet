@@ -19,11 +19,19 @@ pub data Cost { campaign: Text, country: Text?, first_day: Day, last_day: Day, a
 
 pub data TooMuchMoney {}
 
+pub table Oddity   | text: Str {
+  repeated_install | "Repeated installs, left out"
+  stray_play       | "Plays with no install on or before their day, left out"
+  stray_purchase   | "Purchases with no install on or before their day, left out"
+}
+
 // Every install has to be added before anything that players did.
 pub type History {
   pub readonly players: Map<Text, Player> = Map(),
   pub readonly costs: List<Cost> = [],
-  days_with_play: Set<Day> = Set(),
+  pub readonly days_with_play: Set<Day> = Set(),
+  pub readonly days_with_purchases: Set<Day> = Set(),
+  pub readonly oddities: Map<Oddity, Int> = Map(),
   turnover: Int = 0,  // the cents in all the amounts, whatever their signs
 }
 
@@ -33,6 +41,7 @@ pub fn History.new() -> History { History {} }
 pub fn History.add_install(edit self, id: Str, take origin: Origin) {
   if edit @players.get(id) is some(player) {
     if origin.day < player.origin.day { player.origin = origin }
+    @oddities.increment(:repeated_install)
   } else {
     @players[id] = Player { origin }
   }
@@ -40,13 +49,21 @@ pub fn History.add_install(edit self, id: Str, take origin: Origin) {
 
 pub fn History.add_play(edit self, id: Str, day: Day) {
   @days_with_play.add(day)
-  if edit @players.get(id) is some(player) { player.play_days.push(day) }
+  if edit @players.get(id) is some(player) and day >= player.origin.day {
+    player.play_days.push(day)
+  } else {
+    @oddities.increment(:stray_play)
+  }
 }
 
 pub fn History.add_purchase(edit self, id: Str, purchase: Purchase) {
   @add_turnover(purchase.amount)
-  edit player = @players.get(id) else return
-  if purchase.day >= player.origin.day { player.purchases.push(purchase) }
+  @days_with_purchases.add(purchase.day)
+  if edit @players.get(id) is some(player) and purchase.day >= player.origin.day {
+    player.purchases.push(purchase)
+  } else {
+    @oddities.increment(:stray_purchase)
+  }
 }
 
 pub fn History.add_cost(edit self, take cost: Cost) {

@@ -35,6 +35,9 @@ pub fn show(edit app: App) {
 
   age_keys(edit app)
   if ui.is_pressed(:char('q')) { ui.quit() }
+  if ui.is_pressed(:char('w')) { app.shows_caveats = true }
+  if app.shows_caveats { caveats_dialog(edit app) }
+
   picker = copy app.picker
   if picker is some(tab) { filter_view.show(edit app, tab) }
 }
@@ -42,6 +45,11 @@ pub fn show(edit app: App) {
 fn heading(app: App, scope: Scope) {
   ui.row(gap: 2, () => {
     ui.label("Day {app.cutoff.age} after installing", style: styles.heading, width: :fill)
+    count = app.dataset.caveats.size
+    if count > 0 {
+      ui.label("{count.with_noun("warning", "warnings")} (w)", style: styles.warning)
+    }
+
     ui.label("Data through {days.date_text(app.cutoff.last_day)}", style: styles.muted)
   })
 
@@ -129,4 +137,19 @@ fn age_keys(edit app: App) {
   if ui.is_pressed(:char('-')) { app.add_to_age(-1) }
   if ui.is_pressed(:char(']')) { app.next_usual_age() }
   if ui.is_pressed(:char('[')) { app.previous_usual_age() }
+}
+
+fn caveats_dialog(edit app: App) {
+  ui.dialog("caveats", "Warnings about the data", width: :fixed(76), gap: 1, () => {
+    for caveat in app.dataset.caveats { ui.text(caveat) }
+    if app.dataset.caveats.is_empty() { ui.text("There are none.") }
+    if is_dismissed('w') { app.shows_caveats = false }
+  })
+}
+
+// Ends a dialog that's only to be read, and returns true if it should close.
+fn is_dismissed(opening_key: Char) -> Bool {
+  ui.label("Enter close", style: styles.muted)
+  if ui.is_pressed(:char('q')) { ui.quit() }
+  ui.is_pressed(:enter) or ui.is_pressed(:escape) or ui.is_pressed(:char(opening_key))
 }

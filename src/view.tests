@@ -18,7 +18,7 @@ fn screen_after(keys: Str, width: Int = 80) -> List<Text> {
 
 test "each campaign has a row, below their total" {
   expect screen_after("")[..8] == [
-    "Day 7 after installing Data through 2026-12-15",
+    "Day 7 after installing 1 warning (w) Data through 2026-12-15",
     "All",
     "─".repeat(80),
     "Campaign Players Returned Return Cost Revenue Payback Too new",
@@ -160,4 +160,9 @@ test "sorting keeps the same row selected" {
 test "a narrow screen keeps the names, the rates and the column that it's sorted by" {
   expect screen_after("", width: 50)[3] == "Campaign Players Return Payback Too new"
   expect screen_after("ssss", width: 56)[3] == "Campaign Players Return ↓Cost Payback Too new"
+}
+
+test "w shows the warnings" {
+  expect screen_after("w").any(line => line.contains("The purchases stop after 2026-12-11."))
+  expect screen_after("w\r") == screen_after("")
 }

@@ -1,0 +1,38 @@
+// What the analyst should know about her data before she trusts the figures.
+import ./cohort { Cohort }
+import ./days { Day, date_text }
+import ./history { History, Oddity }
+import ./money { money_text }
+
+pub fn caveats(history: History, cohorts: [Cohort], last_day: Day) -> List<Text> {
+  var lines = List<Text>()
+  for oddity in Oddity.all {
+    if history.oddities.get(oddity) is some(count) {
+      lines.push("{oddity.text}: {count.with_commas()}")
+    }
+  }
+
+  unmatched = cohorts.sum(cohort => if cohort.players.is_empty() { cohort.cost } else { 0 })
+  if unmatched > 0 {
+    lines.push("Cost that matches no install, and still counts: {money_text(unmatched)}")
+  }
+
+  if history.days_with_play.keys().max() is some(day) and day > last_day {
+    lines.push("Plays go on to {date_text(day)}, but nothing after {date_text(last_day)} counts.")
+  }
+
+  if early_end("plays", history.days_with_play, last_day) is some(line) { lines.push(line) }
+  if early_end("purchases", history.days_with_purchases, last_day) is some(line) {
+    lines.push(line)
+  }
+
+  lines
+}
+
+// An export that stops early makes the newest players look worse than they are.
+fn early_end(rows: Str, days_with_rows: Set<Day>, last_day: Day) -> Text? {
+  latest = days_with_rows.keys().filter(day => day <= last_day).max()
+    else return "There are no {rows} through {date_text(last_day)}."
+  if latest == last_day { return none }
+  "The {rows} stop after {date_text(latest)}. If their export does, use --through."
+}

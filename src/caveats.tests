@@ -1,0 +1,41 @@
+import ./dataset { Dataset }
+import ./history { Cost, Origin, Purchase }
+
+// One player, who installed on day 1, and played and paid on day 5.
+fn tidy_history() -> History {
+  var history = History.new()
+  history.add_install("a", Origin { campaign: "A", country: "US", day: 1 })
+  history.add_play("a", 5)
+  history.add_purchase("a", Purchase { day: 5, amount: 1 })
+  history
+}
+
+test "tidy data has no caveats" { expect Dataset.new(tidy_history(), 5).caveats == [] }
+
+test "every row that's left out is reported, and so is a cost that bought nobody" {
+  var history = tidy_history()
+  history.add_install("a", Origin { campaign: "B", country: "US", day: 2 })
+  for (id, day) in [("a", 0), ("b", 3), ("c", 3)] {
+    history.add_play(id, day)
+    history.add_purchase(id, Purchase { day, amount: 1 })
+  }
+
+  history.add_cost(Cost { campaign: "B", country: none, first_day: 2, last_day: 2, amount: 1500 })
+  expect Dataset.new(history, 5).caveats == [
+    "Repeated installs, left out: 1",
+    "Plays with no install on or before their day, left out: 3",
+    "Purchases with no install on or before their day, left out: 3",
+    "Cost that matches no install, and still counts: 1,500.00",
+  ]
+}
+
+test "an export that stops early is reported, even if it has a date far in the future" {
+  var history = tidy_history()
+  history.add_play("a", 6)
+  history.add_play("a", 50_000)
+  history.add_purchase("a", Purchase { day: 50_000, amount: 1 })
+  expect Dataset.new(history, 6).caveats == [
+    "Plays go on to 2106-11-24, but nothing after 1970-01-07 counts.",
+    "The purchases stop after 1970-01-06. If their export does, use --through.",
+  ]
+}
