@@ -24,6 +24,7 @@ pub type App {
   pub readonly picker: Frozen<Picker>? = none,
   pub selected_filter: Size = 0,
   pub shows_caveats: Bool = false,
+  pub shows_help: Bool = false,
 }
 
 pub fn App.new(take dataset: Dataset, age: Age) -> App {

@@ -12,6 +12,25 @@ import ./styles
 
 const min_name_width = 16
 
+const help = """
+  Players   have had time to reach the chosen age. The install day is 0.
+  Returned  played on exactly that day.
+  Cost      is those players' share of what was spent.
+  Revenue   is what they spent up to and on that day, less refunds.
+  Payback   is revenue over cost.
+  Too new   are left out of every figure, and so is their cost.
+
+  ↑ ↓    choose a row
+  → ←    descend into it, and go back
+  Enter  open it, for its payback curve and the players too new
+  + -    change the age by a day
+  ] [    go to the next or previous usual age, such as 7, 14 or 30
+  g      group by campaign, country or week
+  f c    filter, and clear the filter
+  s      sort by the next column
+  w      show warnings about the data
+  """
+
 // This runs again after every key, so the state changes only inside a handler.
 pub fn show(edit app: App) {
   if app.opened is some(detail) {
@@ -21,13 +40,13 @@ pub fn show(edit app: App) {
         detail_view.show(detail, app.dataset.cohorts, app.cutoff, app.selected_player)
     })
 
-    ui.label("↑ ↓ players  ← back  + - [ ] age  q quit", style: styles.muted)
+    ui.label("↑ ↓ players  ← back  + - [ ] age  ? help  q quit", style: styles.muted)
     if is_back_pressed() or ui.is_pressed(:enter) { app.close() }
   } else {
     heading(app, app.scope)
     report_table(edit app)
     ui.label(
-      "→ ← descend, back  Enter open  g group  f filter  s sort  + - [ ] age  q quit",
+      "→ ← level  Enter open  g group  f filter  s sort  + - [ ] age  ? help  q quit",
       style: styles.muted,
     )
     table_keys(edit app)
@@ -37,6 +56,8 @@ pub fn show(edit app: App) {
   if ui.is_pressed(:char('q')) { ui.quit() }
   if ui.is_pressed(:char('w')) { app.shows_caveats = true }
   if app.shows_caveats { caveats_dialog(edit app) }
+  if ui.is_pressed(:char('?')) { app.shows_help = true }
+  if app.shows_help { help_dialog(edit app) }
 
   picker = copy app.picker
   if picker is some(tab) { filter_view.show(edit app, tab) }
@@ -144,6 +165,13 @@ fn caveats_dialog(edit app: App) {
     for caveat in app.dataset.caveats { ui.text(caveat) }
     if app.dataset.caveats.is_empty() { ui.text("There are none.") }
     if is_dismissed('w') { app.shows_caveats = false }
+  })
+}
+
+fn help_dialog(edit app: App) {
+  ui.dialog("help", "Help", width: :fixed(76), gap: 1, () => {
+    ui.text(help)
+    if is_dismissed('?') { app.shows_help = false }
   })
 }
 

@@ -166,3 +166,30 @@ test "w shows the warnings" {
   expect screen_after("w").any(line => line.contains("The purchases stop after 2026-12-11."))
   expect screen_after("w\r") == screen_after("")
 }
+
+test "? explains the columns and the keys" {
+  expect screen_after("?").any(line => line.contains("Payback is revenue over cost."))
+  expect screen_after("??") == screen_after("")
+}
+
+test "no keys or clicks, at any size, break the screen or leave it out of date" (
+  choices: List<u8>,
+  width: u8,
+  height: u8,
+) {
+  var app = App.new(helpers.example(), 7), session = ui.Session.new((Int(width), Int(height)))
+  for choice in choices.first_items(60) {
+    _ = session.render((edit provider) => with ui.View = edit provider { show(edit app) })
+    fresh = report.Report.new(app.dataset.cohorts, app.scope, app.dimension, app.cutoff)
+    expect app.report.total == fresh.total
+      and app.report.rows.sorted_by(row => row.label) == fresh.rows
+    if app.opened is some(detail) {
+      expect detail.tally
+        == report.Report.new(app.dataset.cohorts, detail.scope, :week, app.cutoff).total
+      expect detail.too_new.size == detail.tally.new_players
+    }
+
+    events = session.active_events().filter(event => event is not :key(:char('q'), _))
+    session.send_event(events[choice % events.size])
+  }
+}
