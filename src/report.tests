@@ -1,0 +1,176 @@
+// Compares the whole way from CSV to figures with a slow model that looks at one player at a time.
+import sim
+import ./curve { Curve }
+import ./dataset { Dataset }
+import ./detail { Detail }
+import ./exports
+import ./history { History }
+import ./money { Money }
+import ./scope { Group }
+
+// There are few of each, so that rows often meet. Days are of February 2027, which began on a
+// Monday.
+type Id = Int where 0 <= it < 6
+type DayOfMonth = Int where 1 <= it <= 10
+type FewDays = Int where 0 <= it <= 5
+type Campaign = video | search
+type Country = us | de
+
+data Install { id: Id, day: DayOfMonth, campaign: Campaign, country: Country }
+data Play { id: Id, day: DayOfMonth }
+data Sale { id: Id, day: DayOfMonth, cents: i16 }
+data Bill { campaign: Campaign, country: Country?, day: DayOfMonth, more_days: FewDays, size: u8 }
+data World { installs: List<Install>, plays: List<Play>, sales: List<Sale>, bills: List<Bill> }
+
+// Any number of the six players can share this evenly.
+fn Bill.cents(self) -> Int { Int(@size) * 60 }
+
+fn date(day: Int) -> Text { "2027-02-{day.zero_pad(2)}" }
+
+fn World.load(self, last_day: DayOfMonth) -> Dataset {
+  var installs = "player,date,campaign,country\n", plays = "player,date\n"
+  var purchases = "player,date,amount\n", costs = "campaign,country,date,end_date,cost\n"
+  for row in @installs {
+    installs.add("{row.id},{date(row.day)},{row.campaign.name},{row.country.name}\n")
+  }
+
+  for row in @plays { plays.add("{row.id},{date(row.day)}\n") }
+  for row in @sales {
+    purchases.add("{row.id},{date(row.day)},{Money.units(row.cents)}\n")
+  }
+
+  for row in @bills {
+    dates = "{date(row.day)},{date(row.day + row.more_days)}"
+    costs.add(
+      "{row.campaign.name},{row.country?.name else ""},{dates},{Money.units(row.cents())}\n"
+    )
+  }
+
+  var history = History.new()
+  exports.read(edit history, :installs, installs)
+  exports.read(edit history, :plays, plays)
+  exports.read(edit history, :purchases, purchases)
+  exports.read(edit history, :costs, costs)
+  Dataset.new(history, 20_849 + last_day)
+}
+
+// A player, or with no id, a cost that bought nobody.
+data Entry { id: Id?, day: Int, campaign: Text, country: Text, cents: Int }
+
+fn Bill.bought(self, install: Install) -> Bool {
+  install.campaign == @campaign
+    and (@country is none or @country == install.country)
+    and @day <= install.day <= @day + @more_days
+}
+
+fn World.entries(self) -> List<Entry> {
+  var players = List<Install>(), entries = List<Entry>()
+  for install in @installs.sorted_by(row => row.day) {
+    if not players.any(player => player.id == install.id) { players.push(install) }
+  }
+
+  for player in players {
+    bills = @bills.filter(bill => bill.bought(player))
+    cents = bills.sum(bill => bill.cents() / players.count(other => bill.bought(other)))
+    entries.push(Entry {
+      id: player.id,
+      day: player.day,
+      campaign: player.campaign.name,
+      country: player.country.name,
+      cents,
+    })
+  }
+
+  for bill in @bills.filter(bill => not players.any(player => bill.bought(player))) {
+    country = bill.country?.name else "(unknown)"
+    entries.push(Entry {
+      id: none,
+      day: bill.day + bill.more_days,
+      campaign: bill.campaign.name,
+      country,
+      cents: bill.cents(),
+    })
+  }
+
+  entries
+}
+
+fn Entry.is_in(self, group: Group) -> Bool {
+  group.label == match group.dimension {
+    :campaign => @campaign
+    :country => @country
+    :week => date(@day - (@day - 1) % 7)
+  }
+}
+
+fn World.spent(self, entries: [Entry], age: Int) -> Money {
+  Money.units(@sales.sum(sale => {
+    counts = entries.any(entry => entry.id == sale.id and 0 <= sale.day - entry.day <= age)
+    if counts { Int(sale.cents) } else { 0 }
+  }))
+}
+
+fn World.tally(self, entries: [Entry], age: Int, last_day: Int) -> Tally {
+  counted = entries.filter(entry => last_day - entry.day >= age)
+  too_new = entries.filter(entry => last_day - entry.day < age)
+  Tally {
+    players: counted.count(entry => entry.id is not none),
+    returned: counted.count(
+      entry => @plays.any(play => entry.id == play.id and play.day - entry.day == age)
+    ),
+    cost: Money.units(counted.sum(entry => entry.cents)),
+    revenue: @spent(counted, age),
+    new_players: too_new.count(entry => entry.id is not none),
+    new_cost: Money.units(too_new.sum(entry => entry.cents)),
+  }
+}
+
+const some_groups = [
+  Group { dimension: :campaign, label: "video" },
+  Group { dimension: :country, label: "de" },
+  Group { dimension: :week, label: "2027-02-08" },
+]
+
+test "every row, total, curve and list of new players agrees with the model" (
+  world: World,
+  age: FewDays,
+  last_day: DayOfMonth,
+) {
+  dataset = world.load(last_day)
+  cutoff = Cutoff { age, last_day: dataset.last_day }
+  var scope = Scope {}, entries = world.entries()
+  for group in some_groups {
+    match Sim.below(4) {
+      0 => {
+        scope = scope.within(group)
+        entries.retain(entry => entry.is_in(group))
+      }
+      1 => {
+        scope.toggle(group.dimension, group.label)
+        entries.retain(entry => not entry.is_in(group))
+      }
+      else => {}
+    }
+  }
+
+  total = world.tally(entries, age, last_day)
+  for dimension in Dimension.all {
+    report = Report.new(dataset.cohorts, scope, dimension, cutoff)
+    expect report.total == total
+    for row in report.rows {
+      inside = entries.filter(entry => entry.is_in(Group { dimension, label: row.label }))
+      expect not inside.is_empty() and row.tally == world.tally(inside, age, last_day)
+    }
+  }
+
+  detail = Detail.new(dataset.cohorts, scope, total, cutoff)
+  too_new = entries.filter(entry => last_day - entry.day < age).filter_map(entry => entry.id)
+  expect detail.too_new.map(found => dataset.cohorts[found.cohort].players[found.player]).sorted()
+    == too_new.map(id => "{id}").sorted()
+
+  counted = entries.filter(entry => last_day - entry.day >= age)
+  expect detail.curve == counted.map(entry => last_day - entry.day).min().map(last_age => Curve {
+    cost: total.cost,
+    revenue: List.filled_by(last_age + 1, at => world.spent(counted, at)),
+  })
+}
