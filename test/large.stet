@@ -1,0 +1,80 @@
+// Loads a large export into the built program, PROGRAM, types into it on a terminal of its own, and
+// checks what it draws.
+import exec
+import io
+import net
+import settings
+import tasks
+import time
+import extra/tui
+
+// Each of 50 campaigns gets ten players in each of 20 countries on each of 100 days, and pays 10.00
+// for the ten. All of them play on days 0 and 1, and every second one twice on day 7. Every tenth
+// spends 5.00 on day 3, and 6.00 on day 8.
+fn write_export() {
+  var installs = "player,date,campaign,country\n", plays = "player,date\n"
+  var purchases = "player,date,amount\n", costs = "campaign,country,date,cost\n"
+  first = time.Date.read("2025-01-01") else panic("that's a date")
+  dates = first.through(first.plus_days(110) else panic("that's a date")).map(date => "{date}")
+  for cohort in 0..100_000 {
+    day = cohort / 1000
+    source = "c{(cohort % 50).zero_pad(2)},k{(cohort / 50 % 20).zero_pad(2)}"
+    costs.add("{source},{dates[day]},10.00\n")
+    purchases.add("p{cohort}0,{dates[day + 3]},5.00\np{cohort}0,{dates[day + 8]},6.00\n")
+    for n in 0..10 {
+      id = "p{cohort}{n}"
+      installs.add("{id},{dates[day]},{source}\n")
+      plays.add("{id},{dates[day]}\n{id},{dates[day + 1]}\n")
+      if n % 2 == 0 {
+        plays.add("{id},{dates[day + 7]}T08:00:00Z\n{id},{dates[day + 7]} 20:00:00\n")
+      }
+    }
+  }
+
+  io.make_folders("game")
+  io.save("game/installs.csv", installs, durable: false)
+  io.save("game/plays.csv", plays, durable: false)
+  io.save("game/purchases.csv", purchases, durable: false)
+  io.save("game/costs.csv", costs, durable: false)
+}
+
+// Plays the program's output on `screen`, which is a terminal emulator, until that shows `text`,
+// however its words are spaced.
+fn wait_for(terminal: net.Conn, edit screen: tui.Pane, text: Str) {
+  while not screen.frame(0).text().words().list().join(" ").contains(text) {
+    output = tasks.limit_waits(120s, () => terminal.next()) catch _ { none }
+    _ = screen.push(output else panic("it didn't show {text}, but {screen.frame(0).text()}"))
+  }
+}
+
+fn main() {
+  write_export()
+  program = settings.program("PROGRAM") else panic("PROGRAM isn't set")
+  options = exec.Start {
+    input: :terminal,
+    output: :terminal,
+    rows: 24,
+    columns: 100,
+    input_permit: exec.any_input(),
+  }
+
+  :started(child) = exec.start("{program} game", options) else panic("it didn't start")
+  terminal = Exec.stream(child, :input) else panic("it has no terminal")
+  var screen = tui.Pane.new(100, 24, 0)
+  for (keys, text) in [
+    ("", "Total 1,000,000 500,000 50.0% 1,000,000.00 500,000.00 50.0% 0"),
+    ("]", "Total 930,000 0 0.0% 930,000.00 1,023,000.00 110.0% 70,000"),
+    ("\r", "Payback: on day 8"),
+    ("", "Too new to count: 70,000 players, and 70,000.00 of cost"),
+    ("\r\x1b[B\x1b[C", "k00 930 0 0.0% 930.00 1,023.00 110.0% 70"),
+  ] {
+    terminal.add(keys.bytes)
+    wait_for(terminal, edit screen, text)
+  }
+
+  terminal.add("q".bytes)
+
+  // Read to the end, since it can't end while the terminal's buffer is full.
+  while tasks.limit_waits(30s, () => terminal.next()) is not none {}
+  if not exec.wait_for_end(child) is :exited(0) { panic("it didn't end cleanly") }
+}
