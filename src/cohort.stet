@@ -3,7 +3,7 @@
 import ./days { Cutoff, Day }
 import ./history { Origin, Purchase }
 import ./money { Money }
-import ./tally { Tally }
+import ./tally { Measure, Tally }
 
 pub table Dimension | title: Str | plural: Str {
   campaign          | "Campaign" | "campaigns"
@@ -18,6 +18,29 @@ pub type Cohort {
   pub readonly purchases: List<Purchase> = [],
   pub readonly cost: Money = 0,
   played: Map<Day, Size> = Map(),  // how many of them played on each day
+}
+  claim every _, count in @played { count <= @players.size }
+
+pub spec fn Cohort.players_on(self, day: Int) -> Int {
+  if Day.of(day) is some(known) { @played.get(known) else 0 } else { 0 }
+}
+
+// What the cohort adds to a row, in the words of the spec.
+pub spec fn Cohort.contribution(self, cutoff: Cutoff, measure: Measure) -> Int {
+  is_too_new = cutoff.last_day - @origin.day < cutoff.age
+  match measure {
+    :new_players => if is_too_new { @players.size } else { 0 }
+    :new_cost => if is_too_new { @cost.units } else { 0 }
+    _ if is_too_new => 0
+    :players => @players.size
+    :returned => @players_on(@origin.day + cutoff.age)
+    :cost => @cost.units
+    :revenue => @purchases.sum(purchase => if purchase.day - @origin.day <= cutoff.age {
+      purchase.amount.units
+    } else {
+      0
+    })
+  }
 }
 
 pub fn Cohort.new(take origin: Origin) -> Cohort {
@@ -34,6 +57,13 @@ pub fn Cohort.label(self, dimension: Dimension) -> Str {
 
 // `play_days` may be in any order, and may name a day many times.
 pub fn Cohort.add_player(edit self, id: Str, play_days: [Day], purchases: [Purchase]) {
+  claim @players.size == old @players.size + 1
+
+  // A player counts once per day, however often they play.
+  claim every day: Day {
+    @players_on(day) == (old self).players_on(day) + if play_days.has(day) { 1 } else { 0 }
+  }
+
   @players.push(id)
   @purchases.extend(purchases)
   for day in Set.of(play_days) { @played.get_or_insert(day, 0) += 1 }
@@ -42,6 +72,13 @@ pub fn Cohort.add_player(edit self, id: Str, play_days: [Day], purchases: [Purch
 pub fn Cohort.add_cost(edit self, share: Money) { @cost += share }
 
 pub fn Cohort.tally(self, cutoff: Cutoff) -> Tally {
+  claim every measure: Measure { result.amount(measure) == @contribution(cutoff, measure) }
+
+  // Nobody is lost, and a return rate is never above 100%.
+  claim result.players + result.new_players == @players.size
+  claim result.cost + result.new_cost == @cost
+  claim 0 <= result.returned <= result.players
+
   if not cutoff.is_reached(@origin.day) {
     return Tally { new_players: @players.size, new_cost: @cost }
   }

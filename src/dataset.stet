@@ -7,10 +7,15 @@ import ./history { Cost, History, Origin, no_country }
 pub data Dataset { cohorts: List<Cohort>, last_day: Day, caveats: List<Text> }
 
 pub fn Dataset.new(history: History, last_day: Day) -> Dataset {
+  // No cent of cost is lost or counted twice.
+  claim total_cost(result.cohorts) == history.costs.sum(cost => cost.amount.units)
+
   var cohorts = gather_players(history)
   share_costs(edit cohorts, history.costs)
   Dataset { caveats: caveats.caveats(history, cohorts, last_day), cohorts, last_day }
 }
+
+spec fn total_cost(cohorts: [Cohort]) -> Int { cohorts.sum(cohort => cohort.cost.units) }
 
 pub fn Dataset.labels(self, dimension: Dimension) -> List<Text> {
   var labels = Set<Text>()
@@ -21,6 +26,9 @@ pub fn Dataset.labels(self, dimension: Dimension) -> List<Text> {
 // The cohorts are sorted, so that a cost's can be found quickly, and so that the order of the
 // installs doesn't decide who gets an odd cent.
 fn gather_players(history: History) -> List<Cohort> {
+  claim total_cost(result) == 0
+  claim result.sum(cohort => cohort.players.size) == history.players.size
+
   var cohorts = Map<Origin, Cohort>()
   for id, player in history.players {
     edit cohort = cohorts.get_or_insert_by(player.origin, () => Cohort.new(player.origin))
@@ -37,6 +45,8 @@ fn gather_players(history: History) -> List<Cohort> {
 // Each cost is shared equally among the players that it bought. One that bought nobody was still
 // spent, so it gets a cohort with no players, after the sorted ones.
 fn share_costs(edit cohorts: List<Cohort>, costs: [Cost]) {
+  claim total_cost(cohorts) == total_cost(old cohorts) + costs.sum(cost => cost.amount.units)
+
   sorted_count = cohorts.size
   for cost in costs {
     bought = bought_by(cost, cohorts[..sorted_count])
@@ -64,6 +74,8 @@ fn bought_by(cost: Cost, sorted: [Cohort]) -> List<Size> {
 }
 
 fn share(edit cohorts: [Cohort], bought: [Size], cost: Cost) {
+  claim total_cost(cohorts) == total_cost(old cohorts) + cost.amount.units
+
   weights: List<Int> = bought.map(at => cohorts[at].players.size)
   shares = cost.amount.split_by_weights(weights) else panic("a sorted cohort has players")
   for index, at in bought { cohorts[at].add_cost(shares[index]) }

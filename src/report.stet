@@ -2,21 +2,99 @@
 import ./cohort { Cohort, Dimension }
 import ./days { Cutoff }
 import ./scope { Scope }
-import ./tally { Tally }
+import ./tally { Measure, Tally }
 
 pub data Row { label: Text, tally: Tally }
 pub data Report { total: Tally, rows: List<Row> }
 
 pub fn Report.new(cohorts: [Cohort], scope: Scope, dimension: Dimension, cutoff: Cutoff) -> Report {
+  // The parent is the sum of its children.
+  claim every measure: Measure {
+    result.total.amount(measure) == result.rows.sum(row => row.tally.amount(measure))
+  }
+
+  // It has each cohort in the scope once, however they're divided.
+  claim every measure: Measure {
+    result.total.amount(measure) == sum_in_scope(cohorts, scope, cutoff, measure)
+  }
+
+  tallies = tally_by_label(cohorts, scope, dimension, cutoff)
+  rows = tallies.map((label, tally) => Row { label, tally }).sorted_by(row => row.label)
+  Report { total: add_up(rows), rows }
+}
+
+spec fn sum_in_scope(cohorts: [Cohort], scope: Scope, cutoff: Cutoff, measure: Measure) -> Int {
+  cohorts.sum(cohort => if scope.includes(cohort) {
+    cohort.contribution(cutoff, measure)
+  } else {
+    0
+  })
+}
+
+spec fn sum_with_label(
+  cohorts: [Cohort],
+  scope: Scope,
+  dimension: Dimension,
+  label: Str,
+  cutoff: Cutoff,
+  measure: Measure,
+) -> Int {
+  cohorts.sum(cohort => if scope.includes(cohort) and cohort.label(dimension) == label {
+    cohort.contribution(cutoff, measure)
+  } else {
+    0
+  })
+}
+
+fn tally_by_label(
+  cohorts: [Cohort],
+  scope: Scope,
+  dimension: Dimension,
+  cutoff: Cutoff,
+) -> Map<Text, Tally> {
+  claim every measure: Measure {
+    result.values().sum(tally => tally.amount(measure))
+      == sum_in_scope(cohorts, scope, cutoff, measure)
+  }
+
+  claim every label: Text, measure: Measure {
+    (result.get(label) else Tally {}).amount(measure)
+      == sum_with_label(cohorts, scope, dimension, label, cutoff, measure)
+  }
+
   var tallies = Map<Text, Tally>()
-  for cohort in cohorts {
+  for at, cohort in cohorts {
+    invariant every measure: Measure {
+      tallies.values().sum(tally => tally.amount(measure))
+        == sum_in_scope(cohorts[..at], scope, cutoff, measure)
+    }
+
+    invariant every label: Text, measure: Measure {
+      (tallies.get(label) else Tally {}).amount(measure)
+        == sum_with_label(cohorts[..at], scope, dimension, label, cutoff, measure)
+    }
+
     if not scope.includes(cohort) { continue }
     edit tally = tallies.get_or_insert(cohort.label(dimension), Tally {})
     tally = tally.plus(cohort.tally(cutoff))
   }
 
-  rows = tallies.map((label, tally) => Row { label, tally }).sorted_by(row => row.label)
+  tallies
+}
+
+fn add_up(rows: [Row]) -> Tally {
+  claim every measure: Measure {
+    result.amount(measure) == rows.sum(row => row.tally.amount(measure))
+  }
+
   var total = Tally {}
-  for row in rows { total = total.plus(row.tally) }
-  Report { total, rows }
+  for at, row in rows {
+    invariant every measure: Measure {
+      total.amount(measure) == rows[..at].sum(each => each.tally.amount(measure))
+    }
+
+    total = total.plus(row.tally)
+  }
+
+  total
 }

@@ -10,7 +10,25 @@ pub data Tally {
   new_cost: Money = 0,
 }
 
+// These let one claim speak of all of a tally's fields. Money is counted in cents.
+pub type Measure = players | returned | cost | revenue | new_players | new_cost
+
+pub spec fn Tally.amount(self, measure: Measure) -> Int {
+  match measure {
+    :players => @players
+    :returned => @returned
+    :cost => @cost.units
+    :revenue => @revenue.units
+    :new_players => @new_players
+    :new_cost => @new_cost.units
+  }
+}
+
 pub fn Tally.plus(self, other: Tally) -> Tally {
+  claim every measure: Measure {
+    result.amount(measure) == @amount(measure) + other.amount(measure)
+  }
+
   Tally {
     players: @players + other.players,
     returned: @returned + other.returned,
