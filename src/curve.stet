@@ -10,6 +10,15 @@ pub data Curve { cost: Money, revenue: List<Money> } where revenue.size > 0
 
 // Returns none if nothing in the scope has reached the chosen age.
 pub fn Curve.new(cohorts: [Cohort], scope: Scope, cutoff: Cutoff) -> Curve? {
+  // No player is shown at an age that they haven't had time to reach.
+  claim if result is some(curve) {
+    curve.last_age() >= cutoff.age and every cohort in cohorts {
+      if scope.includes(cohort) and cutoff.last_day - cohort.origin.day >= cutoff.age {
+        cutoff.last_day - cohort.origin.day >= curve.last_age()
+      }
+    }
+  }
+
   counted =
     cohorts.filter(cohort => scope.includes(cohort) and cutoff.is_reached(cohort.origin.day))
   youngest = try counted.map(cohort => cohort.origin.day).max()

@@ -7,7 +7,8 @@ import ./history { Cost, History, Origin, no_country }
 pub data Dataset { cohorts: List<Cohort>, last_day: Day, caveats: List<Text> }
 
 pub fn Dataset.new(history: History, last_day: Day) -> Dataset {
-  // No cent of cost is lost or counted twice.
+  // No player and no cent of cost is lost or counted twice.
+  claim total_players(result.cohorts) == history.players.size
   claim total_cost(result.cohorts) == history.costs.sum(cost => cost.amount.units)
 
   var cohorts = gather_players(history)
@@ -16,6 +17,8 @@ pub fn Dataset.new(history: History, last_day: Day) -> Dataset {
 }
 
 spec fn total_cost(cohorts: [Cohort]) -> Int { cohorts.sum(cohort => cohort.cost.units) }
+
+spec fn total_players(cohorts: [Cohort]) -> Int { cohorts.sum(cohort => cohort.players.size) }
 
 pub fn Dataset.labels(self, dimension: Dimension) -> List<Text> {
   var labels = Set<Text>()
@@ -27,7 +30,7 @@ pub fn Dataset.labels(self, dimension: Dimension) -> List<Text> {
 // installs doesn't decide who gets an odd cent.
 fn gather_players(history: History) -> List<Cohort> {
   claim total_cost(result) == 0
-  claim result.sum(cohort => cohort.players.size) == history.players.size
+  claim total_players(result) == history.players.size
 
   var cohorts = Map<Origin, Cohort>()
   for id, player in history.players {
@@ -45,6 +48,7 @@ fn gather_players(history: History) -> List<Cohort> {
 // Each cost is shared equally among the players that it bought. One that bought nobody was still
 // spent, so it gets a cohort with no players, after the sorted ones.
 fn share_costs(edit cohorts: List<Cohort>, costs: [Cost]) {
+  claim total_players(cohorts) == total_players(old cohorts)
   claim total_cost(cohorts) == total_cost(old cohorts) + costs.sum(cost => cost.amount.units)
 
   sorted_count = cohorts.size
@@ -74,6 +78,7 @@ fn bought_by(cost: Cost, sorted: [Cohort]) -> List<Size> {
 }
 
 fn share(edit cohorts: [Cohort], bought: [Size], cost: Cost) {
+  claim total_players(cohorts) == total_players(old cohorts)
   claim total_cost(cohorts) == total_cost(old cohorts) + cost.amount.units
 
   weights: List<Int> = bought.map(at => cohorts[at].players.size)

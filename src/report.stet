@@ -18,6 +18,14 @@ pub fn Report.new(cohorts: [Cohort], scope: Scope, dimension: Dimension, cutoff:
     result.total.amount(measure) == sum_in_scope(cohorts, scope, cutoff, measure)
   }
 
+  // Each row has just the cohorts with its label.
+  claim every row in result.rows {
+    every measure: Measure {
+      row.tally.amount(measure)
+        == sum_with_label(cohorts, scope, dimension, row.label, cutoff, measure)
+    }
+  }
+
   tallies = tally_by_label(cohorts, scope, dimension, cutoff)
   rows = tallies.map((label, tally) => Row { label, tally }).sorted_by(row => row.label)
   Report { total: add_up(rows), rows }
