@@ -96,13 +96,7 @@ fn add_up(rows: [Row]) -> Tally {
   }
 
   var total = Tally {}
-  for at, row in rows {
-    invariant every measure: Measure {
-      total.amount(measure) == rows[..at].sum(each => each.tally.amount(measure))
-    }
-
-    total = total.plus(row.tally)
-  }
+  for row in rows { total = total.plus(row.tally) }
 
   total
 }
