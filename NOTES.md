@@ -32,5 +32,6 @@
 - When a cost doesn't divide evenly, each day and country gets its share to within a cent, and the
   shares add up exactly.
 - A cost that bought nobody belongs to its last day, and to the country "(unknown)" if it names none.
+  If it's 0.00, it's ignored.
 - Rates are rounded to the nearest tenth of a percent, but never up to 100.0%.
 - Names are compared exactly, apart from spaces around them, so `us` and `US` are two countries.

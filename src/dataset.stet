@@ -53,6 +53,9 @@ fn share_costs(edit cohorts: List<Cohort>, costs: [Cost]) {
 
   sorted_count = cohorts.size
   for cost in costs {
+    // Ad networks export many of these for idle campaigns, which shouldn't each get an empty row.
+    if cost.amount == 0 { continue }
+
     bought = bought_by(cost, cohorts[..sorted_count])
     if bought.is_empty() {
       cohorts.push(empty_cohort(cost))

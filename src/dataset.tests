@@ -37,3 +37,9 @@ test "a cost that bought nobody is kept, on its last day" {
   expect shares_of(cost_of_a("BR", 2, 2, 5)) == ["A BR 2: 5.00"]
   expect shares_of(cost_of_a(none, 4, 6, 5)) == ["A (unknown) 6: 5.00"]
 }
+
+test "a cost of nothing that bought nobody makes no row" {
+  var history = History.new()
+  history.add_cost(cost_of_a("US", 2, 2, 0))
+  expect Dataset.new(history, 9).cohorts.is_empty()
+}

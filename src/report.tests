@@ -81,7 +81,9 @@ fn World.entries(self) -> List<Entry> {
     })
   }
 
-  for bill in @bills.filter(bill => not players.any(player => bill.bought(player))) {
+  for bill in @bills.filter(
+    bill => bill.size > 0 and not players.any(player => bill.bought(player))
+  ) {
     country = bill.country?.name else "(unknown)"
     entries.push(Entry {
       id: none,
