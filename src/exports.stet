@@ -104,7 +104,7 @@ fn money_cell(row: csv.Reader, column: Str) -> Money {
 // A timestamp's day is its day in UTC. One that has no offset is taken to be in UTC already.
 fn parse_day(text: Str) -> Day? {
   if time.Date.parse(text) is some(date) { return date.day_number() }
-  timestamp = text.replace(" ", "T")
+  timestamp = text.trim_suffix(" UTC").replace(" ", "T")
   moment = try (time.parse(timestamp) else time.parse("{timestamp}Z"))
   time.date(moment).day_number()
 }

@@ -28,6 +28,7 @@ test "a player who installs again belongs to the earliest install, or the first 
 test "a timestamp falls on its day in UTC" {
   expect parse_day("1970-01-02T23:59:59Z") == 1
   expect parse_day("1970-01-02 23:59:59.5") == 1
+  expect parse_day("1970-01-02 23:59:59 UTC") == 1
   expect parse_day("1970-01-02T23:30:00-01:00") == 2
   expect parse_day(each("02/01/1970", "1970-02-30", "1970-01-02 late")) is none
 }
