@@ -35,3 +35,9 @@
   If it's 0.00, it's ignored.
 - Rates are rounded to the nearest tenth of a percent, but never up to 100.0%.
 - Names are compared exactly, apart from spaces around them, so `us` and `US` are two countries.
+- A play or a purchase with no install on or before its day is left out, with a warning.
+- A player who installed after the data's last day is too new at every age.
+- A row in which nobody is old enough has no rates, and one that cost nothing has no payback rate.
+- A curve has paid back on the first day from which it stays at or above its cost.
+- A filter holds at every level, and applies to the total and to an opened row.
+- On a narrow screen, Returned, Revenue and then Cost make way for the names.
