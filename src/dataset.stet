@@ -7,6 +7,8 @@ import ./history { Cost, History, Origin, no_country }
 pub data Dataset { cohorts: List<Cohort>, last_day: Day, caveats: List<Text> }
 
 pub fn Dataset.new(history: History, last_day: Day) -> Dataset {
+  claim result.last_day == last_day
+
   // No player and no cent of cost is lost or counted twice.
   claim total_players(result.cohorts) == history.players.size
   claim total_cost(result.cohorts) == history.costs.sum(cost => cost.amount.units)

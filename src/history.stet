@@ -48,6 +48,10 @@ pub fn History.add_install(edit self, id: Str, take origin: Origin) {
 }
 
 pub fn History.add_play(edit self, id: Str, day: Day) {
+  claim every other: Day {
+    @days_with_play.has(other) == (other == day or (old @days_with_play).has(other))
+  }
+
   @days_with_play.add(day)
   if edit @players.get(id) is some(player) and day >= player.origin.day {
     player.play_days.push(day)
@@ -79,5 +83,10 @@ fn History.add_turnover(edit self, amount: Money) {
 // The last day that the exports seem to cover in full. Today isn't over, and a later date is a
 // mistake, such as a phone's wrong clock, that would make every player look old enough.
 pub fn History.last_full_day(self, today: Day) -> Day? {
+  claim if result is some(last) { last < today and @days_with_play.has(last) }
+  claim every day in @days_with_play {
+    if day < today { result is some(last) and day <= last }
+  }
+
   @days_with_play.keys().filter(day => day < today).max()
 }

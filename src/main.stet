@@ -47,6 +47,13 @@ fn read_folder(folder: Path) -> History {
 }
 
 fn load(options: Options) -> Dataset {
+  claim if succeeds and options.through is some(date) { result.last_day == date.day_number() }
+
+  // Unless she says so, a day that isn't over is never taken as a full one.
+  claim if succeeds and options.through is none and not options.demo {
+    last Clock.now() returned now and result.last_day < time.date(now).day_number()
+  }
+
   through = options.through?.day_number()
   folder = options.folder else return Dataset.new(demo.history(), through else demo.last_day)
 

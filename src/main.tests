@@ -1,4 +1,5 @@
 // These tests run the real main on a fake terminal. Time is simulated, so waiting takes no time.
+import clock { FakeClock }
 import sockets { FakeSignals }
 import system { FakeDisk, FakeEnv, FakeLog, FakeStdin, FakeStdout }
 import unix { FakeTerminal }
@@ -72,6 +73,49 @@ test "the options choose the age and the last day" {
   Env.arguments = ["game", "--age", "3", "--through", "2026-12-09"]
   Stdin.after(1s, "q")
   expect main() == 0 and last_screen().contains("Day 3 ") and last_screen().contains("2026-12-09")
+}
+
+// Runs the program at this time, and returns its first screen with single spaces between words.
+fn screen_at(now: Str) -> Text {
+  run_as_written()
+  Stdin.after(1s, "q")
+  with Clock = FakeClock { ms: (time.parse(now) else panic("that's a time")).ms() } {
+    expect main() == 0
+  }
+
+  last_screen().words().list().join(" ")
+}
+
+// The example's last plays are on the 11th and the 15th, which is di's day 7.
+test "today isn't a full day, so a player who reaches the age today is too new" {
+  Env.arguments = ["game"]
+  screen = screen_at(each("2026-12-15T00:00:00Z", "2026-12-15T23:59:58Z"))
+  expect screen.contains("Data through 2026-12-11")
+  expect screen.contains("Total 5 3 60.0% 10.50 13.95 132.9% 3")
+}
+
+test "the last day with a play counts from midnight in UTC, and players get no older after it" {
+  Env.arguments = ["game"]
+  screen = screen_at(each("2026-12-16T00:00:00Z", "2030-01-01T12:00:00Z"))
+  expect screen.contains("Data through 2026-12-15")
+  expect screen.contains("Total 6 4 66.7% 14.50 13.95 96.2% 2")
+}
+
+test "the last day isn't moved by a play in the future, or by a later row of another file" {
+  Env.arguments = ["game"]
+  Fs.files["game/plays.csv"].extend("ann,2099-01-01\n")
+  Fs.files["game/installs.csv"].extend("ivy,2026-12-20,Video,US\n")
+  Fs.files["game/purchases.csv"].extend("ann,2026-12-21,1.00\n")
+  Fs.files["game/costs.csv"].extend("Video,US,2026-12-20,2026-12-22,1.00\n")
+  screen = screen_at("2027-01-01T12:00:00Z")
+  expect screen.contains("Data through 2026-12-15")
+  expect screen.contains("Total 6 4 66.7% 14.50 13.95 96.2% 3")
+}
+
+test "--through is believed, even if it's today or after the last play" {
+  through = each("2026-12-15", "2026-12-20")
+  Env.arguments = ["game", "--through", through]
+  expect screen_at("2026-12-15T12:00:00Z").contains("Data through {through}")
 }
 
 test "a negative age is refused" {

@@ -27,7 +27,9 @@ fn Bill.cents(self) -> Int { Int(@size) * 60 }
 
 fn date(day: Int) -> Text { "2027-02-{day.zero_pad(2)}" }
 
-fn World.load(self, last_day: DayOfMonth) -> Dataset {
+fn day_number(day: DayOfMonth) -> days.Day { 20_849 + day }
+
+fn World.history(self) -> History {
   var installs = "player,date,campaign,country\n", plays = "player,date\n"
   var purchases = "player,date,amount\n", costs = "campaign,country,date,end_date,cost\n"
   for row in @installs {
@@ -51,7 +53,7 @@ fn World.load(self, last_day: DayOfMonth) -> Dataset {
   exports.read(edit history, :plays, plays)
   exports.read(edit history, :purchases, purchases)
   exports.read(edit history, :costs, costs)
-  Dataset.new(history, 20_849 + last_day)
+  history
 }
 
 // A player, or with no id, a cost that bought nobody.
@@ -138,7 +140,7 @@ test "every row, total, curve and list of new players agrees with the model" (
   age: FewDays,
   last_day: DayOfMonth,
 ) {
-  dataset = world.load(last_day)
+  dataset = Dataset.new(world.history(), day_number(last_day))
   cutoff = Cutoff { age, last_day: dataset.last_day }
   var scope = Scope {}, entries = world.entries()
   for group in some_groups {
@@ -175,4 +177,24 @@ test "every row, total, curve and list of new players agrees with the model" (
     cost: total.cost,
     revenue: List.filled_by(last_age + 1, at => world.spent(counted, at)),
   })
+}
+
+test "the model finds the same last day, and so the same players are too new" (
+  world: World,
+  age: FewDays,
+  today: DayOfMonth,
+) {
+  var last_day: DayOfMonth? = none
+  for day in 1..today {
+    if world.plays.any(play => play.day == day) { last_day = day }
+  }
+
+  history = world.history()
+  found = history.last_full_day(day_number(today))
+  expect found == last_day.map(day => day_number(day))
+
+  dataset = Dataset.new(history, found else return)
+  cutoff = Cutoff { age, last_day: dataset.last_day }
+  expect Report.new(dataset.cohorts, Scope {}, :campaign, cutoff).total
+    == last_day.map(day => world.tally(world.entries(), age, day))
 }
