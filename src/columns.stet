@@ -15,6 +15,10 @@ pub table Column | title: Str {
 }
 
 pub fn Column.cell(self, row: Row) -> Text {
+  // A rate comes from the counts in its own row.
+  claim if self is :return_rate { result == rate_text(row.tally.return_rate()) }
+  claim if self is :recovery_rate { result == rate_text(row.tally.recovery_rate()) }
+
   tally = row.tally
   match self {
     :label => row.label

@@ -39,15 +39,45 @@ pub fn Tally.plus(self, other: Tally) -> Tally {
   }
 }
 
-pub fn Tally.return_rate(self) -> Rate? { rate(@returned, @players) }
+pub fn Tally.return_rate(self) -> Rate? {
+  claim is_rate_of(result, @returned, @players)
 
-pub fn Tally.recovery_rate(self) -> Rate? { rate(@revenue.units, @cost.units) }
+  // It reads 100.0% only if everybody came back, and is never more.
+  claim if result is some(share) and 0 <= @returned <= @players {
+    0 <= share.tenths <= 1000 and (share.tenths == 1000) == (@returned == @players)
+  }
+
+  rate(@returned, @players)
+}
+
+pub fn Tally.recovery_rate(self) -> Rate? {
+  claim is_rate_of(result, @revenue.units, @cost.units)
+
+  // A row that's a cent short never reads as paid back, and one that has paid back always does.
+  claim if result is some(share) { (share.tenths >= 1000) == (@revenue >= @cost) }
+
+  rate(@revenue.units, @cost.units)
+}
 
 // A share of a whole, in tenths of a percent.
 pub data Rate { tenths: i128 }
 
-// Rounds to the nearest, except that only a true 100% shows as that. Nothing is a share of nothing.
+// A rate is within half a tenth of the true share, except that it stops at 99.9% until the part is
+// as large as the whole. Nothing is a share of nothing.
+pub spec fn is_rate_of(found: Rate?, part: Int, whole: Int) -> Bool {
+  share = found else return whole <= 0
+  whole > 0
+    and if part < whole and part * 1000 > whole * 999 {
+      share.tenths == 999
+    } else {
+      -whole <= 2 * (share.tenths * whole - part * 1000) <= whole
+    }
+}
+
 pub fn rate(part: Int, whole: Int) -> Rate? {
+  claim is_rate_of(result, part, whole)
+  claim never panics
+
   if whole <= 0 { return none }
   size = (i128(part).abs() * 2000 + whole) / (i128(whole) * 2)
   if part < 0 { return Rate { tenths: -size } }

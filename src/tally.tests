@@ -1,3 +1,5 @@
+type Percent = Decimal(1)
+
 fn shown(part: Int, whole: Int) -> Text {
   if rate(part, whole) is some(r) { "{r}" } else { "none" }
 }
@@ -14,4 +16,14 @@ expect shown(Int.max_value(), 1) == "922337203685477580700.0%"
 test "a sum's rate comes from its counts" {
   sum = Tally { players: 1, returned: 1 }.plus(Tally { players: 9, returned: 0 })
   expect sum.return_rate() == Rate { tenths: 100 }
+}
+
+test "half a tenth is rounded away from zero, but not to 100.0%" {
+  expect [shown(1, 2000), shown(1, 2001)] == ["0.1%", "0.0%"]
+  expect [shown(-1, 2000), shown(-1, 2001)] == ["-0.1%", "0.0%"]
+  expect [shown(1999, 2000), shown(2001, 2000)] == ["99.9%", "100.1%"]
+}
+
+test "a rate is written with its sign and one decimal place" (tenths: Int) {
+  expect "{Rate { tenths }}" == "{Percent.units(tenths)}%"
 }
