@@ -1,7 +1,7 @@
 // The players who installed on one day, from one campaign and in one country. They are all the same
 // age, so a cohort is either counted whole or too new.
 import ./days { Cutoff, Day }
-import ./history { Origin, Purchase }
+import ./history { Origin, Purchase, spent_through }
 import ./money { Money }
 import ./tally { Measure, Tally }
 
@@ -25,6 +25,8 @@ pub spec fn Cohort.players_on(self, day: Int) -> Int {
   if Day.of(day) is some(known) { @played.get(known) else 0 } else { 0 }
 }
 
+pub spec fn Cohort.spent_by(self, age: Int) -> Int { spent_through(@purchases, @origin.day + age) }
+
 // What the cohort adds to a row, in the words of the spec.
 pub spec fn Cohort.contribution(self, cutoff: Cutoff, measure: Measure) -> Int {
   is_too_new = cutoff.last_day - @origin.day < cutoff.age
@@ -35,11 +37,7 @@ pub spec fn Cohort.contribution(self, cutoff: Cutoff, measure: Measure) -> Int {
     :players => @players.size
     :returned => @players_on(@origin.day + cutoff.age)
     :cost => @cost.units
-    :revenue => @purchases.sum(purchase => if purchase.day - @origin.day <= cutoff.age {
-      purchase.amount.units
-    } else {
-      0
-    })
+    :revenue => @spent_by(cutoff.age)
   }
 }
 

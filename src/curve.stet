@@ -1,7 +1,9 @@
 // A payback curve: what one fixed set of players had spent by each age.
 import ./cohort { Cohort }
 import ./days { Cutoff }
+import ./history { spent_through }
 import ./money { Money }
+import ./report { sum_in_scope }
 import ./scope { Scope }
 
 // `revenue` has an item for each age from 0. It runs to the chosen age, and then on for as long as
@@ -10,6 +12,8 @@ pub data Curve { cost: Money, revenue: List<Money> } where revenue.size > 0
 
 // Returns none if nothing in the scope has reached the chosen age.
 pub fn Curve.new(cohorts: [Cohort], scope: Scope, cutoff: Cutoff) -> Curve? {
+  claim (result is not none) == cohorts.any(cohort => is_counted(cohort, scope, cutoff))
+
   // No player is shown at an age that they haven't had time to reach.
   claim if result is some(curve) {
     curve.last_age() >= cutoff.age and every cohort in cohorts {
@@ -19,26 +23,106 @@ pub fn Curve.new(cohorts: [Cohort], scope: Scope, cutoff: Cutoff) -> Curve? {
     }
   }
 
-  counted =
-    cohorts.filter(cohort => scope.includes(cohort) and cutoff.is_reached(cohort.origin.day))
-  youngest = try counted.map(cohort => cohort.origin.day).max()
-
-  var revenue = List.filled(cutoff.last_day - youngest + 1, Money(0))
-  for cohort in counted {
-    for purchase in cohort.purchases {
-      age = purchase.day - cohort.origin.day
-      if age < revenue.size { revenue[age] += purchase.amount }
+  // It goes on as far as the youngest of them has got.
+  claim if result is some(curve) {
+    any cohort in cohorts {
+      is_counted(cohort, scope, cutoff) and cutoff.last_day - cohort.origin.day == curve.last_age()
     }
   }
 
-  for age in 1..revenue.size { revenue[age] += revenue[age - 1] }
-  Curve { cost: counted.sum(cohort => cohort.cost), revenue }
+  // It follows the same players from end to end.
+  claim if result is some(curve) {
+    every age, spent in curve.revenue {
+      spent.units == cohorts.sum(cohort => if is_counted(cohort, scope, cutoff) {
+        cohort.spent_by(age)
+      } else {
+        0
+      })
+    }
+  }
+
+  // It agrees with its row.
+  claim if result is some(curve) {
+    curve.cost.units == sum_in_scope(cohorts, scope, cutoff, :cost)
+      and curve.revenue[cutoff.age].units == sum_in_scope(cohorts, scope, cutoff, :revenue)
+  }
+
+  counted =
+    cohorts.filter(cohort => scope.includes(cohort) and cutoff.is_reached(cohort.origin.day))
+  youngest = try counted.map(cohort => cohort.origin.day).max()
+  Curve {
+    cost: counted.sum(cohort => cohort.cost),
+    revenue: revenue_by_age(counted, cutoff.last_day - youngest),
+  }
+}
+
+spec fn is_counted(cohort: Cohort, scope: Scope, cutoff: Cutoff) -> Bool {
+  scope.includes(cohort) and cutoff.last_day - cohort.origin.day >= cutoff.age
+}
+
+fn revenue_by_age(cohorts: [Cohort], last_age: Size) -> List<Money> {
+  claim result.size == last_age + 1
+  claim every age, spent in result { spent.units == cohorts.sum(cohort => cohort.spent_by(age)) }
+
+  var daily = List.filled(last_age + 1, Money(0))
+  for at, cohort in cohorts {
+    invariant daily.size == last_age + 1
+    invariant every age in 0..daily.size {
+      total_through(daily, age) == cohorts[..at].sum(done => done.spent_by(age))
+    }
+
+    add_purchases(edit daily, cohort)
+  }
+
+  running_totals(daily)
+}
+
+spec fn total_through(daily: [Money], age: Int) -> Int {
+  daily[..age + 1].sum(amount => amount.units)
+}
+
+// Adds each purchase to the amount for its age, if there is one.
+fn add_purchases(edit daily: [Money], cohort: Cohort) {
+  claim every age in 0..daily.size {
+    total_through(daily, age) == total_through(old daily, age) + cohort.spent_by(age)
+  }
+
+  for at, purchase in cohort.purchases {
+    invariant every through in 0..daily.size {
+      total_through(daily, through)
+        == total_through(old daily, through)
+          + spent_through(cohort.purchases[..at], cohort.origin.day + through)
+    }
+
+    age = purchase.day - cohort.origin.day
+    if age < daily.size { daily[age] += purchase.amount }
+  }
+}
+
+fn running_totals(daily: [Money]) -> List<Money> {
+  claim result.size == daily.size
+  claim every age, total in result { total.units == total_through(daily, age) }
+
+  var totals = List<Money>(), total = Money(0)
+  for amount in daily {
+    total += amount
+    totals.push(total)
+  }
+
+  totals
 }
 
 pub fn Curve.last_age(self) -> Size { @revenue.size - 1 }
 
 // The age from which the cost stays covered. Refunds can undo an earlier one.
 pub fn Curve.payback_age(self) -> Size? {
+  claim (result is none) == (@revenue[@revenue.size - 1] < @cost)
+  claim if result is some(first) {
+    first < @revenue.size
+      and (first == 0 or @revenue[first - 1] < @cost)
+      and every age in first..@revenue.size { @revenue[age] >= @cost }
+  }
+
   last_short = @revenue.find_last_where(spent => spent < @cost) else return 0
   if last_short == @last_age() { none } else { last_short + 1 }
 }

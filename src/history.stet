@@ -11,6 +11,10 @@ pub data Origin { campaign: Text, country: Text, day: Day }
 // A refund is a purchase with a negative amount.
 pub data Purchase { day: Day, amount: Money }
 
+pub spec fn spent_through(purchases: [Purchase], day: Int) -> Int {
+  purchases.sum(purchase => if purchase.day <= day { purchase.amount.units } else { 0 })
+}
+
 pub data Player { origin: Origin, play_days: List<Day> = [], purchases: List<Purchase> = [] }
 
 // What a campaign spent over some days, in one country or, if there's none, in all of them.

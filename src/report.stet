@@ -31,7 +31,7 @@ pub fn Report.new(cohorts: [Cohort], scope: Scope, dimension: Dimension, cutoff:
   Report { total: add_up(rows), rows }
 }
 
-spec fn sum_in_scope(cohorts: [Cohort], scope: Scope, cutoff: Cutoff, measure: Measure) -> Int {
+pub spec fn sum_in_scope(cohorts: [Cohort], scope: Scope, cutoff: Cutoff, measure: Measure) -> Int {
   cohorts.sum(cohort => if scope.includes(cohort) {
     cohort.contribution(cutoff, measure)
   } else {
