@@ -55,7 +55,9 @@ pub fn Cohort.label(self, dimension: Dimension) -> Str {
 
 // `play_days` may be in any order, and may name a day many times.
 pub fn Cohort.add_player(edit self, id: Str, play_days: [Day], purchases: [Purchase]) {
-  claim @players.size == old @players.size + 1
+  claim @origin == old @origin and @cost == old @cost
+  claim @players == old @players + [id]
+  claim @purchases == old @purchases + purchases
 
   // A player counts once per day, however often they play.
   claim every day: Day {

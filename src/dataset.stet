@@ -2,7 +2,7 @@
 import ./caveats
 import ./cohort { Cohort, Dimension }
 import ./days { Day }
-import ./history { Cost, History, Origin, no_country }
+import ./history { Cost, History, Origin, Player, no_country, spent_through }
 
 pub data Dataset { cohorts: List<Cohort>, last_day: Day, caveats: List<Text> }
 
@@ -22,6 +22,16 @@ spec fn total_cost(cohorts: [Cohort]) -> Int { cohorts.sum(cohort => cohort.cost
 
 spec fn total_players(cohorts: [Cohort]) -> Int { cohorts.sum(cohort => cohort.players.size) }
 
+// The cohort counts every player who has its origin, with their plays and purchases, and no others.
+spec fn is_gathered_from(cohort: Cohort, players: [Player]) -> Bool {
+  members = players.filter(player => player.origin == cohort.origin)
+  cohort.players.size == members.size
+    and cohort.purchases == members.flat_map(player => player.purchases)
+    and every day: Day {
+      cohort.players_on(day) == members.count(player => player.play_days.has(day))
+    }
+}
+
 pub fn Dataset.labels(self, dimension: Dimension) -> List<Text> {
   var labels = Set<Text>()
   for cohort in @cohorts { labels.add(cohort.label(dimension)) }
@@ -33,18 +43,47 @@ pub fn Dataset.labels(self, dimension: Dimension) -> List<Text> {
 fn gather_players(history: History) -> List<Cohort> {
   claim total_cost(result) == 0
   claim total_players(result) == history.players.size
-
-  var cohorts = Map<Origin, Cohort>()
-  for id, player in history.players {
-    edit cohort = cohorts.get_or_insert_by(player.origin, () => Cohort.new(player.origin))
-    cohort.add_player(id, player.play_days, player.purchases)
+  claim result.all_distinct(cohort => cohort.origin)
+  claim every cohort in result {
+    cohort.players.size > 0 and is_gathered_from(cohort, history.players.values())
   }
 
-  var sorted = cohorts.values()
+  var sorted = cohorts_by_origin(history.players).values()
   sorted.sort_by(
     cohort => (cohort.origin.campaign[..], cohort.origin.day, cohort.origin.country[..])
   )
   sorted
+}
+
+fn cohorts_by_origin(players: Map<Text, Player>) -> Map<Origin, Cohort> {
+  claim total_players(result.values()) == players.size
+  claim every origin, cohort in result {
+    cohort.origin == origin
+      and cohort.cost == 0
+      and cohort.players.size > 0
+      and is_gathered_from(cohort, players.values())
+  }
+
+  var cohorts = Map<Origin, Cohort>()
+  for id, player in players {
+    spec done = players.values()[..players.size - _rest.size()]
+
+    invariant total_players(cohorts.values()) == done.size
+    invariant every earlier in done { cohorts.has(earlier.origin) }
+    invariant every origin, cohort in cohorts {
+      cohort.origin == origin and cohort.cost == 0 and cohort.players.size > 0
+    }
+
+    invariant every _, cohort in cohorts { is_gathered_from(cohort, done) }
+
+    edit cohort = cohorts.get_or_insert_by(player.origin, () => Cohort.new(player.origin))
+    prove is_gathered_from(cohort, done)
+    cohort.add_player(id, player.play_days, player.purchases)
+    prove is_gathered_from(cohort, done + [player])
+    prove identical(players.values()[..done.size + 1], done + [player])
+  }
+
+  cohorts
 }
 
 // Each cost is shared equally among the players that it bought. One that bought nobody was still
