@@ -1,3 +1,4 @@
+import ./history { Cost }
 import ./money { Money }
 
 // Returns the campaign, country, day and cost of each cohort.
