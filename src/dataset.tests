@@ -34,6 +34,11 @@ test "a wider cost is shared equally among its players, to the cent" {
   expect shares_of(cost_of_a(none, 2, 3, 0.02)) == ["A DE 2: 0.01", "A US 2: 0.01"]
 }
 
+test "an odd cent goes to whoever lost most by rounding down" {
+  expect shares_of(cost_of_a("US", 2, 3, 0.05)) == ["A US 2: 0.03", "A US 3: 0.02"]
+  expect shares_of(cost_of_a(none, 2, 3, 0.01)) == ["A US 2: 0.01"]
+}
+
 test "a cost that bought nobody is kept, on its last day" {
   expect shares_of(cost_of_a("BR", 2, 2, 5)) == ["A BR 2: 5.00"]
   expect shares_of(cost_of_a(none, 4, 6, 5)) == ["A (unknown) 6: 5.00"]

@@ -19,11 +19,8 @@ type Country = us | de
 data Install { id: Id, day: DayOfMonth, campaign: Campaign, country: Country }
 data Play { id: Id, day: DayOfMonth }
 data Sale { id: Id, day: DayOfMonth, cents: i16 }
-data Bill { campaign: Campaign, country: Country?, day: DayOfMonth, more_days: FewDays, size: u8 }
+data Bill { campaign: Campaign, country: Country?, day: DayOfMonth, more_days: FewDays, cents: u16 }
 data World { installs: List<Install>, plays: List<Play>, sales: List<Sale>, bills: List<Bill> }
-
-// Any number of the six players can share this evenly.
-fn Bill.cents(self) -> Int { Int(@size) * 60 }
 
 fn date(day: Int) -> Text { "2027-02-{day.zero_pad(2)}" }
 
@@ -43,9 +40,7 @@ fn World.history(self) -> History {
 
   for row in @bills {
     dates = "{date(row.day)},{date(row.day + row.more_days)}"
-    costs.add(
-      "{row.campaign.name},{row.country?.name else ""},{dates},{Money.units(row.cents())}\n"
-    )
+    costs.add("{row.campaign.name},{row.country?.name else ""},{dates},{Money.units(row.cents)}\n")
   }
 
   var history = History.new()
@@ -56,8 +51,12 @@ fn World.history(self) -> History {
   history
 }
 
-// A player, or with no id, a cost that bought nobody.
-data Entry { id: Id?, day: Int, campaign: Text, country: Text, cents: Int }
+// A player, or with no id, a share of a cost.
+data Entry { id: Id? = none, day: Int, campaign: Text, country: Text, cents: Int = 0 }
+
+fn Install.place(self) -> Entry {
+  Entry { day: @day, campaign: @campaign.name, country: @country.name }
+}
 
 fn Bill.bought(self, install: Install) -> Bool {
   install.campaign == @campaign
@@ -65,38 +64,33 @@ fn Bill.bought(self, install: Install) -> Bool {
     and @day <= install.day <= @day + @more_days
 }
 
+fn Bill.shares(self, players: [Install]) -> List<Entry> {
+  if @cents == 0 { return [] }
+  bought = players.filter(player => @bought(player))
+  if bought.is_empty() {
+    country = @country?.name else "(unknown)"
+    return [Entry { day: @day + @more_days, campaign: @campaign.name, country, cents: @cents }]
+  }
+
+  // What each day and country owes is multiplied by the number of players, to keep it whole.
+  var owed = Map<Entry, Int>()
+  for player in bought { owed.get_or_insert(player.place(), 0) += @cents }
+
+  places =
+    owed.keys().sorted_by(place => (-(owed[place] % bought.size), place.day, place.country[..]))
+  var shares = places.map(place => Entry { ..place, cents: owed[place] / bought.size })
+  for at in 0..@cents - shares.sum(share => share.cents) { shares[at].cents += 1 }
+  shares
+}
+
 fn World.entries(self) -> List<Entry> {
-  var players = List<Install>(), entries = List<Entry>()
+  var players = List<Install>()
   for install in @installs.sorted_by(row => row.day) {
     if not players.any(player => player.id == install.id) { players.push(install) }
   }
 
-  for player in players {
-    bills = @bills.filter(bill => bill.bought(player))
-    cents = bills.sum(bill => bill.cents() / players.count(other => bill.bought(other)))
-    entries.push(Entry {
-      id: player.id,
-      day: player.day,
-      campaign: player.campaign.name,
-      country: player.country.name,
-      cents,
-    })
-  }
-
-  for bill in @bills.filter(
-    bill => bill.size > 0 and not players.any(player => bill.bought(player))
-  ) {
-    country = bill.country?.name else "(unknown)"
-    entries.push(Entry {
-      id: none,
-      day: bill.day + bill.more_days,
-      campaign: bill.campaign.name,
-      country,
-      cents: bill.cents(),
-    })
-  }
-
-  entries
+  players.map(player => Entry { ..player.place(), id: player.id })
+    + @bills.flat_map(bill => bill.shares(players))
 }
 
 fn Entry.is_in(self, group: Group) -> Bool {
