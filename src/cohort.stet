@@ -41,6 +41,10 @@ pub spec fn Cohort.contribution(self, cutoff: Cutoff, measure: Measure) -> Int {
   }
 }
 
+pub spec fn Cohort.only_cost_differs(self, other: Cohort) -> Bool {
+  identical(self, Cohort { ..other, cost: @cost })
+}
+
 pub fn Cohort.new(take origin: Origin) -> Cohort {
   Cohort { week: days.week_text(origin.day), origin }
 }

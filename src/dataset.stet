@@ -3,7 +3,10 @@ import ./caveats
 import ./cohort { Cohort, Dimension }
 import ./days { Day }
 import ./history { History, Origin, Player, spent_through }
-import ./sharing { share_costs, total_cost, total_players }
+import ./sharing {
+  charged_to, has_fair_cost, has_unmatched_cost, is_by_campaign_and_day, share_costs, spent_on,
+  total_cost, total_players,
+}
 
 pub data Dataset { cohorts: List<Cohort>, last_day: Day, caveats: List<Text> }
 
@@ -13,6 +16,20 @@ pub fn Dataset.new(history: History, last_day: Day) -> Dataset {
   // No player and no cent of cost is lost or counted twice.
   claim total_players(result.cohorts) == history.players.size
   claim total_cost(result.cohorts) == history.costs.sum(cost => cost.amount.units)
+
+  // No campaign is charged a cent of another's.
+  claim every campaign: Text {
+    charged_to(campaign, result.cohorts) == spent_on(campaign, history.costs)
+  }
+
+  claim every cohort in result.cohorts {
+    if cohort.players.size > 0 {
+      is_gathered_from(cohort, history.players.values())
+        and has_fair_cost(cohort, result.cohorts, history.costs)
+    } else {
+      has_unmatched_cost(cohort, result.cohorts, history.costs)
+    }
+  }
 
   var cohorts = gather_players(history)
   share_costs(edit cohorts, history.costs)
@@ -38,11 +55,13 @@ pub fn Dataset.labels(self, dimension: Dimension) -> List<Text> {
 // The cohorts are sorted, so that a cost's can be found quickly, and so that the order of the
 // installs doesn't decide who gets an odd cent.
 fn gather_players(history: History) -> List<Cohort> {
-  claim total_cost(result) == 0
   claim total_players(result) == history.players.size
+  claim is_by_campaign_and_day(result)
   claim result.all_distinct(cohort => cohort.origin)
   claim every cohort in result {
-    cohort.players.size > 0 and is_gathered_from(cohort, history.players.values())
+    cohort.cost == 0
+      and cohort.players.size > 0
+      and is_gathered_from(cohort, history.players.values())
   }
 
   var sorted = cohorts_by_origin(history.players).values()

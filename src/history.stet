@@ -21,6 +21,12 @@ pub data Player { origin: Origin, play_days: List<Day> = [], purchases: List<Pur
 pub data Cost { campaign: Text, country: Text?, first_day: Day, last_day: Day, amount: Money }
   where first_day <= last_day and amount >= 0
 
+pub spec fn Cost.paid_for(self, origin: Origin) -> Bool {
+  origin.campaign == @campaign
+    and (@country is none or @country == origin.country)
+    and @first_day <= origin.day <= @last_day
+}
+
 pub data TooMuchMoney {}
 
 pub table Oddity   | text: Str {
