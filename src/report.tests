@@ -165,6 +165,7 @@ test "every row, total, curve and list of new players agrees with the model" (
   too_new = entries.filter(entry => last_day - entry.day < age).filter_map(entry => entry.id)
   expect detail.too_new.map(found => dataset.cohorts[found.cohort].players[found.player]).sorted()
     == too_new.map(id => "{id}").sorted()
+  expect detail.too_new.map(found => dataset.cohorts[found.cohort].origin.day).is_sorted()
 
   counted = entries.filter(entry => last_day - entry.day >= age)
   expect detail.curve == counted.map(entry => last_day - entry.day).min().map(last_age => Curve {

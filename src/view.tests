@@ -115,6 +115,11 @@ test "an opened row lists the players who are too new, and the cost that's left 
   expect screen_after("\r[[").has("Too new to count: 0 players, and 0.00 of cost")
 }
 
+test "the players who will count soonest are listed first, whatever their campaigns" {
+  rows = screen_after("]]\r").filter(line => line.starts_with("│") and line.contains("2026"))
+  expect rows.filter_map(line => line.words().get(1)).join(" ") == "ann bo flo cy hal di ed gus"
+}
+
 test "a hidden campaign is left out of the total, and out of what's opened" {
   screen = screen_after("f \r")
   expect screen[1] == "All Hiding 1 campaign"
