@@ -34,10 +34,38 @@ pub fn Column.cell(self, row: Row) -> Text {
 
 // Names go up. Figures go down, and rows that have none come last.
 pub fn Column.sort(self, edit rows: [Row]) {
+  claim is_permutation(rows, old rows)
+  claim rows.sorted((a, b) => @puts_above(a, b))
+
   rows.sort_by(row => {
     figure = @figure(row.tally)
     (figure is none, -(figure else 0), row.label[..])
   })
+}
+
+spec fn Column.puts_above(self, a: Row, b: Row) -> Bool {
+  lead = match self {
+    :label => 0
+    :players => a.tally.players - b.tally.players
+    :returned => a.tally.returned - b.tally.returned
+    :return_rate => rate_lead(a.tally.return_rate(), b.tally.return_rate())
+    :cost => a.tally.cost.units - b.tally.cost.units
+    :revenue => a.tally.revenue.units - b.tally.revenue.units
+    :recovery_rate => rate_lead(a.tally.recovery_rate(), b.tally.recovery_rate())
+    :new_players => a.tally.new_players - b.tally.new_players
+  }
+
+  lead > 0 or (lead == 0 and a.label < b.label)
+}
+
+// Any rate is ahead of none.
+spec fn rate_lead(a: Rate?, b: Rate?) -> Int {
+  match (a, b) {
+    (some(first), some(second)) => first.tenths - second.tenths
+    (some(_), none) => 1
+    (none, some(_)) => -1
+    (none, none) => 0
+  }
 }
 
 fn Column.figure(self, tally: Tally) -> i128? {

@@ -158,6 +158,11 @@ test "sorting puts the largest first, and a row with no rate last" {
   expect screen_after("ssssssss") == screen_after("")
 }
 
+test "Return sorts by the rate, and Returned by the count" {
+  expect screen_after("ss")[5].starts_with("Video 4 3 75.0%")
+  expect screen_after("sss")[5].starts_with("(organic) 1 1 100.0%")
+}
+
 test "sorting keeps the same row selected" {
   expect screen_after("{to_video}s\r")[1] == "All › Video"
 }

@@ -1,0 +1,27 @@
+// Here a rate ranks the rows differently from either of its halves, and one is below zero.
+const sample_rows = [
+  Row { label: "d", tally: Tally { new_players: 9 } },
+  Row { label: "c", tally: Tally { players: 2, returned: 2, cost: 70, revenue: 20 } },
+  Row { label: "b", tally: Tally { players: 10, returned: 5, cost: 5, revenue: 10 } },
+  Row {
+    label: "a",
+    tally: Tally { players: 3, returned: 1, cost: 90, revenue: -1, new_players: 1 },
+  },
+]
+
+fn order_by(column: Column) -> Text {
+  var sorted: List<Row> = sample_rows
+  column.sort(edit sorted)
+  sorted.map(row => row.label).join("")
+}
+
+test order_by {
+  :label         => "abcd"
+  :players       => "bacd"
+  :returned      => "bcad"
+  :return_rate   => "cbad"
+  :cost          => "acbd"
+  :revenue       => "cbda"
+  :recovery_rate => "bcad"
+  :new_players   => "dabc"
+}
