@@ -130,6 +130,12 @@ fn column_title(app: App, column: Column) -> Text {
 }
 
 fn cell_style(row: Row, column: Column, is_total: Bool) -> Style {
+  // The color agrees with the figure that it's on.
+  claim (result.color is :green)
+    == (column is :recovery_rate
+      and row.tally.recovery_rate() is some(rate)
+      and rate.tenths >= 1000)
+
   is_paid_back = column is :recovery_rate and 0 < row.tally.cost <= row.tally.revenue
   is_too_new = row.tally.players == 0 and row.tally.cost == 0
   Style { color: if is_paid_back { :green } else { :usual }, bold: is_total, dim: is_too_new }

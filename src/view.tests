@@ -1,4 +1,6 @@
 import ./helpers
+import ./money { Money }
+import ./tally
 
 const down = "\x1b[B"
 const right = "\x1b[C"
@@ -8,12 +10,21 @@ const left = "\x1b[D"
 const to_video = "{down}{down}{down}"
 const to_video_us = "{to_video}{right}{down}{down}"
 
-// Returns the lines on the screen after these keys are typed, with single spaces between words.
-fn screen_after(keys: Str, width: Int = 80) -> List<Text> {
+fn frame_after(keys: Str, width: Int = 80) -> tui.Frame {
   var app = App.new(helpers.example(), 7), session = ui.Session.new((width, 24))
   session.send_keys(keys, uses_alt: false)
-  frame = session.render((edit provider) => with ui.View = edit provider { show(edit app) })
-  frame.text().lines().map(line => line.words().list().join(" "))
+  session.render((edit provider) => with ui.View = edit provider { show(edit app) })
+}
+
+// Returns the lines on the screen after these keys are typed, with single spaces between words.
+fn screen_after(keys: Str, width: Int = 80) -> List<Text> {
+  frame_after(keys, width).text().lines().map(line => line.words().list().join(" "))
+}
+
+// Returns the words in the total and the rows below it that have such a style.
+fn styled_after(keys: Str, is_wanted: fn(Style) -> Bool) -> Text {
+  runs = frame_after(keys).runs()[4..23].flat_map(line => line.filter(run => is_wanted(run.style)))
+  runs.map(run => run.text).join(" ").words().list().join(" ")
 }
 
 test "each campaign has a row, below their total" {
@@ -27,6 +38,22 @@ test "each campaign has a row, below their total" {
     "Search 1 0 0.0% 2.50 4.99 199.6% 1",
     "Video 4 3 75.0% 12.00 7.97 66.4% 1",
   ]
+}
+
+test "only a payback of 100% or more is green" {
+  expect styled_after("", style => style.color is :green) == "199.6%"
+  expect styled_after("]]", style => style.color is :green) == ""
+}
+
+test "payback turns green on the very cent that covers the cost" {
+  for (revenue, is_green) in [(Money(999.99), false), (Money(1000), true)] {
+    row = Row { label: "A", tally: tally.Tally { players: 1, cost: 1000, revenue } }
+    expect (cell_style(row, :recovery_rate, is_total: false).color is :green) == is_green
+  }
+}
+
+test "only a row in which nothing counts yet is dimmed" {
+  expect styled_after("gg", style => style.dim) == "2026-12-14 0 0 – 0.00 0.00 – 1"
 }
 
 test "a younger age counts more players, and one that nobody has reached has no rate" {
