@@ -105,21 +105,38 @@ pub fn App.open_filter(edit self, dimension: Dimension) {
 pub fn App.close_filter(edit self) { @picker = none }
 
 pub fn App.toggle(edit self, dimension: Dimension, label: Str) {
+  claim every tab: Dimension, name: Text {
+    (@scope.hides(tab, name) != (old @scope).hides(tab, name))
+      == (tab == dimension and name == label)
+  }
+
   @scope.toggle(dimension, label)
   @refresh(@selected_label())
 }
 
 pub fn App.show_only(edit self, dimension: Dimension, label: Str) {
+  claim every name in @dataset.labels(dimension) {
+    @scope.hides(dimension, name) == (name != label)
+  }
+
+  claim @scope.differs_only_in(dimension, old @scope)
+
   @scope.hidden[dimension] = Set.of(@dataset.labels(dimension).filter(other => other != label))
   @refresh(@selected_label())
 }
 
 pub fn App.show_all(edit self, dimension: Dimension) {
+  claim every name: Text { not @scope.hides(dimension, name) }
+  claim @scope.differs_only_in(dimension, old @scope)
+
   @scope.hidden[dimension] = Set()
   @refresh(@selected_label())
 }
 
 pub fn App.clear_filter(edit self) {
+  claim every tab: Dimension, name: Text { not @scope.hides(tab, name) }
+  claim @scope.path == old @scope.path
+
   @scope.hidden.clear()
   @refresh(@selected_label())
 }

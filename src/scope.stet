@@ -10,12 +10,25 @@ pub data Scope {
 }
 
 pub fn Scope.includes(self, cohort: Cohort) -> Bool {
+  claim result
+    == (not @hides(:campaign, cohort.origin.campaign)
+      and not @hides(:country, cohort.origin.country)
+      and not @hides(:week, cohort.label(:week))
+      and every group in @path { cohort.label(group.dimension) == group.label })
+
   @path.all(group => cohort.label(group.dimension) == group.label)
     and not Dimension.all.any(dimension => @hides(dimension, cohort.label(dimension)))
 }
 
 pub fn Scope.hides(self, dimension: Dimension, label: Str) -> Bool {
   @hidden.get(dimension) is some(labels) and labels.has(label)
+}
+
+// The two are the same, apart from one tab of the filter.
+pub spec fn Scope.differs_only_in(self, dimension: Dimension, other: Scope) -> Bool {
+  @path == other.path and every tab: Dimension, label: Text {
+    tab == dimension or @hides(tab, label) == other.hides(tab, label)
+  }
 }
 
 pub fn Scope.toggle(edit self, dimension: Dimension, label: Str) {

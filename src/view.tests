@@ -172,6 +172,17 @@ test "a filter can be undone" {
   expect screen_after(each("f  \r", "foa\r", "fo{right}o\rc")) == screen_after("")
 }
 
+test "a in the filter clears only its own tab" {
+  one_in_each_tab = "f {right} {right} "
+  expect screen_after("{one_in_each_tab}a\r")[1] == "All Hiding 1 campaign, 1 country"
+  expect screen_after("{one_in_each_tab}{left}a\r")[1] == "All Hiding 1 campaign, 1 week"
+  expect screen_after("{one_in_each_tab}{left}{left}a\r")[1] == "All Hiding 1 country, 1 week"
+}
+
+test "clearing the filter stays at the same level" {
+  expect screen_after("{to_video}{right}f \rc") == screen_after("{to_video}{right}")
+}
+
 test "the filter shows what's ticked" {
   screen = screen_after("f{down} ").join("\n")
   expect screen.contains("[x] (organic)") and screen.contains("[ ] Search")
