@@ -26,18 +26,44 @@ pub type App {
   pub shows_caveats: Bool = false,
   pub shows_help: Bool = false,
 }
+  // No key leaves the table showing the figures for another age, filter or level.
+  claim every pub method {
+    if old @report
+        == sorted_report(old @dataset, old @scope, old @dimension, old @cutoff, old @order) {
+      @report == sorted_report(@dataset, @scope, @dimension, @cutoff, @order)
+    }
+  }
+
+  claim every pub method { @cutoff.last_day == old @cutoff.last_day }
+
+fn sorted_report(
+  dataset: Dataset,
+  scope: Scope,
+  dimension: Dimension,
+  cutoff: Cutoff,
+  order: Column,
+) -> Frozen<Report> {
+  claim result.total == Report.new(dataset.cohorts, scope, dimension, cutoff).total
+  claim is_permutation(result.rows, Report.new(dataset.cohorts, scope, dimension, cutoff).rows)
+
+  var report = Report.new(dataset.cohorts, scope, dimension, cutoff)
+  order.sort(edit report.rows)
+  Frozen.of(report)
+}
 
 pub fn App.new(take dataset: Dataset, age: Age) -> App {
+  claim result.cutoff == Cutoff { age, last_day: dataset.last_day }
+  claim result.report
+    == sorted_report(result.dataset, result.scope, result.dimension, result.cutoff, result.order)
+
   cutoff = Cutoff { age, last_day: dataset.last_day }
-  report = Frozen.of(Report.new(dataset.cohorts, Scope {}, :campaign, cutoff))
+  report = sorted_report(dataset, Scope {}, :campaign, cutoff, :label)
   App { dataset: Frozen.of(dataset), cutoff, report }
 }
 
 // Works the report out again, and selects the row that has this label, or else the total.
 fn App.refresh(edit self, label: Text?) {
-  var report = Report.new(@dataset.cohorts, @scope, @dimension, @cutoff)
-  @order.sort(edit report.rows)
-  @report = Frozen.of(report)
+  @report = sorted_report(@dataset, @scope, @dimension, @cutoff, @order)
   @selected = if @report.rows.find_where(row => label == row.label) is some(at) {
     at + 1
   } else {

@@ -26,6 +26,12 @@ pub fn Report.new(cohorts: [Cohort], scope: Scope, dimension: Dimension, cutoff:
     }
   }
 
+  // No campaign, country or week goes missing, or has two rows.
+  claim result.rows.all_distinct(row => row.label)
+  claim every cohort in cohorts {
+    if scope.includes(cohort) { result.rows.any(row => row.label == cohort.label(dimension)) }
+  }
+
   tallies = tally_by_label(cohorts, scope, dimension, cutoff)
   rows = tallies.map((label, tally) => Row { label, tally }).sorted_by(row => row.label)
   Report { total: add_up(rows), rows }
@@ -68,6 +74,10 @@ fn tally_by_label(
   claim every label: Text, measure: Measure {
     (result.get(label) else Tally {}).amount(measure)
       == sum_with_label(cohorts, scope, dimension, label, cutoff, measure)
+  }
+
+  claim every cohort in cohorts {
+    if scope.includes(cohort) { result.has(cohort.label(dimension)) }
   }
 
   var tallies = Map<Text, Tally>()
