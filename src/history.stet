@@ -44,11 +44,32 @@ pub type History {
   pub readonly oddities: Map<Oddity, Int> = Map(),
   turnover: Int = 0,  // the cents in all the amounts, whatever their signs
 }
+  // Nobody does anything before they install, so no age is negative.
+  claim every _, player in @players {
+    player.play_days.all(day => day >= player.origin.day)
+      and player.purchases.all(purchase => purchase.day >= player.origin.day)
+  }
+
+  // Only a play can move the data's last day.
+  claim every method except [add_play] { identical(@days_with_play, old @days_with_play) }
+
+spec fn History.has_same_players_but(self, id: Str, earlier: History) -> Bool {
+  every other: Text {
+    other == id or @players.get(other) == earlier.players.get(other)
+  }
+}
 
 pub fn History.new() -> History { History {} }
 
 // A player who installs again is still one player, who belongs to their earliest install.
 pub fn History.add_install(edit self, id: Str, take origin: Origin) {
+  claim @has_same_players_but(id, old self)
+  claim @players.get(id) == match (old @players).get(id) {
+    some(known) if known.origin.day <= origin.day => known
+    some(known) => Player { ..known, origin }
+    none => Player { origin }
+  }
+
   if edit @players.get(id) is some(player) {
     if origin.day < player.origin.day { player.origin = origin }
     @oddities.increment(:repeated_install)
@@ -62,6 +83,13 @@ pub fn History.add_play(edit self, id: Str, day: Day) {
     @days_with_play.has(other) == (other == day or (old @days_with_play).has(other))
   }
 
+  claim @has_same_players_but(id, old self)
+  claim if (old @players).get(id) is some(known) and known.origin.day <= day {
+    @players.get(id) == Player { ..known, play_days: known.play_days + [day] }
+  } else {
+    @players.get(id) == (old @players).get(id)
+  }
+
   @days_with_play.add(day)
   if edit @players.get(id) is some(player) and day >= player.origin.day {
     player.play_days.push(day)
@@ -71,6 +99,13 @@ pub fn History.add_play(edit self, id: Str, day: Day) {
 }
 
 pub fn History.add_purchase(edit self, id: Str, purchase: Purchase) {
+  claim @has_same_players_but(id, old self)
+  claim if succeeds and (old @players).get(id) is some(known) and known.origin.day <= purchase.day {
+    @players.get(id) == Player { ..known, purchases: known.purchases + [purchase] }
+  } else {
+    @players.get(id) == (old @players).get(id)
+  }
+
   @add_turnover(purchase.amount)
   @days_with_purchases.add(purchase.day)
   if edit @players.get(id) is some(player) and purchase.day >= player.origin.day {
@@ -81,6 +116,8 @@ pub fn History.add_purchase(edit self, id: Str, purchase: Purchase) {
 }
 
 pub fn History.add_cost(edit self, take cost: Cost) {
+  claim @costs == if succeeds { old @costs + [cost] } else { old @costs }
+
   @add_turnover(cost.amount)
   @costs.push(cost)
 }
