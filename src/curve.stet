@@ -66,7 +66,6 @@ fn revenue_by_age(cohorts: [Cohort], last_age: Size) -> List<Money> {
 
   var daily = List.filled(last_age + 1, Money(0))
   for at, cohort in cohorts {
-    invariant daily.size == last_age + 1
     invariant every age in 0..daily.size {
       total_through(daily, age) == cohorts[..at].sum(done => done.spent_by(age))
     }

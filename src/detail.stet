@@ -55,6 +55,8 @@ fn too_new(cohorts: [Cohort], scope: Scope, cutoff: Cutoff) -> List<PlayerRef> {
   var players = List<PlayerRef>()
   for at, cohort in cohorts {
     invariant players.size == sum_in_scope(cohorts[..at], scope, cutoff, :new_players)
+
+    // The list is complete for the cohorts that are done.
     invariant every found: PlayerRef {
       players.has(found) == (found.cohort < at and is_too_new(found, cohorts, scope, cutoff))
     }

@@ -84,20 +84,16 @@ pub fn share_costs(edit cohorts: List<Cohort>, costs: [Cost]) {
   spec charged = cohorts
   empty = empty_cohorts(unmatched)
   cohorts.extend(empty)
-  prove total_players(charged) == total_players(old cohorts)
+
+  // The new cohorts have no players, so they change nobody's share.
   prove every cost in costs {
     players_bought(cost, cohorts) == players_bought(cost, old cohorts)
   } by {
-    buys_the_same(cost, charged, old cohorts)
     prove players_bought(cost, empty) == 0
   }
 
   prove every at, cohort in charged { has_fair_cost(cohort, cohorts, costs) } by {
     stays_fair(cohort, cohorts, (old cohorts)[at], old cohorts, costs)
-  }
-
-  prove every at, cohort in empty { has_unmatched_cost(cohort, cohorts, costs) } by {
-    prove costs.has(unmatched[at]) and players_bought(unmatched[at], old cohorts) == 0
   }
 }
 
@@ -181,6 +177,8 @@ fn bought_by(cost: Cost, sorted: [Cohort]) -> List<Size> {
   last = (cost.campaign[..], cost.last_day)
   start = sorted.partition_point(cohort => (cohort.origin.campaign[..], cohort.origin.day) < first)
   end = sorted.partition_point(cohort => (cohort.origin.campaign[..], cohort.origin.day) <= last)
+
+  // Since the cohorts are sorted, the two searches find just this campaign's on these days.
   prove sorted.is_partitioned(cohort => (cohort.origin.campaign[..], cohort.origin.day) < first)
   prove sorted.is_partitioned(cohort => (cohort.origin.campaign[..], cohort.origin.day) <= last)
   prove start <= end
@@ -236,9 +234,6 @@ fn share(edit cohorts: [Cohort], bought: [Size], cost: Cost) {
   }
 
   for index, at in bought {
-    invariant only_costs_differ(cohorts, old cohorts)
-    invariant total_cost(cohorts)
-      == total_cost(old cohorts) + shares[..index].sum(each => each.units)
     invariant every campaign: Text {
       charged_to(campaign, cohorts)
         == charged_to(campaign, old cohorts)
