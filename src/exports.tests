@@ -93,3 +93,10 @@ test "amounts that could overflow a sum are refused, even if refunds cancel them
     problem: "the amounts are too large to add up",
   }
 }
+
+test "costs that could overflow a sum are refused too" {
+  expect costs_in("campaign,date,cost\nA,1970-01-01,5e16\nB,1970-01-01,5e16") fails BadRow {
+    line: 3,
+    problem: "the amounts are too large to add up",
+  }
+}

@@ -141,6 +141,11 @@ test "the demo needs no files" {
     and last_screen().contains("2026-12-31")
 }
 
+test "the demo can end earlier" {
+  Env.arguments = ["--demo", "--through", "2026-11-30"]
+  expect screen_at("2027-01-01T12:00:00Z").contains("Data through 2026-11-30")
+}
+
 test "it needs a folder or the demo, and not both" {
   run_as_written()
   Env.arguments = if each(true, false) { [] } else { ["game", "--demo"] }

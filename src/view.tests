@@ -54,6 +54,9 @@ test "payback turns green on the very cent that covers the cost" {
 
 test "only a row in which nothing counts yet is dimmed" {
   expect styled_after("gg", style => style.dim) == "2026-12-14 0 0 – 0.00 0.00 – 1"
+
+  bought_nobody = Row { label: "A", tally: tally.Tally { cost: 5 } }
+  expect not cell_style(bought_nobody, :cost, is_total: false).dim
 }
 
 test "a younger age counts more players, and one that nobody has reached has no rate" {
@@ -179,6 +182,10 @@ test "a in the filter clears only its own tab" {
   expect screen_after("{one_in_each_tab}{left}{left}a\r")[1] == "All Hiding 1 country, 1 week"
 }
 
+test "o in the filter shows a label that was hidden" {
+  expect screen_after("f o\r") == screen_after("fo\r")
+}
+
 test "clearing the filter stays at the same level" {
   expect screen_after("{to_video}{right}f \rc") == screen_after("{to_video}{right}")
 }
@@ -218,6 +225,13 @@ test "w shows the warnings" {
 test "? explains the columns and the keys" {
   expect screen_after("?").any(line => line.contains("Payback is revenue over cost."))
   expect screen_after("??") == screen_after("")
+}
+
+test "q quits from every screen" {
+  var app = App.new(helpers.example(), 7), session = ui.Session.new((80, 24))
+  session.send_keys(each("q", "\rq", "fq", "wq", "?q"), uses_alt: false)
+  _ = session.render((edit provider) => with ui.View = edit provider { show(edit app) })
+  expect session.has_quit()
 }
 
 test "no keys or clicks, at any size, break the screen or leave it out of date" (
