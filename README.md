@@ -63,23 +63,63 @@ load, and then under a second for any key.
 
 ## What's proved, and what's tested
 
-Players who share a campaign, a country and an install day form a cohort. These are proved:
+Players who share a campaign, a country and an install day form a cohort. Each part below says
+what's proved, and then where the proof stops.
 
+**Loading**
+- A player belongs to their earliest install. A play or a purchase goes to its own player and no
+  other, and is left out only if they hadn't installed by its day.
+- Without `--through`, a folder's data always ends before today. The search for its last day finds
+  the latest one before today with a play, and no other kind of row can move it.
+- A cohort counts just the players who share its campaign, country and day, with their purchases.
+  Each counts once per day however often they play, and no player is lost.
+
+Only tested: turning CSV into rows, and that the day which the search finds is the one that's used.
+
+**Costs**
+- A cohort gets its part of each cost that paid for it, by its number of players, and nothing from
+  any other cost. Rounding can move that by less than a cent for each of those costs.
+- Every cent is kept, and stays with its own campaign.
+- A cost that bought nobody is kept whole, on its last day.
+
+Only tested: which cohort gets an odd cent.
+
+**The table**
 - A cohort that hasn't reached the chosen age adds its players and its cost to "too new", and
   nothing to any other count.
 - One that has adds its players, its cost, those who played on that day, and its purchases up to
-  that day and none later.
-- A player counts once per day however often they play, and no more return than there are players.
+  that day and none later. No more return than there are players.
+- A cohort is shown exactly when it's in each row that was descended through, and the filter hides
+  none of its names. It's then in exactly one row.
 - Each row's counts are the sums of its cohorts', and the total's are the sums of the rows'. The
   total is the same however the rows are grouped.
-- Forming the cohorts keeps the number of players, and sharing out the costs keeps every cent.
-- A payback curve covers the chosen age, and no age that a counted player hasn't reached.
+- A rate comes from its own row's counts, and is rounded to the nearest tenth of a percent, but
+  never up to 100.0%. A row has no such rate exactly when it counts no players, or no cost.
+- Payback is green exactly when it's 100.0% or more.
+- Sorting keeps every row, and orders them by the column's own figure and then by name.
+- Ticking a name in the filter, showing only it, or showing all leaves the other two tabs alone.
+- The table's figures are always those for the current age, level and filter.
 
-These are only tested, against a slow model that looks at one player at a time: which cohort a
-player, play, purchase or share of a cost goes to, which cohorts a row or a filter selects, the
-curve's amounts, and the list of players who are too new. Examples test the reading of files,
-finding the last day, turning counts into percentages, and the screens. Random keys, and a run of
-the built program on a million players, test the screens too.
+Only tested: a cohort's names, including which week a day is in, which way half a tenth is rounded,
+and which key does what.
 
-Amounts too large to add up are refused as they're read. Other arithmetic and indexes are checked
-at run time wherever they aren't proved safe.
+**An opened row**
+- It has a curve exactly when one of its cohorts has reached the chosen age. The curve covers that
+  age, and ends at the age of the youngest cohort that counts.
+- At each age, the curve has what those same cohorts had spent by then. Its cost, and its revenue at
+  the chosen age, are the row's.
+- The payback day is the first from which the curve stays at or above its cost. There's none just if
+  it ends below its cost.
+- The list has each player who is too new, once, and nobody else, in order of install day.
+
+Only tested: that it's the selected row which opens, that it follows a change of age, and the names
+in the list.
+
+**Tests.** A slow model works out the last day, the rows, the curves and the lists from generated
+files, whose costs needn't divide evenly. Examples test the reading of files, the program on either
+side of midnight, and the warnings. Nothing is proved of how figures are written or drawn. Examples,
+random keys and a run of the built program on a million players test the screens.
+
+**At run time.** The proofs say what an answer is, and not that the program can't stop before it has
+one. Amounts too large to add up are refused as they're read. Other arithmetic and indexes are
+checked at run time wherever they aren't proved safe.
