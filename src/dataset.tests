@@ -49,3 +49,13 @@ test "a cost of nothing that bought nobody makes no row" {
   history.add_cost(cost_of_a("US", 2, 2, 0))
   expect Dataset.new(history, 9).cohorts.is_empty()
 }
+
+test "a thousand small costs don't all give their odd cent to one cohort" {
+  var history = History.new()
+  for country in ["DE", "US"] {
+    history.add_install(country, Origin { campaign: "A", country, day: 2 })
+  }
+
+  for _ in 0..1000 { history.add_cost(cost_of_a(none, 2, 2, 0.03)) }
+  expect Dataset.new(history, 9).cohorts.map(cohort => cohort.cost) == [15, 15]
+}
