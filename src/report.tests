@@ -193,3 +193,29 @@ test "the model finds the same last day, and so the same players are too new" (
   expect Report.new(dataset.cohorts, Scope {}, :campaign, cutoff).total
     == last_day.map(day => world.tally(world.entries(), age, day))
 }
+
+test "however many costs there are, rounding leaves every cohort near its exact share" (
+  world: World,
+) {
+  if world.bills.is_empty() { return }
+  bills = List.filled_by(200, at => world.bills[at % world.bills.size])
+  history = World { ..world, bills }.history()
+  cohorts = Dataset.new(history, day_number(10)).cohorts.filter(cohort => cohort.players.size > 0)
+  for cohort in cohorts {
+    var exact = 0.0
+    for cost in history.costs {
+      bought = history.players.values().filter(player => {
+        player.origin.campaign == cost.campaign
+          and (cost.country is none or cost.country == player.origin.country)
+          and cost.first_day <= player.origin.day <= cost.last_day
+      })
+
+      for player in bought {
+        if player.origin == cohort.origin { exact += F64(cost.amount.units) / F64(bought.size) }
+      }
+    }
+
+    // Costs that overlap can pass an odd cent along, so the limit goes by the number of cohorts.
+    expect (F64(cohort.cost.units) - exact).abs() <= F64(cohorts.size) / 2.0
+  }
+}
