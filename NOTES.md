@@ -30,8 +30,8 @@
 - A purchase doesn't count as playing. Two identical rows are two purchases.
 - A refund counts on its own date.
 - When a cost doesn't divide evenly, each day and country gets its share to within a cent, and the
-  shares add up exactly. The odd cents go to those that lost most by rounding down, and in a tie to
-  the earlier day and then the first country by name. Each row of costs.csv is shared by itself.
+  shares add up exactly. The odd cents go to those that rounding has spared the most, over this row
+  of costs.csv and those above it, and in a tie to the earlier day and then the first country by name.
 - A cost that bought nobody belongs to its last day, and to the country "(unknown)" if it names none.
   If it's 0.00, it's ignored.
 - Rates are rounded to the nearest tenth of a percent, but never up to 100.0%.

@@ -64,7 +64,9 @@ fn Bill.bought(self, install: Install) -> Bool {
     and @day <= install.day <= @day + @more_days
 }
 
-fn Bill.shares(self, players: [Install]) -> List<Entry> {
+// Amounts are worked out in sixtieths of a cent, which any number of players up to six divides.
+// `spared` has what rounding has let each day and country off so far.
+fn Bill.shares(self, players: [Install], edit spared: Map<Entry, Int>) -> List<Entry> {
   if @cents == 0 { return [] }
   bought = players.filter(player => @bought(player))
   if bought.is_empty() {
@@ -72,14 +74,21 @@ fn Bill.shares(self, players: [Install]) -> List<Entry> {
     return [Entry { day: @day + @more_days, campaign: @campaign.name, country, cents: @cents }]
   }
 
-  // What each day and country owes is multiplied by the number of players, to keep it whole.
   var owed = Map<Entry, Int>()
-  for player in bought { owed.get_or_insert(player.place(), 0) += @cents }
+  for player in bought {
+    owed.get_or_insert(player.place(), 0) += Int(@cents) * 60 / bought.size
+  }
 
-  places =
-    owed.keys().sorted_by(place => (-(owed[place] % bought.size), place.day, place.country[..]))
-  var shares = places.map(place => Entry { ..place, cents: owed[place] / bought.size })
-  for at in 0..@cents - shares.sum(share => share.cents) { shares[at].cents += 1 }
+  for place, part in owed { spared.get_or_insert(place, 0) += part % 60 }
+
+  places = owed.keys()
+    .sorted_by(place => (owed[place] % 60 == 0, -spared[place], place.day, place.country[..]))
+  var shares = places.map(place => Entry { ..place, cents: owed[place] / 60 })
+  for at in 0..@cents - shares.sum(share => share.cents) {
+    shares[at].cents += 1
+    spared[places[at]] -= 60
+  }
+
   shares
 }
 
@@ -89,8 +98,10 @@ fn World.entries(self) -> List<Entry> {
     if not players.any(player => player.id == install.id) { players.push(install) }
   }
 
-  players.map(player => Entry { ..player.place(), id: player.id })
-    + @bills.flat_map(bill => bill.shares(players))
+  var entries = players.map(player => Entry { ..player.place(), id: player.id })
+  var spared = Map<Entry, Int>()
+  for bill in @bills { entries.extend(bill.shares(players, edit spared)) }
+  entries
 }
 
 fn Entry.is_in(self, group: Group) -> Bool {

@@ -1,6 +1,7 @@
 // Shares each cost among the cohorts that it paid for.
 import ./cohort { Cohort }
 import ./history { Cost, Origin, no_country }
+import ./rounding
 
 pub spec fn total_cost(cohorts: [Cohort]) -> Int { cohorts.sum(cohort => cohort.cost.units) }
 
@@ -130,7 +131,7 @@ fn share_among_players(edit cohorts: [Cohort], costs: [Cost]) -> List<Cost> {
     charged_to(campaign, cohorts) + spent_on(campaign, result) == spent_on(campaign, costs)
   }
 
-  var unmatched = List<Cost>()
+  var unmatched = List<Cost>(), arrears = List.filled(cohorts.size, 0)
   for done, cost in costs {
     invariant only_costs_differ(cohorts, old cohorts)
     invariant every at, cohort in old cohorts {
@@ -151,7 +152,11 @@ fn share_among_players(edit cohorts: [Cohort], costs: [Cost]) -> List<Cost> {
 
     proof buys_the_same(cost, cohorts, old cohorts)
     bought = bought_by(cost, cohorts)
-    if bought.is_empty() { unmatched.push(cost) } else { share(edit cohorts, bought, cost) }
+    if bought.is_empty() {
+      unmatched.push(cost)
+    } else {
+      share(edit cohorts, edit arrears, bought, cost)
+    }
   }
 
   unmatched
@@ -202,7 +207,8 @@ fn bought_by(cost: Cost, sorted: [Cohort]) -> List<Size> {
   positions
 }
 
-fn share(edit cohorts: [Cohort], bought: [Size], cost: Cost) {
+// Each cohort's arrears are carried from cost to cost, or the same ones would get every odd cent.
+fn share(edit cohorts: [Cohort], edit arrears: [Int], bought: [Size], cost: Cost) {
   proved require bought == positions_paid_for(cost, cohorts, cohorts.size)
 
   claim only_costs_differ(cohorts, old cohorts)
@@ -226,7 +232,8 @@ fn share(edit cohorts: [Cohort], bought: [Size], cost: Cost) {
   }
 
   prove every at in 0..cohorts.size { bought.has(at) == cost.paid_for(cohorts[at].origin) }
-  shares = cost.amount.split_by_weights(weights) else panic("a sorted cohort has players")
+  var their_arrears = bought.map(at => arrears[at])
+  shares = rounding.split(cost.amount, weights, edit their_arrears)
   prove every i, at in bought {
     rounded_share(cost, cohorts[at], cohorts, rounds_up: false)
       <= shares[i].units
@@ -250,6 +257,7 @@ fn share(edit cohorts: [Cohort], bought: [Size], cost: Cost) {
     }
 
     cohorts[at].add_cost(shares[index])
+    arrears[at] = their_arrears[index]
   }
 }
 
