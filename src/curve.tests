@@ -1,4 +1,5 @@
 import ./helpers
+import ./history { Origin, Purchase }
 import ./scope { Group }
 
 fn curve_of(campaign: Str, age: days.Age) -> Curve? {
@@ -21,3 +22,15 @@ test "a curve goes on as far as its youngest player has" {
 expect Curve { cost: 5, revenue: [1, 5, 4, 5, 9] }.payback_age() == 3
 expect Curve { cost: 5, revenue: [5] }.payback_age() == 0
 expect Curve { cost: 5, revenue: [1, 6, 4] }.payback_age() is none
+
+test "a cent that bought nobody doesn't cut the curve short" {
+  var bought = Cohort.new(Origin { campaign: "A", country: "US", day: 0 })
+  bought.add_player("a", [], [Purchase { day: 20, amount: 150 }])
+  bought.add_cost(100)
+
+  var nobody = Cohort.new(Origin { campaign: "A", country: "US", day: 53 })
+  nobody.add_cost(0.01)
+
+  curve = Curve.new([bought, nobody], Scope {}, Cutoff { age: 7, last_day: 60 })
+  expect curve?.last_age() == 60 and curve?.payback_age() == 20 and curve?.cost == 100.01
+}
