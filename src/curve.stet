@@ -17,16 +17,22 @@ pub fn Curve.new(cohorts: [Cohort], scope: Scope, cutoff: Cutoff) -> Curve? {
   // No player is shown at an age that they haven't had time to reach.
   claim if result is some(curve) {
     curve.last_age() >= cutoff.age and every cohort in cohorts {
-      if scope.includes(cohort) and cutoff.last_day - cohort.origin.day >= cutoff.age {
+      if is_counted(cohort, scope, cutoff) and cohort.players.size > 0 {
         cutoff.last_day - cohort.origin.day >= curve.last_age()
       }
     }
   }
 
-  // It goes on as far as the youngest of them has got.
+  // It goes on as far as the youngest of them has got, and only a player can stop it.
   claim if result is some(curve) {
-    any cohort in cohorts {
-      is_counted(cohort, scope, cutoff) and cutoff.last_day - cohort.origin.day == curve.last_age()
+    if cohorts.any(cohort => is_counted(cohort, scope, cutoff) and cohort.players.size > 0) {
+      any cohort in cohorts {
+        is_counted(cohort, scope, cutoff)
+          and cohort.players.size > 0
+          and cutoff.last_day - cohort.origin.day == curve.last_age()
+      }
+    } else {
+      curve.last_age() == cutoff.age
     }
   }
 

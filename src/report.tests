@@ -179,10 +179,9 @@ test "every row, total, curve and list of new players agrees with the model" (
   expect detail.too_new.map(found => dataset.cohorts[found.cohort].origin.day).is_sorted()
 
   counted = entries.filter(entry => last_day - entry.day >= age)
-  expect detail.curve == counted.map(entry => last_day - entry.day).min().map(last_age => Curve {
-    cost: total.cost,
-    revenue: List.filled_by(last_age + 1, at => world.spent(counted, at)),
-  })
+  ages = counted.filter(entry => entry.id is not none).map(player => last_day - player.day)
+  revenue = List.filled_by((ages.min() else age) + 1, at => world.spent(counted, at))
+  expect detail.curve == if counted.is_empty() { none } else { Curve { cost: total.cost, revenue } }
 }
 
 test "the model finds the same last day, and so the same players are too new" (
