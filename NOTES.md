@@ -39,6 +39,8 @@
 - A play or a purchase with no install on or before its day is left out, with a warning.
 - A player who installed after the data's last day is too new at every age.
 - A row in which nobody is old enough has no rates, and one that cost nothing has no payback rate.
+- A cost that bought nobody doesn't shorten a curve. If the row counts it, the whole curve does. A
+  curve with no players ends at the chosen age.
 - A curve has paid back on the first day from which it stays at or above its cost.
 - A filter holds at every level, and applies to the total and to an opened row.
 - On a narrow screen, Returned, Revenue and then Cost make way for the names.

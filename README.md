@@ -105,7 +105,7 @@ and which key does what.
 
 **An opened row**
 - It has a curve exactly when one of its cohorts has reached the chosen age. The curve covers that
-  age, and ends at the age of the youngest cohort that counts.
+  age, and ends at the age of the youngest player who counts, if there is one.
 - At each age, the curve has what those same cohorts had spent by then. Its cost, and its revenue at
   the chosen age, are the row's.
 - The payback day is the first from which the curve stays at or above its cost. There's none just if

@@ -55,10 +55,14 @@ pub fn Curve.new(cohorts: [Cohort], scope: Scope, cutoff: Cutoff) -> Curve? {
 
   counted =
     cohorts.filter(cohort => scope.includes(cohort) and cutoff.is_reached(cohort.origin.day))
-  youngest = try counted.map(cohort => cohort.origin.day).max()
+  if counted.is_empty() { return none }
+
+  ages = counted
+    .filter(cohort => cohort.players.size > 0)
+    .map(cohort => cutoff.last_day - cohort.origin.day)
   Curve {
     cost: counted.sum(cohort => cohort.cost),
-    revenue: revenue_by_age(counted, cutoff.last_day - youngest),
+    revenue: revenue_by_age(counted, ages.min() else cutoff.age),
   }
 }
 
