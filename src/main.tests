@@ -112,6 +112,13 @@ test "the last day isn't moved by a play in the future, or by a later row of ano
   expect screen.contains("Total 6 4 66.7% 14.50 13.95 96.2% 3")
 }
 
+test "there's a warning if a phone's wrong clock moves the last day" {
+  Env.arguments = ["game"]
+  Fs.files["game/plays.csv"].extend("ann,2027-01-05\n")
+  Fs.files["game/purchases.csv"].extend("ann,2027-01-05,0.99\n")
+  expect screen_at("2027-01-08T12:00:00Z").contains("1 warning (w) Data through 2027-01-05")
+}
+
 test "--through is believed, even if it's today or after the last play" {
   through = each("2026-12-15", "2026-12-20")
   Env.arguments = ["game", "--through", through]
