@@ -39,3 +39,29 @@ test "an export that stops early is reported, even if it has a date far in the f
     "The purchases stop after 1970-01-06. If their export does, use --through.",
   ]
 }
+
+type FewDays = Int where 0 <= it <= 7
+
+test "there's a warning just when a player's return could be judged by a day with no plays" (
+  install_days: List<FewDays>,
+  play_days: List<FewDays>,
+  last_day: FewDays,
+) {
+  var history = History.new()
+  for id, day in install_days {
+    history.add_install("{id}", Origin { campaign: "A", country: "US", day })
+  }
+
+  for day in play_days { history.add_play("0", day) }
+
+  var is_incomplete = not play_days.has(last_day)
+  for installed in install_days {
+    for day in installed + 1..=last_day {
+      if not play_days.has(day) { is_incomplete = true }
+    }
+  }
+
+  warnings = Dataset.new(history, last_day).caveats.join("\n")
+  expect ["Nobody played", "The plays stop", "no plays"].any(words => warnings.contains(words))
+    == is_incomplete
+}
