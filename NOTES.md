@@ -37,6 +37,7 @@
 - Rates are rounded to the nearest tenth of a percent, but never up to 100.0%.
 - Names are compared exactly, apart from spaces around them, so `us` and `US` are two countries.
 - A play or a purchase with no install on or before its day is left out, with a warning.
+- There's a warning if nobody played on some day after the first install, up to the last day.
 - A player who installed after the data's last day is too new at every age.
 - A row in which nobody is old enough has no rates, and one that cost nothing has no payback rate.
 - A cost that bought nobody doesn't shorten a curve. If the row counts it, the whole curve does. A

@@ -21,12 +21,34 @@ pub fn caveats(history: History, cohorts: [Cohort], last_day: Day) -> List<Text>
     lines.push("Plays go on to {date_text(day)}, but nothing after {date_text(last_day)} counts.")
   }
 
+  if gaps_in_plays(history.days_with_play, cohorts, last_day) is some(line) { lines.push(line) }
   if early_end("plays", history.days_with_play, last_day) is some(line) { lines.push(line) }
   if early_end("purchases", history.days_with_purchases, last_day) is some(line) {
     lines.push(line)
   }
 
   lines
+}
+
+// Nobody can have returned on a day with no plays. One may be missing from the export, or lie
+// between its real end and a misdated play, which makes players look older than the data can show.
+fn gaps_in_plays(days_with_play: Set<Day>, cohorts: [Cohort], last_day: Day) -> Text? {
+  first_install = try cohorts
+    .filter_map(cohort => if cohort.players.is_empty() { none } else { cohort.origin.day })
+    .min()
+  var previous = first_install, count = 0, latest_gap = ""
+  for day in days_with_play.keys().filter(day => first_install < day <= last_day).sorted() {
+    if day > previous + 1 {
+      count += day - previous - 1
+      latest_gap = "between {date_text(previous)} and {date_text(day)}"
+    }
+
+    previous = day
+  }
+
+  if count == 0 { return none }
+  "Nobody played on {count.with_noun("day", "days")}, most recently {latest_gap}. "
+    + "Rows may be missing. If later ones are misdated, use --through."
 }
 
 // An export that stops early makes the newest players look worse than they are.

@@ -1,11 +1,11 @@
 import ./dataset { Dataset }
 import ./history { Cost, Origin, Purchase }
 
-// One player, who installed on day 1, and played and paid on day 5.
+// One player, who installed on day 1, played every day after it, and paid on day 5.
 fn tidy_history() -> History {
   var history = History.new()
   history.add_install("a", Origin { campaign: "A", country: "US", day: 1 })
-  history.add_play("a", 5)
+  for day in 2..=5 { history.add_play("a", day) }
   history.add_purchase("a", Purchase { day: 5, amount: 1 })
   history
 }
@@ -38,6 +38,13 @@ test "an export that stops early is reported, even if it has a date far in the f
     "Plays go on to 2106-11-24, but nothing after 1970-01-07 counts.",
     "The purchases stop after 1970-01-06. If their export does, use --through.",
   ]
+}
+
+test "the days on which nobody played are counted, and the latest gap is named" {
+  var history = tidy_history()
+  for day in [20, 7] { history.add_play("a", day) }
+  expect Dataset.new(history, 20).caveats[0]
+    .starts_with("Nobody played on 13 days, most recently between 1970-01-08 and 1970-01-21.")
 }
 
 type FewDays = Int where 0 <= it <= 7

@@ -29,7 +29,7 @@ fn styled_after(keys: Str, is_wanted: fn(Style) -> Bool) -> Text {
 
 test "each campaign has a row, below their total" {
   expect screen_after("")[..8] == [
-    "Day 7 after installing 1 warning (w) Data through 2026-12-15",
+    "Day 7 after installing 2 warnings (w) Data through 2026-12-15",
     "All",
     "─".repeat(80),
     "Campaign Players Returned Return Cost Revenue Payback Too new",
