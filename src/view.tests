@@ -1,4 +1,6 @@
+import ./dataset { Dataset }
 import ./helpers
+import ./history { Cost, History, Origin, Purchase }
 import ./money { Money }
 import ./tally
 
@@ -10,10 +12,14 @@ const left = "\x1b[D"
 const to_video = "{down}{down}{down}"
 const to_video_us = "{to_video}{right}{down}{down}"
 
+fn render(edit session: ui.Session, edit app: App) -> tui.Frame {
+  session.render((edit provider) => with ui.View = edit provider { show(edit app) })
+}
+
 fn frame_after(keys: Str, width: Int = 80) -> tui.Frame {
   var app = App.new(helpers.example(), 7), session = ui.Session.new((width, 24))
   session.send_keys(keys, uses_alt: false)
-  session.render((edit provider) => with ui.View = edit provider { show(edit app) })
+  render(edit session, edit app)
 }
 
 // Returns the lines on the screen after these keys are typed, with single spaces between words.
@@ -217,6 +223,34 @@ test "a narrow screen keeps the names, the rates and the column that it's sorted
   expect screen_after("ssss", width: 56)[3] == "Campaign Players Return ↓Cost Payback Too new"
 }
 
+// A player in each of two countries of each of two campaigns. One of them costs and spends
+// millions.
+fn lopsided() -> Dataset {
+  var history = History.new()
+  for id, (campaign, country, amount) in [
+    ("Fifteen letters", "DE", Money(5)),
+    ("Fifteen letters", "US", Money(12_000)),
+    ("Video", "DE", Money(0.5)),
+    ("Video", "US", Money(15_000_000)),
+  ] {
+    history.add_install("{id}", Origin { campaign, country, day: 4 })
+    history.add_purchase("{id}", Purchase { day: 4, amount })
+    history.add_cost(Cost { campaign, country, first_day: 4, last_day: 4, amount })
+  }
+
+  Dataset.new(history, 204)
+}
+
+test "a week can still be read after descending from large amounts" {
+  var app = App.new(lopsided(), 7), session = ui.Session.new((80, 24))
+  for _ in 0..2 {
+    _ = render(edit session, edit app)
+    session.send_keys("{down}{right}")
+  }
+
+  expect render(edit session, edit app).text().lines()[5].starts_with("1970-01-05 ")
+}
+
 test "w shows the warnings" {
   expect screen_after("w").any(line => line.contains("The purchases stop after 2026-12-11."))
   expect screen_after("w\r") == screen_after("")
@@ -230,7 +264,7 @@ test "? explains the columns and the keys" {
 test "q quits from every screen" {
   var app = App.new(helpers.example(), 7), session = ui.Session.new((80, 24))
   session.send_keys(each("q", "\rq", "fq", "wq", "?q"), uses_alt: false)
-  _ = session.render((edit provider) => with ui.View = edit provider { show(edit app) })
+  _ = render(edit session, edit app)
   expect session.has_quit()
 }
 
@@ -241,7 +275,7 @@ test "no keys or clicks, at any size, break the screen or leave it out of date" 
 ) {
   var app = App.new(helpers.example(), 7), session = ui.Session.new((Int(width), Int(height)))
   for choice in choices.first_items(60) {
-    _ = session.render((edit provider) => with ui.View = edit provider { show(edit app) })
+    _ = render(edit session, edit app)
     fresh = report.Report.new(app.dataset.cohorts, app.scope, app.dimension, app.cutoff)
     expect app.report.total == fresh.total
       and app.report.rows.sorted_by(row => row.label) == fresh.rows
