@@ -251,6 +251,24 @@ test "a week can still be read after descending from large amounts" {
   expect render(edit session, edit app).text().lines()[5].starts_with("1970-01-05 ")
 }
 
+test "a table looks the same however it was reached, and nothing in it is cut off" (
+  choices: List<u8>,
+  extra_width: u8,
+) {
+  keys = [down, right, left, "s", "g", "]", "["]
+  size = (70 + Int(extra_width) % 20, 24)
+  var app = App.new(lopsided(), 7), session = ui.Session.new(size)
+  for choice in choices.first_items(20) {
+    session.send_keys(keys[choice % keys.size])
+    rows = render(edit session, edit app).text().lines()[3..7].join("\n")
+    if app.opened is not none { continue }
+
+    var fresh = ui.Session.new(size)
+    expect rows == render(edit fresh, edit app).text().lines()[3..7].join("\n")
+    expect not rows.contains("…")
+  }
+}
+
 test "w shows the warnings" {
   expect screen_after("w").any(line => line.contains("The purchases stop after 2026-12-11."))
   expect screen_after("w\r") == screen_after("")
