@@ -32,6 +32,13 @@ pub fn Column.cell(self, row: Row) -> Text {
   }
 }
 
+// The widest figure is the largest or the smallest, so the others needn't be written out.
+pub fn Column.widest_figure(self, rows: [Row]) -> Size {
+  largest = rows.max_by(row => @figure(row.tally) else 0) else return 0
+  smallest = rows.min_by(row => @figure(row.tally) else 0) else return 0
+  max(@cell(largest).char_count(), @cell(smallest).char_count())
+}
+
 // Names go up. Figures go down, and rows that have none come last.
 pub fn Column.sort(self, edit rows: [Row]) {
   claim is_permutation(rows, old rows)

@@ -25,3 +25,8 @@ test order_by {
   :recovery_rate => "bcad"
   :new_players   => "dabc"
 }
+
+test "no amount is wider than its column" (rows: List<Row>) {
+  widths = rows.map(row => Column.revenue.cell(row).char_count())
+  expect Column.revenue.widest_figure(rows) == (widths.max() else 0)
+}

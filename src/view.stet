@@ -10,7 +10,7 @@ import ./report { Row }
 import ./scope { Scope }
 import ./styles
 
-const min_name_width = 16
+const min_name_width = 15
 
 const help = """
   Players   have had time to reach the chosen age. The install day is 0.
@@ -86,11 +86,14 @@ fn report_table(edit app: App) {
   ui.with_size((width, _) => {
     report = app.report
     total = Row { label: "Total", tally: report.total }
-    shown = columns_that_fit(total, app.order, width)
     titles = Column.all.map(column => column_title(app, column))
+
+    // These are fixed, since `:fit` would keep the width of whatever was in that position before.
+    widths = Column.all.map(column => column_width(column, titles[Int(column)], total, report.rows))
+    shown = columns_that_fit(widths, app.order, width)
     headings = shown.map(column => ui.TableColumn {
       title: titles[Int(column)],
-      width: if column is :label { :fill } else { :fit },
+      width: if column is :label { :fill } else { :fixed(widths[Int(column)]) },
       align: alignment(column),
     })
 
@@ -108,16 +111,16 @@ fn report_table(edit app: App) {
   })
 }
 
+fn column_width(column: Column, title: Str, total: Row, rows: [Row]) -> Size {
+  if column is :label { return min_name_width }
+  max(title.char_count(), max(column.cell(total).char_count(), column.widest_figure(rows)))
+}
+
 // Drops the counts behind the rates until the names have room. Opening a row still shows them.
-fn columns_that_fit(total: Row, order: Column, width: Int) -> List<Column> {
+fn columns_that_fit(widths: [Size], order: Column, width: Int) -> List<Column> {
   var shown: List<Column> = Column.all
   for spare in [Column.returned, :revenue, :cost] {
-    needed = shown.sum(column => if column is :label {
-      min_name_width
-    } else {
-      max(column.title.size, column.cell(total).size) + 1
-    })
-
+    needed = shown.sum(column => widths[Int(column)] + 1)
     if needed > width and spare != order { shown.retain(column => column != spare) }
   }
 
