@@ -269,6 +269,12 @@ test "a table looks the same however it was reached, and nothing in it is cut of
   }
 }
 
+test "a long curve's last figure isn't cut off" {
+  var app = App.new(lopsided(), 7), session = ui.Session.new((80, 24))
+  session.send_keys("\r")
+  expect render(edit session, edit app).text().contains("day 200: 100.0%")
+}
+
 test "w shows the warnings" {
   expect screen_after("w").any(line => line.contains("The purchases stop after 2026-12-11."))
   expect screen_after("w\r") == screen_after("")
