@@ -275,6 +275,19 @@ test "a long curve's last figure isn't cut off" {
   expect render(edit session, edit app).text().contains("day 200: 100.0%")
 }
 
+test "a curve's figures are whole, and end with its last, at any length and width" (
+  more_days: u16,
+  extra_width: u8,
+) {
+  last_age = 7 + Int(more_days)
+  var app = App.new(Dataset { ..lopsided(), last_day: 4 + last_age }, 7)
+  var session = ui.Session.new((30 + Int(extra_width) % 70, 24))
+  session.send_keys("\r")
+  figures =
+    render(edit session, edit app).text().lines().filter(line => line.contains(": 1")).join("")
+  expect figures.ends_with("day {last_age}: 100.0% │") and not figures.contains("…")
+}
+
 test "w shows the warnings" {
   expect screen_after("w").any(line => line.contains("The purchases stop after 2026-12-11."))
   expect screen_after("w\r") == screen_after("")
