@@ -29,7 +29,9 @@ fn payback_panel(detail: Detail, age: Age) {
     ui.text(summary(detail.tally))
     ui.panel(curve_title(curve), height: :weighted(5), padding: (1, 0), () => {
       ui.canvas((edit frame) => chart.draw(edit frame, curve, age))
-      ui.label(milestones(curve, age), align: :right)
+      ui.with_size(height: :fixed(1), (width, _) => {
+        ui.label(milestones(curve, age, width), align: :right)
+      })
     })
   } else {
     ui.text("Nobody here has reached day {age}, so there's no curve yet.", style: styles.muted)
@@ -83,8 +85,8 @@ fn curve_title(curve: Curve) -> Text {
   "Payback: on day {age}"
 }
 
-// The curve's exact values at its last few ages of note.
-fn milestones(curve: Curve, chosen_age: Age) -> Text {
+// The curve's exact values at its last few ages of note. The earliest make way if there's no room.
+fn milestones(curve: Curve, chosen_age: Age, width: Size) -> Text {
   var ages: List<Int> = [chosen_age, curve.last_age()]
   for age in usual_ages {
     if age < curve.last_age() { ages.push(age) }
@@ -92,7 +94,8 @@ fn milestones(curve: Curve, chosen_age: Age) -> Text {
 
   ages.sort()
   ages.dedup()
-  ages.last_items(5)
-    .map(age => "day {age}: {chart.level_text(curve, curve.revenue[age])}")
-    .join("  ")
+  var figures =
+    ages.last_items(5).map(age => "day {age}: {chart.level_text(curve, curve.revenue[age])}")
+  while figures.size > 1 and figures.join("  ").char_count() > width { _ = figures.remove(0) }
+  figures.join("  ")
 }
