@@ -15,6 +15,13 @@ test "columns are found by name, however they're written and whatever else is th
     == [Origin { campaign: "A;B", country: "US", day: 2 }]
 }
 
+test "any kind of space around a name is ignored" {
+  space = each("\u{a0}", "\u{3000}")
+  expect origins("player,date,campaign,country\na,1970-01-01,Video{space},{space}")
+    == [Origin { campaign: "Video", country: "(unknown)", day: 0 }]
+  expect costs_in("campaign,country{space},date,cost\nA,US,1970-01-01,1")[0].country == "US"
+}
+
 test "a player needs no campaign or country" {
   expect origins(installs_header + "a,1970-01-01,,")
     == [Origin { campaign: "(organic)", country: "(unknown)", day: 0 }]
