@@ -1,6 +1,7 @@
 // Reads the CSV files that a game and its ad networks export.
 import csv
 import time
+import unicode
 import ./days { Day }
 import ./history { Cost, History, Origin, Purchase, TooMuchMoney, no_campaign, no_country }
 import ./money { Money }
@@ -24,7 +25,7 @@ pub fn read(edit history: History, export: Export, text: Str) fails BadRow {
 
 fn read_rows(edit history: History, export: Export, text: Str) {
   var row = csv.named_reader(text, csv.guess_separator(text))
-  row.rename_columns(name => name.trim().lower_ascii())
+  row.rename_columns(name => unicode.trim(name).lower_ascii())
   for column in export.columns {
     if not row.names.any(name => name == column) {
       fail BadRow { line: 1, problem: "there's no column named {column}" }
@@ -77,7 +78,7 @@ fn read_cost(row: csv.Reader) -> Cost {
 fn cell(row: csv.Reader, column: Str) -> Str? {
   from row
 
-  text = (try row.get(column)).trim()
+  text = unicode.trim(try row.get(column))
   if text.is_empty() { none } else { text }
 }
 
