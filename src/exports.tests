@@ -56,6 +56,10 @@ test "a file that can't be understood is refused, with its line" {
   expect origins(installs_header + "a,1970-01-01,X") fails BadRow { line: 2, .. }
 }
 
+test "a header after blank lines is named by its own line" {
+  expect origins("\n\nplayer,date,campaign\n") fails BadRow { line: 3, .. }
+}
+
 test "the data ends on the last day with any play, leaving out today and the future" {
   var history = history_of(installs_header + "a,1970-01-01,X,US")
   read(edit history, :plays, "player,date\na,2099-01-01\na,1970-01-09\nb,1970-01-06\na,1970-01-03")
