@@ -28,7 +28,7 @@ fn read_rows(edit history: History, export: Export, text: Str) {
   row.rename_columns(name => unicode.trim(name).lower_ascii())
   for column in export.columns {
     if not row.names.any(name => name == column) {
-      fail BadRow { line: 1, problem: "there's no column named {column}" }
+      fail BadRow { line: row.line, problem: "there's no column named {column}" }
     }
   }
 
