@@ -98,6 +98,8 @@ Only tested: which cohort gets an odd cent.
 - Payback is green exactly when it's 100.0% or more.
 - Sorting keeps every row, and orders them by the column's own figure and then by name.
 - Ticking a name in the filter, showing only it, or showing all leaves the other two tabs alone.
+  Showing only one hides every other name in the data. Apart from clearing it, nothing else changes
+  the filter.
 - The table's figures are always those for the current age, level and filter.
 
 Only tested: a cohort's names, including which week a day is in, which way half a tenth is rounded,

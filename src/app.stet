@@ -36,6 +36,11 @@ pub type App {
 
   claim every pub method { @cutoff.last_day == old @cutoff.last_day }
 
+  // A filter holds at every level, age and grouping, until she changes it.
+  claim every pub method except [toggle, show_only, show_all, clear_filter] {
+    identical(@scope.hidden, old @scope.hidden)
+  }
+
 fn sorted_report(
   dataset: Dataset,
   scope: Scope,

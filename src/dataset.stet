@@ -47,6 +47,10 @@ spec fn is_gathered_from(cohort: Cohort, players: [Player]) -> Bool {
 }
 
 pub fn Dataset.labels(self, dimension: Dimension) -> List<Text> {
+  claim every label: Text {
+    result.has(label) == @cohorts.any(cohort => cohort.label(dimension) == label)
+  }
+
   var labels = Set<Text>()
   for cohort in @cohorts { labels.add(cohort.label(dimension)) }
   labels.keys().sorted()

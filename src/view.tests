@@ -171,6 +171,21 @@ test "a filter on countries holds at every level" {
     == ["Total 3 2 66.7% 10.00 6.98 69.8% 1", "US 3 2 66.7% 10.00 6.98 69.8% 1", ""]
 }
 
+test "a filter holds after going back up, and after regrouping" {
+  only_us = "f{right}{down}o\r"
+  expect screen_after(only_us + each("{down}{right}{left}", "ggg")) == screen_after(only_us)
+}
+
+test "showing only one campaign also hides one that has a cost and no players" {
+  var history = History.new()
+  history.add_install("a", Origin { campaign: "A", country: "US", day: 0 })
+  history.add_cost(Cost { campaign: "B", country: none, first_day: 0, last_day: 0, amount: 5 })
+
+  var app = App.new(Dataset.new(history, 7), 7)
+  app.show_only(:campaign, "A")
+  expect app.report.total == tally.Tally { players: 1 }
+}
+
 test "filters combine, and may leave nobody" {
   screen = screen_after("fo{right}{right}{down}o\r")
   expect screen[1] == "All Hiding 2 campaigns, 2 weeks"
