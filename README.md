@@ -90,7 +90,7 @@ Only tested: which cohort gets an odd cent.
 - One that has adds its players, its cost, those who played on that day, and its purchases up to
   that day and none later. No more return than there are players.
 - A cohort is shown exactly when it's in each row that was descended through, and the filter hides
-  none of its names. It's then in exactly one row.
+  none of its names. It's then in exactly one row, and every row has such a cohort.
 - Each row's counts are the sums of its cohorts', and the total's are the sums of the rows'. The
   total is the same however the rows are grouped.
 - A rate comes from its own row's counts, and is rounded to the nearest tenth of a percent, but

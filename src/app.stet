@@ -50,6 +50,7 @@ fn sorted_report(
 ) -> Frozen<Report> {
   claim result.total == Report.new(dataset.cohorts, scope, dimension, cutoff).total
   claim is_permutation(result.rows, Report.new(dataset.cohorts, scope, dimension, cutoff).rows)
+  claim result.rows.sorted((a, b) => order.puts_above(a, b))
 
   var report = Report.new(dataset.cohorts, scope, dimension, cutoff)
   order.sort(edit report.rows)

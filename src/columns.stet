@@ -50,7 +50,7 @@ pub fn Column.sort(self, edit rows: [Row]) {
   })
 }
 
-spec fn Column.puts_above(self, a: Row, b: Row) -> Bool {
+pub spec fn Column.puts_above(self, a: Row, b: Row) -> Bool {
   lead = match self {
     :label => 0
     :players => a.tally.players - b.tally.players

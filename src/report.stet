@@ -32,6 +32,9 @@ pub fn Report.new(cohorts: [Cohort], scope: Scope, dimension: Dimension, cutoff:
     if scope.includes(cohort) { result.rows.any(row => row.label == cohort.label(dimension)) }
   }
 
+  // What's outside the scope has no row, not even an empty one.
+  claim every row in result.rows { has_label(cohorts, scope, dimension, row.label) }
+
   tallies = tally_by_label(cohorts, scope, dimension, cutoff)
   rows = tallies.map((label, tally) => Row { label, tally }).sorted_by(row => row.label)
   Report { total: add_up(rows), rows }
@@ -43,6 +46,10 @@ pub spec fn sum_in_scope(cohorts: [Cohort], scope: Scope, cutoff: Cutoff, measur
   } else {
     0
   })
+}
+
+spec fn has_label(cohorts: [Cohort], scope: Scope, dimension: Dimension, label: Str) -> Bool {
+  any cohort in cohorts { scope.includes(cohort) and cohort.label(dimension) == label }
 }
 
 spec fn sum_with_label(
@@ -79,6 +86,8 @@ fn tally_by_label(
   claim every cohort in cohorts {
     if scope.includes(cohort) { result.has(cohort.label(dimension)) }
   }
+
+  claim every label, _ in result { has_label(cohorts, scope, dimension, label) }
 
   var tallies = Map<Text, Tally>()
   for at, cohort in cohorts {
