@@ -106,6 +106,7 @@ Only tested: a cohort's names, including which week a day is in, which way half 
 and which key does what.
 
 **An opened row**
+- It's the selected row that opens, with that row's counts, and a curve for the same filter and age.
 - It has a curve exactly when one of its cohorts has reached the chosen age. The curve covers that
   age, and ends at the age of the youngest player who counts, if there is one.
 - At each age, the curve has what those same cohorts had spent by then. Its cost, and its revenue at
@@ -114,8 +115,7 @@ and which key does what.
   it ends below its cost.
 - The list has each player who is too new, once, and nobody else, in order of install day.
 
-Only tested: that it's the selected row which opens, that it follows a change of age, and the names
-in the list.
+Only tested: that it follows a change of age, and the names in the list.
 
 **Tests.** A slow model works out the last day, the rows, the curves and the lists from generated
 files, whose costs needn't divide evenly. Examples test the reading of files, the program on either

@@ -1,6 +1,7 @@
 // What the analyst is looking at. This module knows nothing about the screen.
 import ./cohort { Dimension }
 import ./columns { Column }
+import ./curve { Curve }
 import ./dataset { Dataset }
 import ./days { Age, Cutoff, usual_ages }
 import ./detail { Detail }
@@ -89,6 +90,17 @@ pub fn App.select(edit self, position: Size) {
 }
 
 pub fn App.open(edit self) {
+  // It's the selected row that opens, with the table's own counts, filter and age.
+  claim @opened is some(detail)
+    and detail.curve == Curve.new(@dataset.cohorts, detail.scope, @cutoff)
+    and identical(detail.scope.hidden, @scope.hidden)
+    and if @report.rows.get(@selected - 1) is some(row) {
+      detail.tally == row.tally
+        and detail.scope.path == @scope.path + [Group { dimension: @dimension, label: row.label }]
+    } else {
+      detail.tally == @report.total and detail.scope.path == @scope.path
+    }
+
   var scope = @scope, tally = @report.total
   if @selected > 0 {
     row = @report.rows[@selected - 1]

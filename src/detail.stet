@@ -12,6 +12,7 @@ pub data PlayerRef { cohort: Size, player: Size }
 pub data Detail { scope: Scope, tally: Tally, curve: Curve?, too_new: List<PlayerRef> }
 
 pub fn Detail.new(cohorts: [Cohort], take scope: Scope, tally: Tally, cutoff: Cutoff) -> Detail {
+  claim identical(result.scope, scope) and result.tally == tally
   claim result.curve == Curve.new(cohorts, scope, cutoff)
   claim lists_the_too_new(result.too_new, cohorts, scope, cutoff)
 
