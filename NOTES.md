@@ -7,11 +7,20 @@
   older player would have had more chances than a newer one.
 - **Where does the data end?** On the last day before today (UTC) with any play, unless `--through`
   says. An old export that stopped partway through a day needs that option, or its last day is
-  taken as complete.
+  taken as complete, with no warning. So does one with a play that's misdated past its end, which
+  gets a warning only if it leaves a day with no plays. Always requiring `--through` would be safer.
 - **Should players who cost nothing count toward a total's payback?** They do, since a parent is the
   sum of its children. That flatters the advertising, so filter them out to see it alone.
 - **Whose is a cost that brought no installs?** No player has a share of it, and dropping it would
   flatter the campaign. It counts from the day when its players would have reached the chosen age.
+  So a campaign that spent a day before its first install shows 0.0% for a day, with no players.
+- **What of a cost whose days run past the installs?** All of it goes to the installs in the file,
+  as money already spent. A month's budget against half a month's installs halves the payback, with
+  no warning. It could be spread evenly over its days instead.
+- **Should there be a warning if costs stop early, or purchases start late?** There's none, since a
+  campaign may have ended or a shop not yet opened. If rows are missing instead, payback is wrong.
+- **Is `1.500` one and a half?** It is here, even in a file with semicolons, where it may mean
+  fifteen hundred. Refusing it would also refuse exports that pad their amounts with a zero.
 
 ## Rules that must always hold
 
@@ -39,7 +48,8 @@
 - A play or a purchase with no install on or before its day is left out, with a warning.
 - There's a warning if nobody played on some day after the first install, up to the last day.
 - A player who installed after the data's last day is too new at every age.
-- A row in which nobody is old enough has no rates, and one that cost nothing has no payback rate.
+- A row in which nobody is old enough has no return rate, and one that counts no cost has no payback
+  rate.
 - A cost that bought nobody doesn't shorten a curve. If the row counts it, the whole curve does. A
   curve with no players ends at the chosen age.
 - A curve has paid back on the first day from which it stays at or above its cost.

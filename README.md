@@ -46,7 +46,8 @@ that's the last day before today on which anybody played.
 
 ## The files
 
-A folder holds four CSV files, as example/ does. Each has a header, and other columns are ignored.
+A folder holds four CSV files in UTF-8, as example/ does. They can't be links to files outside it.
+Each has a header, and other columns are ignored, so an `End Date` isn't read as `end_date`.
 
 | File | Columns | |
 |-|-|-|
@@ -67,14 +68,15 @@ Players who share a campaign, a country and an install day form a cohort. Each p
 what's proved, and then where the proof stops.
 
 **Loading**
-- A player belongs to their earliest install. A play or a purchase goes to its own player and no
+- A player belongs to their earliest install day. A play or a purchase goes to its own player and no
   other, and is left out only if they hadn't installed by its day.
 - Without `--through`, a folder's data always ends before today. The search for its last day finds
   the latest one before today with a play, and no other kind of row can move it.
 - A cohort counts just the players who share its campaign, country and day, with their purchases.
   Each counts once per day however often they play, and no player is lost.
 
-Only tested: turning CSV into rows, and that the day which the search finds is the one that's used.
+Only tested: turning CSV into rows, which amounts are refused as too large, and that the day which
+the search finds is the one that's used. Nothing can show that the export really covers that day.
 
 **Costs**
 - A cohort gets its part of each cost that paid for it, by its number of players, and nothing from
@@ -82,7 +84,7 @@ Only tested: turning CSV into rows, and that the day which the search finds is t
 - Every cent is kept, and stays with its own campaign.
 - A cost that bought nobody is kept whole, on its last day.
 
-Only tested: which cohort gets an odd cent.
+Only tested: which cohort gets an odd cent, and that those cents don't pile up over many costs.
 
 **The table**
 - A cohort that hasn't reached the chosen age adds its players and its cost to "too new", and
@@ -103,7 +105,7 @@ Only tested: which cohort gets an odd cent.
 - The table's figures are always those for the current age, level and filter.
 
 Only tested: a cohort's names, including which week a day is in, which way half a tenth is rounded,
-and which key does what.
+which count each column shows, and which key does what.
 
 **An opened row**
 - It's the selected row that opens, with that row's counts, and a curve for the same filter and age.
