@@ -2,18 +2,10 @@
 
 ## Open questions about the spec
 
-- **What does "returned" mean?** Here it's playing on exactly the chosen day after installing, with
-  the install day as day 0. It could also mean playing on that day or any later one, but then an
-  older player would have had more chances than a newer one.
 - **Where does the data end?** On the last day before today (UTC) with any play, unless `--through`
   says. An old export that stopped partway through a day needs that option, or its last day is
   taken as complete, with no warning. So does one with a play that's misdated past its end, which
   gets a warning only if it leaves a day with no plays. Always requiring `--through` would be safer.
-- **Should players who cost nothing count toward a total's payback?** They do, since a parent is the
-  sum of its children. That flatters the advertising, so filter them out to see it alone.
-- **Whose is a cost that brought no installs?** No player has a share of it, and dropping it would
-  flatter the campaign. It counts from the day when its players would have reached the chosen age.
-  So a campaign that spent a day before its first install shows 0.0% for a day, with no players.
 - **What of a cost whose days run past the installs?** All of it goes to the installs in the file,
   as money already spent. A month's budget against half a month's installs halves the payback, with
   no warning. It could be spread evenly over its days instead.
@@ -34,15 +26,20 @@
 
 ## Other rules
 
+- "Returned" means playing on exactly the chosen day after installing, with the install day as day 0.
+- Players who cost nothing count in a total's payback. Filter them out to see the advertising alone.
 - A player who installs again belongs to their earliest install, or to the first in the file of two
   on one day.
 - A purchase doesn't count as playing. Two identical rows are two purchases.
 - A refund counts on its own date.
 - When a cost doesn't divide evenly, each day and country gets its share to within a cent, and the
-  shares add up exactly. The odd cents go to those that rounding has spared the most, over this row
-  of costs.csv and those above it, and in a tie to the earlier day and then the first country by name.
+  shares add up exactly.
+- Odd cents are carried from one cost to the next. They go to those that rounding has spared the
+  most, over this row of costs.csv and those above it, and in a tie to the earlier day and then the
+  first country by name.
 - A cost that bought nobody belongs to its last day, and to the country "(unknown)" if it names none.
-  If it's 0.00, it's ignored.
+  It counts once that day has reached the chosen age, even where that shows 0.0% with no players. If
+  it's 0.00, it makes no row.
 - Rates are rounded to the nearest tenth of a percent, but never up to 100.0%.
 - Names are compared exactly, apart from spaces around them, so `us` and `US` are two countries.
 - A play or a purchase with no install on or before its day is left out, with a warning.
