@@ -158,3 +158,63 @@ test "it needs a folder or the demo, and not both" {
   Env.arguments = if each(true, false) { [] } else { ["game", "--demo"] }
   expect main() == 2 and Log.lines.any(line => line.contains("either a FOLDER or --demo"))
 }
+
+fn june(day: Int) -> Text { "2026-06-{day.zero_pad(2)}" }
+
+fn write_file(export: Export, text: Str) { Fs.files["game/{export.name}.csv"] = copy text.bytes }
+
+fn add_row(export: Export, row: Str) { Fs.files["game/{export.name}.csv"].extend("\n{row}") }
+
+// On each of 1 to 15 June, one player costs 10.00 and spends 10.00. They all play daily to the
+// 15th.
+fn write_june() {
+  Env.arguments = ["game", "--through", "2026-06-15"]
+  write_file(:installs, "player,date,campaign,country")
+  write_file(:plays, "player,date")
+  write_file(:purchases, "player,date,amount")
+  write_file(:costs, "campaign,date,cost")
+  for day in 1..=15 {
+    add_row(:installs, "p{day},{june(day)},V,US")
+    for later in day..=15 { add_row(:plays, "p{day},{june(later)}") }
+    add_row(:purchases, "p{day},{june(day)},10.00")
+    add_row(:costs, "V,{june(day)},10.00")
+  }
+}
+
+// Runs the program, types these keys, and returns the screen's words with single spaces between.
+fn screen_after(keys: Str) -> Text {
+  run_as_written()
+  if not keys.is_empty() { Stdin.after(1s, keys) }
+  Stdin.after(2s, "q")
+  expect main() == 0
+  last_screen().replace("│", " ").words().list().join(" ")
+}
+
+const june_total = "Total 8 8 100.0% 80.00 80.00 100.0% 7"
+
+test "exports that line up have no warnings" {
+  write_june()
+  screen = screen_after("")
+  expect screen.contains(june_total) and not screen.contains("warning")
+}
+
+test "a folder is refused without --through, whatever its plays suggest" {
+  run_as_written()
+  write_june()
+  if each(true, false) { add_row(:plays, "p1,2026-11-01") }
+  Env.arguments = ["game"]
+  Stdin.after(1s, "q")
+  with Clock = FakeClock { ms: 1_800_000_000_000 } { expect main() == 2 }  // in January 2027
+  expect Stdout.out.is_empty()
+  expect Log.lines.any(
+    line => line.contains("--through DATE, the last day that the exports cover in full")
+  )
+}
+
+test "a misdated play makes nobody old enough" {
+  write_june()
+  add_row(:plays, "p1,2026-11-01")
+  (keys, shown) = each(("", june_total), ("w", "Plays go on to 2026-11-01"))
+  screen = screen_after(keys)
+  expect screen.contains(shown) and screen.contains("1 warning (w)")
+}
