@@ -49,6 +49,10 @@ fn read_folder(folder: Path) -> History {
 fn load(options: Options) -> Dataset {
   claim if succeeds and options.through is some(date) { result.last_day == date.day_number() }
 
+  // Only she can know where her exports end, and the figures never depend on when she runs it.
+  claim if succeeds and options.folder is not none { options.through is not none }
+  claim never uses Clock
+
   // Unless she says so, a day that isn't over is never taken as a full one.
   claim if succeeds and options.through is none and not options.demo {
     last Clock.now() returned now and result.last_day < time.date(now).day_number()
