@@ -2,10 +2,6 @@
 
 ## Open questions about the spec
 
-- **Where does the data end?** On the last day before today (UTC) with any play, unless `--through`
-  says. An old export that stopped partway through a day needs that option, or its last day is
-  taken as complete, with no warning. So does one with a play that's misdated past its end, which
-  gets a warning only if it leaves a day with no plays. Always requiring `--through` would be safer.
 - **What of a cost whose days run past the installs?** All of it goes to the installs in the file,
   as money already spent. A month's budget against half a month's installs halves the payback, with
   no warning. It could be spread evenly over its days instead.
@@ -23,6 +19,7 @@
 4. A parent row's counts are the sums of its children's, and its rates come from those sums.
 5. No player and no cent of cost is lost or counted twice. Each is either counted or too new.
 6. A payback curve follows the same players from end to end, and agrees with its row.
+7. The same files and arguments give the same figures, whatever day they're run.
 
 ## Other rules
 

@@ -25,11 +25,18 @@ players that the row counts, to the chosen age and then as far as the youngest o
 Build it with `stet release`, and then:
 
     out/main --demo                                # made-up players
-    out/main example                               # a folder of exports
-    out/main example --age 3 --through 2026-12-10
+    out/main example --through 2026-12-15          # a folder of exports
+    out/main example --through 2026-12-10 --age 3
 
-`--age` is 7 unless you say. `--through` is the last day that the data covers in full. Without it,
-that's the last day before today on which anybody played.
+`--age` is 7 unless you say.
+
+A folder needs `--through`, the last day that its exports cover in full. Choose the last whole day,
+in UTC, before the oldest of the four was made: for exports made at noon on the 16th, that's the
+15th. If a source reports late, or an export was set to stop sooner, go back to the last day that it
+has all of. Don't go by the latest date in the files, which may be part of a day, or misdated.
+
+The program can't check that day. If it's too late, players count before they've had their time, and
+there may be no warning.
 
 | Key | What it does |
 |-|-|
@@ -70,13 +77,11 @@ what's proved, and then where the proof stops.
 **Loading**
 - A player belongs to their earliest install day. A play or a purchase goes to its own player and no
   other, and is left out only if they hadn't installed by its day.
-- Without `--through`, a folder's data always ends before today. The search for its last day finds
-  the latest one before today with a play, and no other kind of row can move it.
+- A folder's last day is always the one that `--through` gives, and loading never reads the clock.
 - A cohort counts just the players who share its campaign, country and day, with their purchases.
   Each counts once per day however often they play, and no player is lost.
 
-Only tested: turning CSV into rows, which amounts are refused as too large, and that the day which
-the search finds is the one that's used. Nothing can show that the export really covers that day.
+Only tested: turning CSV into rows, and which amounts are refused.
 
 **Costs**
 - A cohort gets its part of each cost that paid for it, by its number of players, and nothing from
@@ -119,10 +124,10 @@ which count each column shows, and which key does what.
 
 Only tested: that it follows a change of age, and the names in the list.
 
-**Tests.** A slow model works out the last day, the rows, the curves and the lists from generated
-files, whose costs needn't divide evenly. Examples test the reading of files, the program on either
-side of midnight, and the warnings. Nothing is proved of how figures are written or drawn. Examples,
-random keys and a run of the built program on a million players test the screens.
+**Tests.** A slow model works out the rows, the curves and the lists from generated files, whose
+costs needn't divide evenly. Examples test the reading of files, the program on different days, and
+the warnings. Nothing is proved of how figures are written or drawn. Examples, random keys and a run
+of the built program on a million players test the screens.
 
 **At run time.** The proofs say what an answer is, and not that the program can't stop before it has
 one. Amounts too large to add up are refused as they're read. Other arithmetic and indexes are

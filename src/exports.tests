@@ -60,14 +60,6 @@ test "a header after blank lines is named by its own line" {
   expect origins("\n\nplayer,date,campaign\n") fails BadRow { line: 3, .. }
 }
 
-test "the data ends on the last day with any play, leaving out today and the future" {
-  var history = history_of(installs_header + "a,1970-01-01,X,US")
-  read(edit history, :plays, "player,date\na,2099-01-01\na,1970-01-09\nb,1970-01-06\na,1970-01-03")
-  expect history.last_full_day(today: 9) == 8
-  expect history.last_full_day(today: 8) == 5
-  expect history.last_full_day(today: 2) is none
-}
-
 fn costs_in(text: Str) -> List<Cost> {
   var history = History.new()
   read(edit history, :costs, text)

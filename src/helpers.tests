@@ -15,5 +15,5 @@ pub fn example() -> Dataset {
     exports.read(edit history, export, example_file(export).utf8_lossy())
   }
 
-  Dataset.new(history, history.last_full_day(today: 30_000) else panic("somebody played"))
+  Dataset.new(history, 20_802)  // through 2026-12-15
 }

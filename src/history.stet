@@ -50,7 +50,7 @@ pub type History {
       and player.purchases.all(purchase => purchase.day >= player.origin.day)
   }
 
-  // Only a play can move the data's last day.
+  // The warnings about plays go by no other kind of row.
   claim every method except [add_play] { identical(@days_with_play, old @days_with_play) }
 
 spec fn History.has_same_players_but(self, id: Str, earlier: History) -> Bool {
@@ -125,15 +125,4 @@ pub fn History.add_cost(edit self, take cost: Cost) {
 // While the turnover fits in an Int, no sum of some of the amounts can overflow.
 fn History.add_turnover(edit self, amount: Money) {
   @turnover = Int.of(i128(amount.units).abs() + @turnover) else fail TooMuchMoney {}
-}
-
-// The last day that the exports seem to cover in full. Today isn't over, and a later date is a
-// mistake, such as a phone's wrong clock, that would make every player look old enough.
-pub fn History.last_full_day(self, today: Day) -> Day? {
-  claim if result is some(last) { last < today and @days_with_play.has(last) }
-  claim every day in @days_with_play {
-    if day < today { result is some(last) and day <= last }
-  }
-
-  @days_with_play.keys().filter(day => day < today).max()
 }

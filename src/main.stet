@@ -1,4 +1,4 @@
-// cohorts FOLDER, or cohorts --demo
+// cohorts FOLDER --through DATE, or cohorts --demo
 //
 // Loads a game's exports, and shows its advertising results until the analyst quits.
 import cli
@@ -21,8 +21,11 @@ data Options {
   folder: cli.File?,    // holds installs.csv, plays.csv, purchases.csv and costs.csv
   demo: Bool,           // use made-up players in place of a folder
   age: Age = 7,         // compare players this many days after they installed
-  through: time.Date?,  // the last day that the data covers in full
-} where demo == (folder is none), "give either a FOLDER or --demo"
+  through: time.Date?,  // the last day that the exports cover in full, which a FOLDER needs
+}
+  where demo == (folder is none), "give either a FOLDER or --demo",
+    folder is none or through is not none,
+    "a FOLDER needs --through DATE, the last day that the exports cover in full"
 
 Options is cli.Cli {
   folder as "FOLDER", age as "--age DAYS", through as "--through DATE"
@@ -49,25 +52,13 @@ fn read_folder(folder: Path) -> History {
 fn load(options: Options) -> Dataset {
   claim if succeeds and options.through is some(date) { result.last_day == date.day_number() }
 
-  // Only she can know where her exports end, and the figures never depend on when she runs it.
-  claim if succeeds and options.folder is not none { options.through is not none }
+  // The figures never depend on the day that she runs it.
   claim never uses Clock
-
-  // Unless she says so, a day that isn't over is never taken as a full one.
-  claim if succeeds and options.through is none and not options.demo {
-    last Clock.now() returned now and result.last_day < time.date(now).day_number()
-  }
 
   through = options.through?.day_number()
   folder = options.folder else return Dataset.new(demo.history(), through else demo.last_day)
 
-  history = read_folder(folder.path())
-  today = time.date(Clock.now()).day_number()
-  last_day = through else history.last_full_day(today) else fail CantLoad {
-    message: "nobody played before today, so say where the data ends with --through DATE",
-  }
-
-  Dataset.new(history, last_day)
+  Dataset.new(read_folder(folder.path()), through else never)
 }
 
 // Takes over the terminal, runs the view until it ends, and then puts the terminal back.

@@ -86,23 +86,21 @@ fn screen_at(now: Str) -> Text {
   last_screen().words().list().join(" ")
 }
 
-// The example's last plays are on the 11th and the 15th, which is di's day 7.
-test "today isn't a full day, so a player who reaches the age today is too new" {
-  Env.arguments = ["game"]
-  screen = screen_at(each("2026-12-15T00:00:00Z", "2026-12-15T23:59:58Z"))
-  expect screen.contains("Data through 2026-12-11")
-  expect screen.contains("Total 5 3 60.0% 10.50 13.95 132.9% 3")
-}
-
-test "the last day with a play counts from midnight in UTC, and players get no older after it" {
-  Env.arguments = ["game"]
-  screen = screen_at(each("2026-12-16T00:00:00Z", "2030-01-01T12:00:00Z"))
+test "the figures are the same whatever day it's run" {
+  screen = screen_at(
+    each(
+      "2026-01-01T12:00:00Z",
+      "2026-12-15T00:00:00Z",
+      "2026-12-15T23:59:58Z",
+      "2026-12-16T00:00:00Z",
+      "2030-01-01T12:00:00Z",
+    )
+  )
   expect screen.contains("Data through 2026-12-15")
   expect screen.contains("Total 6 4 66.7% 14.50 13.95 96.2% 2")
 }
 
 test "the last day isn't moved by a play in the future, or by a later row of another file" {
-  Env.arguments = ["game"]
   Fs.files["game/plays.csv"].extend("ann,2099-01-01\n")
   Fs.files["game/installs.csv"].extend("ivy,2026-12-20,Video,US\n")
   Fs.files["game/purchases.csv"].extend("ann,2026-12-21,1.00\n")
@@ -112,8 +110,8 @@ test "the last day isn't moved by a play in the future, or by a later row of ano
   expect screen.contains("Total 6 4 66.7% 14.50 13.95 96.2% 3")
 }
 
-test "there's a warning if a phone's wrong clock moves the last day" {
-  Env.arguments = ["game"]
+test "there's a warning if --through follows a phone's wrong clock" {
+  Env.arguments = ["game", "--through", "2027-01-05"]
   Fs.files["game/plays.csv"].extend("ann,2027-01-05\n")
   Fs.files["game/purchases.csv"].extend("ann,2027-01-05,0.99\n")
   expect screen_at("2027-01-08T12:00:00Z").contains("1 warning (w) Data through 2027-01-05")
@@ -129,13 +127,6 @@ test "a negative age is refused" {
   run_as_written()
   Env.arguments = ["game", "--age=-1"]
   expect main() == 2
-}
-
-test "it asks for the last day if no play shows it" {
-  run_as_written()
-  Env.arguments = ["game"]
-  Fs.files["game/plays.csv"] = copy "player,date\nann,9999-01-01".bytes
-  expect main() == 1 and Log.lines.any(line => line.contains("--through DATE"))
 }
 
 test "the demo needs no files" {

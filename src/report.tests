@@ -184,26 +184,6 @@ test "every row, total, curve and list of new players agrees with the model" (
   expect detail.curve == if counted.is_empty() { none } else { Curve { cost: total.cost, revenue } }
 }
 
-test "the model finds the same last day, and so the same players are too new" (
-  world: World,
-  age: FewDays,
-  today: DayOfMonth,
-) {
-  var last_day: DayOfMonth? = none
-  for day in 1..today {
-    if world.plays.any(play => play.day == day) { last_day = day }
-  }
-
-  history = world.history()
-  found = history.last_full_day(day_number(today))
-  expect found == last_day.map(day => day_number(day))
-
-  dataset = Dataset.new(history, found else return)
-  cutoff = Cutoff { age, last_day: dataset.last_day }
-  expect Report.new(dataset.cohorts, Scope {}, :campaign, cutoff).total
-    == last_day.map(day => world.tally(world.entries(), age, day))
-}
-
 test "however many costs there are, rounding leaves every cohort near its exact share" (
   world: World,
 ) {

@@ -58,7 +58,8 @@ fn main() {
     input_permit: exec.any_input(),
   }
 
-  :started(child) = exec.start("{program} game", options) else panic("it didn't start")
+  command = exec.any_command(program.words() + ["game", "--through", "2025-04-17"])
+  :started(child) = exec.start(command, options) else panic("it didn't start")
   terminal = Exec.stream(child, :input) else panic("it has no terminal")
   var screen = tui.Pane.new(100, 24, 0)
   for (keys, text) in [
