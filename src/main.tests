@@ -209,3 +209,36 @@ test "a misdated play makes nobody old enough" {
   screen = screen_after(keys)
   expect screen.contains(shown) and screen.contains("1 warning (w)")
 }
+
+fn write_june_with_one_cost(last_day: Int, amount: Str) {
+  write_june()
+  write_file(:costs, "campaign,date,end_date,cost\nV,2026-06-01,{june(last_day)},{amount}")
+}
+
+test "a month's cost counts only for the days so far, with or without later installs" {
+  write_june_with_one_cost(30, "300.00")
+  (last_install, too_new) = each((15, 7), (20, 12))
+  for day in 16..=last_install { add_row(:installs, "p{day},{june(day)},V,US") }
+  (keys, shown) = each(
+    ("", "Total 8 8 100.0% 80.00 80.00 100.0% {too_new}"),
+    ("\r", "Too new to count: {too_new} players, and 220.00 of cost"),
+    ("w", "Cost for days after {june(15)}, which isn't counted yet: 150.00"),
+  )
+  screen = screen_after(keys)
+  expect screen.contains(shown) and screen.contains("1 warning (w)")
+}
+
+test "the odd cent of a cost that's cut goes to the days still to come" {
+  write_june_with_one_cost(30, "300.01")
+  Env.arguments.push("--age=0")
+  screen = screen_after("\r")
+  expect screen.contains("15 of 15 returned (100.0%) 150.00 of 150.00 recovered")
+  expect screen.contains("Too new to count: 0 players, and 150.01 of cost")
+}
+
+test "a cost that ends on the last day isn't cut" {
+  write_june_with_one_cost(15, "300.01")
+  Env.arguments.push("--age=0")
+  screen = screen_after("")
+  expect screen.contains("Total 15 15 100.0% 300.01 150.00") and not screen.contains("warning")
+}
