@@ -4,8 +4,8 @@ import ./cohort { Cohort, Dimension }
 import ./days { Day }
 import ./history { History, Origin, Player, spent_through }
 import ./sharing {
-  charged_to, has_fair_cost, has_unmatched_cost, is_by_campaign_and_day, share_costs, spent_on,
-  total_cost, total_players,
+  charged_through, charged_to, has_fair_cost, has_unmatched_cost, is_by_campaign_and_day,
+  share_costs, spent_on, total_cost, total_players,
 }
 
 pub data Dataset { cohorts: List<Cohort>, last_day: Day, caveats: List<Text> }
@@ -16,6 +16,10 @@ pub fn Dataset.new(history: History, last_day: Day) -> Dataset {
   // No player and no cent of cost is lost or counted twice.
   claim total_players(result.cohorts) == history.players.size
   claim total_cost(result.cohorts) == history.costs.sum(cost => cost.amount.units)
+
+  // The cost that can count, at any age, is just the money for the days that the data covers.
+  claim charged_through(last_day, result.cohorts)
+    == history.costs.sum(cost => cost.cents_through(last_day))
 
   // No campaign is charged a cent of another's.
   claim every campaign: Text {

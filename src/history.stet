@@ -27,6 +27,13 @@ pub spec fn Cost.paid_for(self, origin: Origin) -> Bool {
     and @first_day <= origin.day <= @last_day
 }
 
+// The whole cents that had been spent by the end of a day, at an even daily rate.
+pub spec fn Cost.cents_through(self, day: Day) -> Int {
+  if day < @first_day { return 0 }
+  if day >= @last_day { return @amount.units }
+  @amount.units * (day + 1 - @first_day) / (@last_day + 1 - @first_day)
+}
+
 pub data TooMuchMoney {}
 
 pub table Oddity   | text: Str {

@@ -184,6 +184,43 @@ test "every row, total, curve and list of new players agrees with the model" (
   expect detail.curve == if counted.is_empty() { none } else { Curve { cost: total.cost, revenue } }
 }
 
+// The rows that count anything, without what's too new.
+fn World.counted_rows(self, dimension: Dimension, cutoff: Cutoff) -> List<Row> {
+  cohorts = Dataset.new(@history(), cutoff.last_day).cohorts
+  Report.new(cohorts, Scope {}, dimension, cutoff).rows
+    .map(row => Row { ..row, tally: Tally { ..row.tally, new_players: 0, new_cost: 0 } })
+    .filter(row => row.tally != Tally {})
+}
+
+test "no install, play or purchase after the last day changes what any row counts" (
+  drawn: World,
+  dimension: Dimension,
+) {
+  // Drawn bills seldom cover two installs, so each install also starts a long one.
+  long_bills = drawn.installs.map(row => Bill {
+    campaign: row.campaign,
+    country: none,
+    day: row.day,
+    more_days: 5,
+    cents: 1000,
+  })
+
+  world = World { ..drawn, bills: drawn.bills + long_bills }
+  for last_day in 1..=9 {
+    so_far = World {
+      installs: world.installs.filter(row => row.day <= last_day),
+      plays: world.plays.filter(row => row.day <= last_day),
+      sales: world.sales.filter(row => row.day <= last_day),
+      bills: world.bills,
+    }
+
+    for age in 0..last_day {
+      cutoff = Cutoff { age, last_day: day_number(last_day) }
+      expect world.counted_rows(dimension, cutoff) == so_far.counted_rows(dimension, cutoff)
+    }
+  }
+}
+
 test "however many costs there are, rounding leaves every cohort near its exact share" (
   world: World,
 ) {

@@ -1,5 +1,6 @@
 // Shares each cost among the cohorts that it paid for.
 import ./cohort { Cohort }
+import ./days { Day }
 import ./history { Cost, Origin, no_country }
 import ./rounding
 
@@ -9,6 +10,10 @@ pub spec fn total_players(cohorts: [Cohort]) -> Int { cohorts.sum(cohort => coho
 
 pub spec fn charged_to(campaign: Str, cohorts: [Cohort]) -> Int {
   cohorts.sum(cohort => if cohort.origin.campaign == campaign { cohort.cost.units } else { 0 })
+}
+
+pub spec fn charged_through(day: Day, cohorts: [Cohort]) -> Int {
+  cohorts.sum(cohort => if cohort.origin.day <= day { cohort.cost.units } else { 0 })
 }
 
 pub spec fn spent_on(campaign: Str, costs: [Cost]) -> Int {
