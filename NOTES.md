@@ -2,9 +2,6 @@
 
 ## Open questions about the spec
 
-- **What of a cost whose days run past the installs?** All of it goes to the installs in the file,
-  as money already spent. A month's budget against half a month's installs halves the payback, with
-  no warning. It could be spread evenly over its days instead.
 - **Should there be a warning if costs stop early, or purchases start late?** There's none, since a
   campaign may have ended or a shop not yet opened. If rows are missing instead, payback is wrong.
 - **Is `1.500` one and a half?** It is here, even in a file with semicolons, where it may mean
@@ -17,9 +14,12 @@
 2. What a player did after the chosen age doesn't count, so old players have no head start.
 3. A player counts once per day, however often they play.
 4. A parent row's counts are the sums of its children's, and its rates come from those sums.
-5. No player and no cent of cost is lost or counted twice. Each is either counted or too new.
+5. No player and no cent of cost is lost or counted twice. Each is either counted or too new, so the
+   counted cost and the too-new cost add up to all of costs.csv.
 6. A payback curve follows the same players from end to end, and agrees with its row.
 7. The same files and arguments give the same figures, whatever day they're run.
+8. With the same `--through`, adding installs, plays or purchases dated after it never changes the
+   players, returns, cost or revenue that are counted.
 
 ## Other rules
 
@@ -42,6 +42,8 @@
 - A play or a purchase with no install on or before its day is left out, with a warning.
 - There's a warning if nobody played on some day after the first install, up to the last day.
 - A player who installed after the data's last day is too new at every age.
+- So is the cost for days after it. One warning gives its sum, which is left out of the warning
+  about cost that matches no install.
 - A row in which nobody is old enough has no return rate, and one that counts no cost has no payback
   rate.
 - A cost that bought nobody doesn't shorten a curve. If the row counts it, the whole curve does. A

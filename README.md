@@ -66,6 +66,10 @@ Each has a header, and other columns are ignored, so an `End Date` isn't read as
 A date is like `2026-12-31`, or is a timestamp, which falls on its day in UTC. Amounts are in one
 currency, like `1234.50`. A row that can't be understood stops the program, with its file and line.
 
+A cost that starts by the `--through` day and ends after it is cut in two. The first part has its days
+up to and including that day, and their proportion of the money, rounded down to a cent. The second
+has the rest, and is too new at every age. Each is then shared as a cost of its own.
+
 Everything is held in memory. Two million players with ten million plays took 10 seconds and 2 GB to
 load, and then under a second for any key.
 
@@ -84,12 +88,16 @@ what's proved, and then where the proof stops.
 Only tested: turning CSV into rows, and which amounts are refused.
 
 **Costs**
+- A cost that runs past the last day is cut as above, and no other is. Below, each part is a cost.
+- The cohorts up to the last day are charged, in all, just the money for the days up to it, whatever
+  the installs are.
 - A cohort gets its part of each cost that paid for it, by its number of players, and nothing from
   any other cost. Rounding can move that by less than a cent for each of those costs.
 - Every cent is kept, and stays with its own campaign.
 - A cost that bought nobody is kept whole, on its last day.
 
-Only tested: which cohort gets an odd cent, and that those cents don't pile up over many costs.
+Only tested: which cohort gets an odd cent, that those cents don't pile up over many costs, and that
+installs, plays and purchases after the last day change nothing that any row counts.
 
 **The table**
 - A cohort that hasn't reached the chosen age adds its players and its cost to "too new", and

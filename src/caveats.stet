@@ -12,9 +12,19 @@ pub fn caveats(history: History, cohorts: [Cohort], last_day: Day) -> List<Text>
     }
   }
 
-  unmatched = cohorts.sum(cohort => if cohort.players.is_empty() { cohort.cost } else { 0 })
+  unmatched = cohorts.sum(cohort => {
+    if cohort.players.is_empty() and cohort.origin.day <= last_day { cohort.cost } else { 0 }
+  })
+
   if unmatched > 0 {
     lines.push("Cost that matches no install, and still counts: {money_text(unmatched)}")
+  }
+
+  to_come = cohorts.sum(cohort => if cohort.origin.day > last_day { cohort.cost } else { 0 })
+  if to_come > 0 {
+    lines.push(
+      "Cost for days after {date_text(last_day)}, which isn't counted yet: {money_text(to_come)}"
+    )
   }
 
   if history.days_with_play.keys().max() is some(day) and day > last_day {

@@ -29,6 +29,18 @@ test "every row that's left out is reported, and so is a cost that bought nobody
   ]
 }
 
+test "cost for later days is reported once, and never as matching no install" {
+  var history = tidy_history()
+  history.add_install("b", Origin { campaign: "A", country: "US", day: 6 })
+  history.add_cost(Cost { campaign: "A", country: none, first_day: 6, last_day: 6, amount: 1000 })
+  history.add_cost(Cost { campaign: "B", country: none, first_day: 6, last_day: 9, amount: 200 })
+  history.add_cost(Cost { campaign: "B", country: none, first_day: 5, last_day: 8, amount: 40 })
+  expect Dataset.new(history, 5).caveats == [
+    "Cost that matches no install, and still counts: 10.00",
+    "Cost for days after 1970-01-06, which isn't counted yet: 1,230.00",
+  ]
+}
+
 test "an export that stops early is reported, even if it has a date far in the future" {
   var history = tidy_history()
   history.add_play("a", 6)

@@ -2,7 +2,7 @@
 import ./caveats
 import ./cohort { Cohort, Dimension }
 import ./days { Day }
-import ./history { History, Origin, Player, spent_through }
+import ./history { Cost, History, Origin, Player, spent_through }
 import ./sharing {
   charged_through, charged_to, has_fair_cost, has_unmatched_cost, is_by_campaign_and_day,
   share_costs, spent_on, total_cost, total_players,
@@ -27,17 +27,22 @@ pub fn Dataset.new(history: History, last_day: Day) -> Dataset {
   }
 
   claim every cohort in result.cohorts {
+    costs = cut_costs(history.costs, last_day)
     if cohort.players.size > 0 {
       is_gathered_from(cohort, history.players.values())
-        and has_fair_cost(cohort, result.cohorts, history.costs)
+        and has_fair_cost(cohort, result.cohorts, costs)
     } else {
-      has_unmatched_cost(cohort, result.cohorts, history.costs)
+      has_unmatched_cost(cohort, result.cohorts, costs)
     }
   }
 
   var cohorts = gather_players(history)
-  share_costs(edit cohorts, history.costs)
+  share_costs(edit cohorts, cut_costs(history.costs, last_day))
   Dataset { caveats: caveats.caveats(history, cohorts, last_day), cohorts, last_day }
+}
+
+fn cut_costs(costs: [Cost], last_day: Day) -> List<Cost> {
+  costs.flat_map(cost => cost.cut_after(last_day))
 }
 
 // The cohort counts every player who has its origin, with their plays and purchases, and no others.

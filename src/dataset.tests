@@ -1,4 +1,3 @@
-import ./history { Cost }
 import ./money { Money }
 
 // Returns the campaign, country, day and cost of each cohort.
@@ -42,6 +41,17 @@ test "an odd cent goes to whoever lost most by rounding down" {
 test "a cost that bought nobody is kept, on its last day" {
   expect shares_of(cost_of_a("BR", 2, 2, 5)) == ["A BR 2: 5.00"]
   expect shares_of(cost_of_a(none, 4, 6, 5)) == ["A (unknown) 6: 5.00"]
+}
+
+test "each part of a cost that runs past the last day is a cost of its own" {
+  expect shares_of(cost_of_a("US", 3, 12, 10)) == ["A US 3: 7.00", "A US 12: 3.00"]
+  expect shares_of(cost_of_a(none, 9, 11, 2)) == ["A (unknown) 9: 0.66", "A (unknown) 11: 1.34"]
+  expect shares_of(cost_of_a("US", 3, 10, 0.01)) == ["A US 10: 0.01"]
+}
+
+test "the largest cost can be cut, however far it runs" {
+  expect shares_of(cost_of_a("US", 3, 2_000_002, 90_000_000_000_000_000))
+    == ["A US 3: 315000000000.00", "A US 2000002: 89999685000000000.00"]
 }
 
 test "a cost of nothing that bought nobody makes no row" {

@@ -34,6 +34,27 @@ pub spec fn Cost.cents_through(self, day: Day) -> Int {
   @amount.units * (day + 1 - @first_day) / (@last_day + 1 - @first_day)
 }
 
+// Cuts the cost in two if it has days on both sides of the end of `day`, so that the money for the
+// later days can't be shared among the earlier players, nor the other way round.
+pub fn Cost.cut_after(self, day: Day) -> List<Cost> {
+  claim if @first_day <= day < @last_day {
+    result is [so_far, to_come]
+      and so_far == Cost { ..self, last_day: day, amount: so_far.amount }
+      and to_come == Cost { ..self, first_day: day + 1, amount: to_come.amount }
+      and so_far.amount.units == @cents_through(day)
+      and so_far.amount + to_come.amount == @amount
+  } else {
+    result == [self]
+  }
+
+  if day < @first_day or day >= @last_day { return [self] }
+  spent = @amount.mul_div(day + 1 - @first_day, @last_day + 1 - @first_day, :down) else never
+  [
+    Cost { ..self, last_day: day, amount: spent },
+    Cost { ..self, first_day: day + 1, amount: @amount - spent },
+  ]
+}
+
 pub data TooMuchMoney {}
 
 pub table Oddity   | text: Str {

@@ -12,6 +12,7 @@ import ./scope { Group }
 // Monday.
 type Id = Int where 0 <= it < 6
 type DayOfMonth = Int where 1 <= it <= 10
+type BillDay = Int where 1 <= it <= 11  // The rest of a bill starts on the day after the last.
 type FewDays = Int where 0 <= it <= 5
 type Campaign = video | search
 type Country = us | de
@@ -19,7 +20,7 @@ type Country = us | de
 data Install { id: Id, day: DayOfMonth, campaign: Campaign, country: Country }
 data Play { id: Id, day: DayOfMonth }
 data Sale { id: Id, day: DayOfMonth, cents: i16 }
-data Bill { campaign: Campaign, country: Country?, day: DayOfMonth, more_days: FewDays, cents: u16 }
+data Bill { campaign: Campaign, country: Country?, day: BillDay, more_days: FewDays, cents: u16 }
 data World { installs: List<Install>, plays: List<Play>, sales: List<Sale>, bills: List<Bill> }
 
 fn date(day: Int) -> Text { "2027-02-{day.zero_pad(2)}" }
@@ -64,6 +65,18 @@ fn Bill.bought(self, install: Install) -> Bool {
     and @day <= install.day <= @day + @more_days
 }
 
+// A bill that starts by the last day and ends after it becomes two.
+fn Bill.parts(self, last_day: DayOfMonth) -> List<Bill> {
+  all_days = List.filled_by(@more_days + 1, n => @day + n)
+  so_far = all_days.count(day => day <= last_day)
+  if so_far == 0 or so_far == all_days.size { return [self] }
+  cents = u16(Int(@cents) * so_far / all_days.size)
+  [
+    Bill { ..self, more_days: so_far - 1, cents },
+    Bill { ..self, day: all_days[so_far], more_days: @more_days - so_far, cents: @cents - cents },
+  ]
+}
+
 // Amounts are worked out in sixtieths of a cent, which any number of players up to six divides.
 // `spared` has what rounding has let each day and country off so far.
 fn Bill.shares(self, players: [Install], edit spared: Map<Entry, Int>) -> List<Entry> {
@@ -92,7 +105,7 @@ fn Bill.shares(self, players: [Install], edit spared: Map<Entry, Int>) -> List<E
   shares
 }
 
-fn World.entries(self) -> List<Entry> {
+fn World.entries(self, last_day: DayOfMonth) -> List<Entry> {
   var players = List<Install>()
   for install in @installs.sorted_by(row => row.day) {
     if not players.any(player => player.id == install.id) { players.push(install) }
@@ -100,7 +113,10 @@ fn World.entries(self) -> List<Entry> {
 
   var entries = players.map(player => Entry { ..player.place(), id: player.id })
   var spared = Map<Entry, Int>()
-  for bill in @bills { entries.extend(bill.shares(players, edit spared)) }
+  for bill in @bills.flat_map(row => row.parts(last_day)) {
+    entries.extend(bill.shares(players, edit spared))
+  }
+
   entries
 }
 
@@ -147,7 +163,7 @@ test "every row, total, curve and list of new players agrees with the model" (
 ) {
   dataset = Dataset.new(world.history(), day_number(last_day))
   cutoff = Cutoff { age, last_day: dataset.last_day }
-  var scope = Scope {}, entries = world.entries()
+  var scope = Scope {}, entries = world.entries(last_day)
   for group in some_groups {
     match Sim.below(4) {
       0 => {
@@ -228,9 +244,10 @@ test "however many costs there are, rounding leaves every cohort near its exact 
   bills = List.filled_by(200, at => world.bills[at % world.bills.size])
   history = World { ..world, bills }.history()
   cohorts = Dataset.new(history, day_number(10)).cohorts.filter(cohort => cohort.players.size > 0)
+  parts = World { ..world, bills: bills.flat_map(bill => bill.parts(10)) }.history().costs
   for cohort in cohorts {
     var exact = 0.0
-    for cost in history.costs {
+    for cost in parts {
       bought = history.players.values().filter(player => {
         player.origin.campaign == cost.campaign
           and (cost.country is none or cost.country == player.origin.country)
