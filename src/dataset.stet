@@ -4,7 +4,7 @@ import ./cohort { Cohort, Dimension }
 import ./days { Day }
 import ./history { Cost, History, Origin, Player, spent_through }
 import ./sharing {
-  charged_through, charged_to, has_fair_cost, has_unmatched_cost, is_by_campaign_and_day,
+  charged_through, charged_to, ended_by, has_fair_cost, has_unmatched_cost, is_by_campaign_and_day,
   share_costs, spent_on, total_cost, total_players,
 }
 
@@ -42,6 +42,11 @@ pub fn Dataset.new(history: History, last_day: Day) -> Dataset {
 }
 
 fn cut_costs(costs: [Cost], last_day: Day) -> List<Cost> {
+  claim result.sum(part => part.amount.units) == costs.sum(cost => cost.amount.units)
+  claim every campaign: Text { spent_on(campaign, result) == spent_on(campaign, costs) }
+  claim every part in result { not part.runs_past(last_day) }
+  claim ended_by(last_day, result) == costs.sum(cost => cost.cents_through(last_day))
+
   costs.flat_map(cost => cost.cut_after(last_day))
 }
 

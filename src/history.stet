@@ -27,6 +27,8 @@ pub spec fn Cost.paid_for(self, origin: Origin) -> Bool {
     and @first_day <= origin.day <= @last_day
 }
 
+pub spec fn Cost.runs_past(self, day: Day) -> Bool { @first_day <= day < @last_day }
+
 // The whole cents that had been spent by the end of a day, at an even daily rate.
 pub spec fn Cost.cents_through(self, day: Day) -> Int {
   if day < @first_day { return 0 }
@@ -37,7 +39,7 @@ pub spec fn Cost.cents_through(self, day: Day) -> Int {
 // Cuts the cost in two if it has days on both sides of the end of `day`, so that the money for the
 // later days can't be shared among the earlier players, nor the other way round.
 pub fn Cost.cut_after(self, day: Day) -> List<Cost> {
-  claim if @first_day <= day < @last_day {
+  claim if @runs_past(day) {
     result is [so_far, to_come]
       and so_far == Cost { ..self, last_day: day, amount: so_far.amount }
       and to_come == Cost { ..self, first_day: day + 1, amount: to_come.amount }

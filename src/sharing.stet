@@ -20,6 +20,10 @@ pub spec fn spent_on(campaign: Str, costs: [Cost]) -> Int {
   costs.sum(cost => if cost.campaign == campaign { cost.amount.units } else { 0 })
 }
 
+pub spec fn ended_by(day: Day, costs: [Cost]) -> Int {
+  costs.sum(cost => if cost.last_day <= day { cost.amount.units } else { 0 })
+}
+
 spec fn players_bought(cost: Cost, cohorts: [Cohort]) -> Int {
   cohorts.sum(cohort => if cost.paid_for(cohort.origin) { cohort.players.size } else { 0 })
 }
@@ -77,6 +81,10 @@ pub fn share_costs(edit cohorts: List<Cohort>, costs: [Cost]) {
   claim total_players(cohorts) == total_players(old cohorts)
   claim total_cost(cohorts) == costs.sum(cost => cost.amount.units)
   claim every campaign: Text { charged_to(campaign, cohorts) == spent_on(campaign, costs) }
+  claim every day: Day {
+    costs.any(cost => cost.runs_past(day)) or charged_through(day, cohorts) == ended_by(day, costs)
+  }
+
   claim cohorts.size >= (old cohorts).size
   claim every at, cohort in cohorts {
     if at < (old cohorts).size {
@@ -136,6 +144,11 @@ fn share_among_players(edit cohorts: [Cohort], costs: [Cost]) -> List<Cost> {
     charged_to(campaign, cohorts) + spent_on(campaign, result) == spent_on(campaign, costs)
   }
 
+  claim every day: Day {
+    costs.any(cost => cost.runs_past(day))
+      or charged_through(day, cohorts) + ended_by(day, result) == ended_by(day, costs)
+  }
+
   var unmatched = List<Cost>(), arrears = List.filled(cohorts.size, 0)
   for done, cost in costs {
     invariant only_costs_differ(cohorts, old cohorts)
@@ -150,6 +163,11 @@ fn share_among_players(edit cohorts: [Cohort], costs: [Cost]) -> List<Cost> {
     invariant every campaign: Text {
       charged_to(campaign, cohorts) + spent_on(campaign, unmatched)
         == spent_on(campaign, costs[..done])
+    }
+
+    invariant every day: Day {
+      costs.any(each => each.runs_past(day))
+        or charged_through(day, cohorts) + ended_by(day, unmatched) == ended_by(day, costs[..done])
     }
 
     // Ad networks export many of these for idle campaigns, which shouldn't each get an empty row.
@@ -224,6 +242,13 @@ fn share(edit cohorts: [Cohort], edit arrears: [Int], bought: [Size], cost: Cost
         + if campaign == cost.campaign { cost.amount.units } else { 0 }
   }
 
+  claim every day: Day {
+    cost.runs_past(day)
+      or charged_through(day, cohorts)
+        == charged_through(day, old cohorts)
+          + if cost.last_day <= day { cost.amount.units } else { 0 }
+  }
+
   claim every at, cohort in old cohorts {
     rounded_share(cost, cohort, old cohorts, rounds_up: false)
       <= cohorts[at].cost.units - cohort.cost.units
@@ -252,6 +277,13 @@ fn share(edit cohorts: [Cohort], edit arrears: [Int], bought: [Size], cost: Cost
           + if campaign == cost.campaign { shares[..index].sum(each => each.units) } else { 0 }
     }
 
+    invariant every day: Day {
+      cost.runs_past(day)
+        or charged_through(day, cohorts)
+          == charged_through(day, old cohorts)
+            + if cost.last_day <= day { shares[..index].sum(each => each.units) } else { 0 }
+    }
+
     invariant every i, other in bought {
       cohorts[other].cost.units
         == (old cohorts)[other].cost.units + if i < index { shares[i].units } else { 0 }
@@ -270,6 +302,7 @@ fn empty_cohorts(costs: [Cost]) -> List<Cohort> {
   claim result.size == costs.size and every at, cohort in result { stands_for(cohort, costs[at]) }
   claim total_cost(result) == costs.sum(cost => cost.amount.units)
   claim every campaign: Text { charged_to(campaign, result) == spent_on(campaign, costs) }
+  claim every day: Day { charged_through(day, result) == ended_by(day, costs) }
 
   var cohorts = List<Cohort>()
   for cost in costs {
