@@ -242,3 +242,39 @@ test "a cost that ends on the last day isn't cut" {
   screen = screen_after("")
   expect screen.contains("Total 15 15 100.0% 300.01 150.00") and not screen.contains("warning")
 }
+
+fn write_june_with_costs_to_the_4th() {
+  write_june()
+  add_row(:installs, "walk-in,{june(15)},,US")
+  write_file(:costs, "campaign,date,end_date,cost")
+  for day in 1..=4 { add_row(:costs, "V,{june(day)},,10.00") }
+}
+
+test "there's a warning if the costs stop early" {
+  write_june_with_costs_to_the_4th()
+  (keys, shown) = each(
+    ("", "Total 8 8 100.0% 40.00 80.00 200.0% 8"),
+    ("w", "No cost row covers 11 players. The campaign with the most is V."),
+  )
+  screen = screen_after(keys)
+  expect screen.contains(shown) and screen.contains("1 warning (w)")
+}
+
+test "a cost of 0.00 says that its players were free" {
+  write_june_with_costs_to_the_4th()
+  add_row(:costs, "V,{june(5)},{june(15)},0.00")
+  screen = screen_after("")
+  expect screen.contains("200.0%") and not screen.contains("warning")
+}
+
+test "there's a warning if the purchases start late" {
+  write_june()
+  write_file(:purchases, "player,date,amount")
+  for day in 6..=15 { add_row(:purchases, "p{day},{june(day)},10.00") }
+  (keys, shown) = each(
+    ("", "Total 8 8 100.0% 80.00 30.00 37.5% 7"),
+    ("w", "The purchases start on 2026-06-06, but the installs on 2026-06-01."),
+  )
+  screen = screen_after(keys)
+  expect screen.contains(shown) and screen.contains("1 warning (w)")
+}
