@@ -84,3 +84,88 @@ test "there's a warning just when a player's return could be judged by a day wit
   expect ["Nobody played", "The plays stop", "no plays"].any(words => warnings.contains(words))
     == is_incomplete
 }
+
+const campaigns: [Str] = ["(organic)", "A", "B"]
+
+type CampaignIndex = Int where 0 <= it < 3
+type Country = us | de
+
+data Install { campaign: CampaignIndex, country: Country, day: FewDays }
+
+data Bill {
+  campaign: CampaignIndex,
+  country: Country?,
+  day: FewDays,
+  more_days: FewDays,
+  is_free: Bool,
+}
+
+fn history_of(installs: [Install], bills: [Bill]) -> History {
+  var history = History.new()
+  for id, row in installs {
+    origin = Origin { campaign: campaigns[row.campaign], country: row.country.name, day: row.day }
+    history.add_install("{id}", origin)
+  }
+
+  for row in bills {
+    history.add_cost(Cost {
+      campaign: campaigns[row.campaign],
+      country: row.country?.name,
+      first_day: row.day,
+      last_day: row.day + row.more_days,
+      amount: if row.is_free { 0 } else { 0.01 },
+    })
+  }
+
+  history
+}
+
+fn Bill.covers(self, install: Install) -> Bool {
+  install.campaign == @campaign
+    and install.country == (@country else install.country)
+    and 0 <= install.day - @day <= @more_days
+}
+
+test "no player from a campaign is taken to be free without a cost row or a warning" (
+  installs: [Install; 6],
+  bills: List<Bill>,
+  last_day: FewDays,
+) {
+  missed = installs
+    .filter(row => row.day <= last_day and not bills.any(bill => bill.covers(row)))
+    .map(row => campaigns[row.campaign])
+    .filter(name => name != "(organic)")
+  warnings = Dataset.new(history_of(installs, bills), last_day).caveats
+    .filter(line => line.starts_with("No cost row"))
+  if missed.is_empty() {
+    expect warnings == []
+  } else {
+    players = missed.size.with_noun("player", "players")
+    most = if missed.count(name => name == "B") * 2 > missed.size { "B" } else { "A" }
+    expect warnings is [line]
+      and line.contains("covers {players}. The campaign with the most is {most}.")
+  }
+}
+
+test "there's a warning just when purchases start after the first install, and by the last day" (
+  installs: List<Install>,
+  bills: List<Bill>,
+  purchase_days: List<FewDays>,
+) {
+  // Any row shows that the export has begun, even one that's left out. A cost isn't an install.
+  var history = history_of(installs, bills)
+  for day in purchase_days { history.add_purchase("0", Purchase { day, amount: 1 }) }
+
+  for last_day in 0..=7 {
+    warnings =
+      Dataset.new(history, last_day).caveats.filter(line => line.starts_with("The purchases start"))
+    if purchase_days.sorted() is [bought, ..]
+        and installs.map(row => row.day).sorted() is [installed, ..]
+        and installed < bought <= last_day {
+      expect warnings is [line]
+        and line.contains("on {date_text(bought)}, but the installs on {date_text(installed)}.")
+    } else {
+      expect warnings == []
+    }
+  }
+}
