@@ -2,8 +2,6 @@
 
 ## Open questions about the spec
 
-- **Should there be a warning if costs stop early, or purchases start late?** There's none, since a
-  campaign may have ended or a shop not yet opened. If rows are missing instead, payback is wrong.
 - **Is `1.500` one and a half?** It is here, even in a file with semicolons, where it may mean
   fifteen hundred. Refusing it would also refuse exports that pad their amounts with a zero.
 
@@ -41,6 +39,11 @@
 - Names are compared exactly, apart from spaces around them, so `us` and `US` are two countries.
 - A play or a purchase with no install on or before its day is left out, with a warning.
 - There's a warning if nobody played on some day after the first install, up to the last day.
+- A warning counts the players who installed by the last day, aren't "(organic)", and have no cost
+  row for their campaign, country and install day. A row of 0.00 covers them. It names the campaign
+  with the most, or the first by name in a tie.
+- A warning gives both dates if the earliest purchase row is after the earliest install, and by the
+  last day. A refund, or a row that's left out, is a purchase row too.
 - A player who installed after the data's last day is too new at every age.
 - So is the cost for days after it. One warning gives its sum, which is left out of the warning
   about cost that matches no install.

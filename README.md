@@ -94,10 +94,12 @@ Only tested: turning CSV into rows, and which amounts are refused.
 - A cohort gets its part of each cost that paid for it, by its number of players, and nothing from
   any other cost. Rounding can move that by less than a cent for each of those costs.
 - Every cent is kept, and stays with its own campaign.
-- A cost that bought nobody is kept whole, on its last day.
+- A cost that bought nobody is kept whole, on its last day, unless it's 0.00.
+- The search for cohorts that no cost row covers finds them all, and no others.
 
-Only tested: which cohort gets an odd cent, that those cents don't pile up over many costs, and that
-installs, plays and purchases after the last day change nothing that any row counts.
+Only tested: which cohort gets an odd cent, that those cents don't pile up over many costs, that
+installs, plays and purchases after the last day change nothing that any row counts, and the warning
+that's made from that search.
 
 **The table**
 - A cohort that hasn't reached the chosen age adds its players and its cost to "too new", and

@@ -1,12 +1,13 @@
 import ./dataset { Dataset }
 import ./history { Cost, Origin, Purchase }
 
-// One player, who installed on day 1, played every day after it, and paid on day 5.
+// One player, who installed for free on day 1, played every day after it, and paid on days 1 and 5.
 fn tidy_history() -> History {
   var history = History.new()
   history.add_install("a", Origin { campaign: "A", country: "US", day: 1 })
   for day in 2..=5 { history.add_play("a", day) }
-  history.add_purchase("a", Purchase { day: 5, amount: 1 })
+  for day in [1, 5] { history.add_purchase("a", Purchase { day, amount: 1 }) }
+  history.add_cost(Cost { campaign: "A", country: none, first_day: 1, last_day: 1, amount: 0 })
   history
 }
 

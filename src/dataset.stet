@@ -5,7 +5,7 @@ import ./days { Day }
 import ./history { Cost, History, Origin, Player, spent_through }
 import ./sharing {
   charged_through, charged_to, ended_by, has_fair_cost, has_unmatched_cost, is_by_campaign_and_day,
-  share_costs, spent_on, total_cost, total_players,
+  share_costs, spent_on, total_cost, total_players, uncovered_by,
 }
 
 pub data Dataset { cohorts: List<Cohort>, last_day: Day, caveats: List<Text> }
@@ -37,8 +37,9 @@ pub fn Dataset.new(history: History, last_day: Day) -> Dataset {
   }
 
   var cohorts = gather_players(history)
+  uncovered = uncovered_by(history.costs, cohorts)
   share_costs(edit cohorts, cut_costs(history.costs, last_day))
-  Dataset { caveats: caveats.caveats(history, cohorts, last_day), cohorts, last_day }
+  Dataset { caveats: caveats.caveats(history, cohorts, uncovered, last_day), cohorts, last_day }
 }
 
 fn cut_costs(costs: [Cost], last_day: Day) -> List<Cost> {

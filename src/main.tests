@@ -113,7 +113,7 @@ test "the last day isn't moved by a play in the future, or by a later row of ano
 test "there's a warning if --through follows a phone's wrong clock" {
   Env.arguments = ["game", "--through", "2027-01-05"]
   Fs.files["game/plays.csv"].extend("ann,2027-01-05\n")
-  Fs.files["game/purchases.csv"].extend("ann,2027-01-05,0.99\n")
+  Fs.files["game/purchases.csv"].extend("ann,2026-12-01,0.99\nann,2027-01-05,0.99\n")
   expect screen_at("2027-01-08T12:00:00Z").contains("1 warning (w) Data through 2027-01-05")
 }
 

@@ -196,10 +196,15 @@ spec fn positions_paid_for(cost: Cost, cohorts: [Cohort], end: Int) -> [Int] {
   range_list(0, end).filter(at => cost.paid_for(cohorts[at].origin))
 }
 
-// Returns the positions of the cohorts that this cost paid for.
-fn bought_by(cost: Cost, sorted: [Cohort]) -> List<Size> {
+// Returns where the cohorts of this cost's campaign and days start and end.
+fn span_of(cost: Cost, sorted: [Cohort]) -> (Size, Size) {
   proved require is_by_campaign_and_day(sorted)
-  claim result == positions_paid_for(cost, sorted, sorted.size)
+  claim result.0 <= result.1 <= sorted.size
+  claim every at, cohort in sorted {
+    (result.0 <= at < result.1)
+      == (cohort.origin.campaign == cost.campaign
+        and cost.first_day <= cohort.origin.day <= cost.last_day)
+  }
 
   first = (cost.campaign[..], cost.first_day)
   last = (cost.campaign[..], cost.last_day)
@@ -209,22 +214,59 @@ fn bought_by(cost: Cost, sorted: [Cohort]) -> List<Size> {
   // Since the cohorts are sorted, the two searches find just this campaign's on these days.
   prove sorted.is_partitioned(cohort => (cohort.origin.campaign[..], cohort.origin.day) < first)
   prove sorted.is_partitioned(cohort => (cohort.origin.campaign[..], cohort.origin.day) <= last)
-  prove start <= end
-  prove every at, cohort in sorted {
-    (start <= at < end)
-      == (cohort.origin.campaign == cost.campaign
-        and cost.first_day <= cohort.origin.day <= cost.last_day)
-  }
+  (start, end)
+}
 
+// Returns the positions of the cohorts that this cost paid for.
+fn bought_by(cost: Cost, sorted: [Cohort]) -> List<Size> {
+  proved require is_by_campaign_and_day(sorted)
+  claim result == positions_paid_for(cost, sorted, sorted.size)
+
+  (start, end) = span_of(cost, sorted)
   var positions = List<Size>()
   for at in start..end {
     invariant positions == positions_paid_for(cost, sorted, at)
 
-    if cost.country is none or cost.country == sorted[at].origin.country { positions.push(at) }
+    if cost.is_for(sorted[at].origin.country) { positions.push(at) }
   }
 
   prove every at in end..=sorted.size {
     positions_paid_for(cost, sorted, at) == positions_paid_for(cost, sorted, end)
+  }
+
+  positions
+}
+
+spec fn is_paid_for(cohort: Cohort, costs: [Cost]) -> Bool {
+  costs.any(cost => cost.paid_for(cohort.origin))
+}
+
+// Returns the positions of the cohorts that no cost paid for, not even one of 0.00.
+pub fn uncovered_by(costs: [Cost], sorted: [Cohort]) -> List<Size> {
+  proved require is_by_campaign_and_day(sorted)
+  claim result == range_list(0, sorted.size).filter(at => not is_paid_for(sorted[at], costs))
+
+  var is_covered = List.filled(sorted.size, false)
+  for done, cost in costs {
+    invariant every at, cohort in sorted { is_covered[at] == is_paid_for(cohort, costs[..done]) }
+
+    (start, end) = span_of(cost, sorted)
+    spec earlier = is_covered
+    for at in start..end {
+      invariant every i, cohort in sorted {
+        is_covered[i] == (earlier[i] or (i < at and cost.paid_for(cohort.origin)))
+      }
+
+      // Costs can overlap a great deal, and it's the names that are slow to compare.
+      if not is_covered[at] and cost.is_for(sorted[at].origin.country) { is_covered[at] = true }
+    }
+  }
+
+  var positions = List<Size>()
+  for at in 0..sorted.size {
+    invariant positions == range_list(0, at).filter(i => not is_paid_for(sorted[i], costs))
+
+    if not is_covered[at] { positions.push(at) }
   }
 
   positions

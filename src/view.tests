@@ -35,7 +35,7 @@ fn styled_after(keys: Str, is_wanted: fn(Style) -> Bool) -> Text {
 
 test "each campaign has a row, below their total" {
   expect screen_after("")[..8] == [
-    "Day 7 after installing 2 warnings (w) Data through 2026-12-15",
+    "Day 7 after installing 3 warnings (w) Data through 2026-12-15",
     "All",
     "─".repeat(80),
     "Campaign Players Returned Return Cost Revenue Payback Too new",
@@ -305,6 +305,7 @@ test "a curve's figures are whole, and end with its last, at any length and widt
 
 test "w shows the warnings" {
   expect screen_after("w").any(line => line.contains("The purchases stop after 2026-12-11."))
+  expect screen_after("w").any(line => line.contains("The purchases start on 2026-12-02,"))
   expect screen_after("w\r") == screen_after("")
 }
 
