@@ -278,3 +278,23 @@ test "there's a warning if the purchases start late" {
   screen = screen_after(keys)
   expect screen.contains(shown) and screen.contains("1 warning (w)")
 }
+
+test "1.500 is refused in a file with semicolons" {
+  run_as_written()
+  write_june()
+  write_file(:costs, "campaign;date;end_date;cost\nV;2026-06-01;2026-06-15;1.500")
+  Stdin.after(1s, "q")
+  expect main() == 1
+  expect Log.lines == [
+    "cohorts: costs.csv, line 2: the point in cost could mark thousands, so write it like 1500 or 1.50",
+  ]
+}
+
+test "1500 is read between semicolons, and 1.500 between commas" {
+  write_june()
+  Env.arguments.push("--age=0")
+  (separator, amount, cost) = each((";", "1500", "1,500.00"), (",", "1.500", "1.50"))
+  costs = "campaign;date;end_date;cost\nV;2026-06-01;2026-06-15;{amount}"
+  write_file(:costs, costs.replace(";", separator))
+  expect screen_after("").contains("Total 15 15 100.0% {cost} 150.00")
+}
