@@ -103,3 +103,48 @@ test "costs that could overflow a sum are refused too" {
     problem: "the amounts are too large to add up",
   }
 }
+
+// Reads a file whose one row has this amount. Its name has a semicolon, whatever the separator is.
+fn amount_in(export: Export, separator: Str, amount: Str) -> Money {
+  var history = history_of(installs_header + "\"a;b\",1970-01-01,X,US")
+  row = "\"a;b\"{separator}1970-01-01{separator}{amount}"
+  read(edit history, export, "{export.columns.join(separator)}\n{row}")
+  if export is :costs {
+    history.costs[0].amount
+  } else {
+    history.players["a;b"].purchases[0].amount
+  }
+}
+
+test "an amount is read as it's written, unless its point could mark thousands" (cents: u32) {
+  amount = Money.units(cents)
+  for (export, value) in [
+    (Export.costs, amount),
+    (Export.purchases, amount),
+    (Export.purchases, -amount),
+  ] {
+    for separator in [";", ",", "\t", "|"] {
+      for places in 2..=4 {
+        written = "{value}{"0".repeat(places - 2)}"
+        for text in [written, "\" {written} \""] {
+          if separator == ";" and places == 3 {
+            expect amount_in(export, separator, text) fails BadRow { line: 2, .. }
+          } else {
+            expect amount_in(export, separator, text) == value
+          }
+        }
+      }
+    }
+  }
+}
+
+test "between semicolons, any three digits after the point get the same advice" {
+  expect amount_in(:purchases, ";", each("1.234", "0.990", "1.500.000", "1.500,00")) fails BadRow {
+    line: 2,
+    problem: "the point in amount could mark thousands, so write it like 1500 or 1.50",
+  }
+}
+
+test "an exponent isn't taken for digits after the point" {
+  expect amount_in(:costs, ";", each("1.5e3", "1.50e3", "1500.0")) == 1500
+}
