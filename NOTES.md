@@ -2,8 +2,7 @@
 
 ## Open questions about the spec
 
-- **Is `1.500` one and a half?** It is here, even in a file with semicolons, where it may mean
-  fifteen hundred. Refusing it would also refuse exports that pad their amounts with a zero.
+There are none.
 
 ## Rules that must always hold
 

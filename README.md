@@ -65,6 +65,8 @@ Each has a header, and other columns are ignored, so an `End Date` isn't read as
 
 A date is like `2026-12-31`, or is a timestamp, which falls on its day in UTC. Amounts are in one
 currency, like `1234.50`. A row that can't be understood stops the program, with its file and line.
+In a file with semicolons between its cells, so does an amount with exactly three digits after its
+point, such as `1.500`. Write it like `1500` or `1.50`.
 
 A cost that starts by the `--through` day and ends after it is cut in two. The first part has its days
 up to and including that day, and their proportion of the money, rounded down to a cent. The second

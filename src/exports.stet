@@ -16,6 +16,8 @@ pub table Export | columns: [Str] {
 
 pub data BadRow { line: Int, problem: Text }
 
+const digits = ascii_set("0123456789")
+
 // Adds one file's rows to the history, and stops at the first that can't be understood.
 pub fn read(edit history: History, export: Export, text: Str) fails BadRow {
   read_rows(edit history, export, text) catch csv.ParseError(e) {
@@ -24,7 +26,8 @@ pub fn read(edit history: History, export: Export, text: Str) fails BadRow {
 }
 
 fn read_rows(edit history: History, export: Export, text: Str) {
-  var row = csv.named_reader(text, csv.guess_separator(text))
+  separator = csv.guess_separator(text)
+  var row = csv.named_reader(text, separator)
   row.rename_columns(name => unicode.trim(name).lower_ascii())
   for column in export.columns {
     if not row.names.any(name => name == column) {
@@ -33,18 +36,18 @@ fn read_rows(edit history: History, export: Export, text: Str) {
   }
 
   while row.next() {
-    add_row(edit history, export, row) catch TooMuchMoney(_) {
+    add_row(edit history, export, row, separator) catch TooMuchMoney(_) {
       fail BadRow { line: row.line, problem: "the amounts are too large to add up" }
     }
   }
 }
 
-fn add_row(edit history: History, export: Export, row: csv.Reader) {
+fn add_row(edit history: History, export: Export, row: csv.Reader, separator: csv.Separator) {
   match export {
     :installs => history.add_install(required_cell(row, "player"), read_origin(row))
     :plays => history.add_play(required_cell(row, "player"), day_cell(row, "date"))
-    :purchases => history.add_purchase(required_cell(row, "player"), read_purchase(row))
-    :costs => history.add_cost(read_cost(row))
+    :purchases => history.add_purchase(required_cell(row, "player"), read_purchase(row, separator))
+    :costs => history.add_cost(read_cost(row, separator))
   }
 }
 
@@ -56,18 +59,18 @@ fn read_origin(row: csv.Reader) -> Origin {
   }
 }
 
-fn read_purchase(row: csv.Reader) -> Purchase {
-  Purchase { day: day_cell(row, "date"), amount: money_cell(row, "amount") }
+fn read_purchase(row: csv.Reader, separator: csv.Separator) -> Purchase {
+  Purchase { day: day_cell(row, "date"), amount: money_cell(row, "amount", separator) }
 }
 
-fn read_cost(row: csv.Reader) -> Cost {
+fn read_cost(row: csv.Reader, separator: csv.Separator) -> Cost {
   first_day = day_cell(row, "date")
   last_day = if cell(row, "end_date") is none { first_day } else { day_cell(row, "end_date") }
   if last_day < first_day {
     fail BadRow { line: row.line, problem: "end_date is before date" }
   }
 
-  amount = money_cell(row, "cost")
+  amount = money_cell(row, "cost", separator)
   if amount < 0 { fail BadRow { line: row.line, problem: "cost is negative" } }
 
   campaign = required_cell(row, "campaign")
@@ -95,11 +98,24 @@ fn day_cell(row: csv.Reader, column: Str) -> Day {
   }
 }
 
-fn money_cell(row: csv.Reader, column: Str) -> Money {
-  Money.read(required_cell(row, column)) else fail BadRow {
+fn money_cell(row: csv.Reader, column: Str, separator: csv.Separator) -> Money {
+  text = required_cell(row, column)
+  if point_could_mark_thousands(text, separator) {
+    fail BadRow {
+      line: row.line,
+      problem: "the point in {column} could mark thousands, so write it like 1500 or 1.50",
+    }
+  }
+
+  Money.read(text) else fail BadRow {
     line: row.line,
     problem: "{column} has to be like 1234.50, with two decimal places at most",
   }
+}
+
+// Many of the countries that put semicolons between cells write fifteen hundred as 1.500.
+fn point_could_mark_thousands(amount: Str, separator: csv.Separator) -> Bool {
+  separator == ';' and amount.cut('.') is (_, some(after)) and after.skip(0, digits) == 3
 }
 
 // A timestamp's day is its day in UTC. One that has no offset is taken to be in UTC already.
