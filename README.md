@@ -48,7 +48,7 @@ there may be no warning.
 | `g` | Groups by campaign, country or week. A week is named by its Monday |
 | `f` `c` | Filters, and clears the filter |
 | `s` | Sorts by the next column |
-| `w` | Shows warnings about the data, such as rows that were left out |
+| `w` | Shows warnings about the data, such as rows that were left out or seem to be missing. Page Down scrolls them |
 | `?` `q` | Shows help, and quits |
 
 ## The files

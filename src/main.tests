@@ -137,6 +137,8 @@ test "the demo needs no files" {
   expect main() == 0
     and last_screen().contains("Dragon video")
     and last_screen().contains("2026-12-31")
+    and last_screen().contains("44,061")
+    and last_screen().contains("67.2%")
 }
 
 test "the demo can end earlier" {

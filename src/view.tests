@@ -342,3 +342,25 @@ test "no keys or clicks, at any size, break the screen or leave it out of date" 
     session.send_event(events[choice % events.size])
   }
 }
+
+// It has every kind of warning.
+fn untidy() -> Dataset {
+  var history = History.new()
+  for _ in 0..2 {
+    history.add_install("a", Origin { campaign: "A", country: "US", day: 0 })
+  }
+
+  for day in [3, 20] { history.add_play("b", day) }
+  history.add_purchase("b", Purchase { day: 3, amount: 1 })
+  history.add_cost(Cost { campaign: "B", country: none, first_day: 0, last_day: 19, amount: 2 })
+  Dataset.new(history, 9)
+}
+
+test "Page Down reaches the warnings that don't fit" {
+  var app = App.new(untidy(), 7), session = ui.Session.new((80, 24))
+  expect app.dataset.caveats.size == 11
+  for (keys, shown) in [("w", "Repeated installs"), ("\x1b[6~", "The purchases stop")] {
+    session.send_keys(keys)
+    expect render(edit session, edit app).text().contains(shown)
+  }
+}
