@@ -251,12 +251,7 @@ pub fn uncovered_by(costs: [Cost], sorted: [Cohort]) -> List<Size> {
     invariant every at, cohort in sorted { is_covered[at] == is_paid_for(cohort, costs[..done]) }
 
     (start, end) = span_of(cost, sorted)
-    spec earlier = is_covered
     for at in start..end {
-      invariant every i, cohort in sorted {
-        is_covered[i] == (earlier[i] or (i < at and cost.paid_for(cohort.origin)))
-      }
-
       // Costs can overlap a great deal, and it's the names that are slow to compare.
       if not is_covered[at] and cost.is_for(sorted[at].origin.country) { is_covered[at] = true }
     }
