@@ -90,7 +90,8 @@ what's proved, and then where the proof stops.
 Only tested: turning CSV into rows, and which amounts are refused.
 
 **Costs**
-- A cost that runs past the last day is cut as above, and no other is. Below, each part is a cost.
+- Cutting a cost gives the two parts above if it runs past the last day, and otherwise leaves it
+  whole. Below, each part is a cost.
 - The cohorts up to the last day are charged, in all, just the money for the days up to it, whatever
   the installs are.
 - A cohort gets its part of each cost that paid for it, by its number of players, and nothing from
@@ -99,9 +100,9 @@ Only tested: turning CSV into rows, and which amounts are refused.
 - A cost that bought nobody is kept whole, on its last day, unless it's 0.00.
 - The search for cohorts that no cost row covers finds them all, and no others.
 
-Only tested: which cohort gets an odd cent, that those cents don't pile up over many costs, that
-installs, plays and purchases after the last day change nothing that any row counts, and the warning
-that's made from that search.
+Only tested: that it's exactly those parts which are shared, which cohort gets an odd cent, that
+those cents don't pile up over many costs, that installs, plays and purchases after the last day
+change nothing that any row counts, and the warning that's made from that search.
 
 **The table**
 - A cohort that hasn't reached the chosen age adds its players and its cost to "too new", and
