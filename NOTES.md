@@ -6,9 +6,9 @@ There are none.
 
 ## Rules that must always hold
 
-1. A player who hasn't had time to reach the chosen age is in neither half of any rate, and nor is
-   their share of the cost.
-2. What a player did after the chosen age doesn't count, so old players have no head start.
+1. A player who hasn't had time to reach a rate's age is in neither half of it, and nor is their
+   share of the cost. That's the chosen age, or in a grid, the column's.
+2. What a player did after that age doesn't count, so old players have no head start.
 3. A player counts once per day, however often they play.
 4. A parent row's counts are the sums of its children's, and its rates come from those sums.
 5. No player and no cent of cost is lost or counted twice. Each is either counted or too new, so the
@@ -17,6 +17,10 @@ There are none.
 7. The same files and arguments give the same figures, whatever day they're run.
 8. With the same `--through`, adding installs, plays or purchases dated after it never changes the
    players, returns, cost or revenue that are counted.
+9. With All old enough, a grid's payback or return figure is the table's for that row at that age.
+10. With Same players, all of a row's figures count the same players and cost, at no age that any of
+    those players has yet to reach, and its payback agrees with its curve.
+11. A grid's Total comes from counts, and nobody is a payer twice.
 
 ## Other rules
 
@@ -52,4 +56,20 @@ There are none.
   curve with no players ends at the chosen age.
 - A curve has paid back on the first day from which it stays at or above its cost.
 - A filter holds at every level, and applies to the total and to an opened row.
-- On a narrow screen, Returned, Revenue and then Cost make way for the names.
+- On a narrow screen, the table's Returned, Revenue and then Cost make way for the names.
+- A player is a payer from their first purchase above zero, and a refund doesn't undo it.
+- A grid's ages are the chosen one, and each usual one that a player in the Total has reached, even
+  one who is too new. A cost that bought nobody adds no age.
+- A grid's Players and CPI are for what the row counts at day 0, even if that column isn't shown.
+- CPI and revenue per player are rounded to the nearest cent, with a half away from zero.
+- A star is only for a player who is left out and installed by the last day, never for cost alone.
+  A "–" has none.
+- With Same players, the Total ends with its own curve. So it can be blank where a row isn't, and it
+  goes on counting a cost that bought nobody where that cost's own row is blank.
+- Changing view keeps the level, grouping, filter, chosen age and selected row. `v` and `m` do
+  nothing in an opened row, and nor does `m` in the table.
+- The four grids share one order, apart from the table's: by name, or by the rounded figure at the
+  chosen age, highest first, with rows that have none last and ties by name.
+- On a narrow screen, a grid's CPI makes way for 15 columns of names, and then the ages farthest from
+  the chosen one, the higher first in a tie. After that the names shrink, and last Paid back and
+  Players go, so that no figure is cut short.
