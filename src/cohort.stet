@@ -1,7 +1,7 @@
 // The players who installed on one day, from one campaign and in one country. They are all the same
 // age, so a cohort is either counted whole or too new.
 import ./days { Cutoff, Day }
-import ./history { Origin, Purchase, spent_through }
+import ./history { Origin, Purchase, has_paid_through, spent_through }
 import ./money { Money }
 import ./tally { Measure, Tally }
 
@@ -18,11 +18,17 @@ pub type Cohort {
   pub readonly purchases: List<Purchase> = [],
   pub readonly cost: Money = 0,
   played: Map<Day, Size> = Map(),  // how many of them played on each day
+  first_paid: List<Day> = [],      // the day on which each payer became one
 }
   claim every _, count in @played { count <= @players.size }
+  claim @first_paid.size <= @players.size
 
 pub spec fn Cohort.players_on(self, day: Int) -> Int {
   if Day.of(day) is some(known) { @played.get(known) else 0 } else { 0 }
+}
+
+pub spec fn Cohort.payers_through(self, day: Int) -> Int {
+  @first_paid.count(first => first <= day)
 }
 
 pub spec fn Cohort.spent_by(self, age: Int) -> Int { spent_through(@purchases, @origin.day + age) }
@@ -36,6 +42,7 @@ pub spec fn Cohort.contribution(self, cutoff: Cutoff, measure: Measure) -> Int {
     _ if is_too_new => 0
     :players => @players.size
     :returned => @players_on(@origin.day + cutoff.age)
+    :payers => @payers_through(@origin.day + cutoff.age)
     :cost => @cost.units
     :revenue => @spent_by(cutoff.age)
   }
@@ -68,9 +75,24 @@ pub fn Cohort.add_player(edit self, id: Str, play_days: [Day], purchases: [Purch
     @players_on(day) == (old self).players_on(day) + if play_days.has(day) { 1 } else { 0 }
   }
 
+  // They're one payer however often they pay, and whatever is refunded.
+  claim every day: Day {
+    @payers_through(day)
+      == (old self).payers_through(day) + if has_paid_through(purchases, day) { 1 } else { 0 }
+  }
+
   @players.push(id)
   @purchases.extend(purchases)
   for day in Set.of(play_days) { @played.get_or_insert(day, 0) += 1 }
+  if first_day_paid(purchases) is some(day) { @first_paid.push(day) }
+}
+
+fn first_day_paid(purchases: [Purchase]) -> Day? {
+  claim every day: Day {
+    has_paid_through(purchases, day) == (result is some(first) and first <= day)
+  }
+
+  purchases.filter(purchase => purchase.amount > 0).map(purchase => purchase.day).min()
 }
 
 pub fn Cohort.add_cost(edit self, share: Money) { @cost += share }
@@ -78,10 +100,11 @@ pub fn Cohort.add_cost(edit self, share: Money) { @cost += share }
 pub fn Cohort.tally(self, cutoff: Cutoff) -> Tally {
   claim every measure: Measure { result.amount(measure) == @contribution(cutoff, measure) }
 
-  // Nobody is lost, and a return rate is never above 100%.
+  // Nobody is lost, and no share of the players is above 100%.
   claim result.players + result.new_players == @players.size
   claim result.cost + result.new_cost == @cost
   claim 0 <= result.returned <= result.players
+  claim 0 <= result.payers <= result.players
 
   if not cutoff.is_reached(@origin.day) {
     return Tally { new_players: @players.size, new_cost: @cost }
@@ -91,6 +114,7 @@ pub fn Cohort.tally(self, cutoff: Cutoff) -> Tally {
   Tally {
     players: @players.size,
     returned: @played.get(day_reached) else 0,
+    payers: @first_paid.count(first => first <= day_reached),
     cost: @cost,
     revenue: @purchases.sum(purchase => if purchase.day <= day_reached {
       purchase.amount

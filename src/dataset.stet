@@ -2,7 +2,7 @@
 import ./caveats
 import ./cohort { Cohort, Dimension }
 import ./days { Day }
-import ./history { Cost, History, Origin, Player, spent_through }
+import ./history { Cost, History, Origin, Player, has_paid_through, spent_through }
 import ./sharing {
   charged_through, charged_to, ended_by, has_fair_cost, has_unmatched_cost, is_by_campaign_and_day,
   share_costs, spent_on, total_cost, total_players, uncovered_by,
@@ -58,6 +58,9 @@ spec fn is_gathered_from(cohort: Cohort, players: [Player]) -> Bool {
     and cohort.purchases == members.flat_map(player => player.purchases)
     and every day: Day {
       cohort.players_on(day) == members.count(player => player.play_days.has(day))
+    }
+    and every day: Day {
+      cohort.payers_through(day) == members.count(player => has_paid_through(player.purchases, day))
     }
 }
 

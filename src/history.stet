@@ -15,6 +15,10 @@ pub spec fn spent_through(purchases: [Purchase], day: Int) -> Int {
   purchases.sum(purchase => if purchase.day <= day { purchase.amount.units } else { 0 })
 }
 
+pub spec fn has_paid_through(purchases: [Purchase], day: Int) -> Bool {
+  purchases.any(purchase => purchase.day <= day and purchase.amount > 0)
+}
+
 pub data Player { origin: Origin, play_days: List<Day> = [], purchases: List<Purchase> = [] }
 
 // What a campaign spent over some days, in one country or, if there's none, in all of them.

@@ -143,6 +143,11 @@ fn World.tally(self, entries: [Entry], age: Int, last_day: Int) -> Tally {
     returned: counted.count(
       entry => @plays.any(play => entry.id == play.id and play.day - entry.day == age)
     ),
+    payers: counted.count(
+      entry => @sales.any(
+        sale => entry.id == sale.id and sale.cents > 0 and 0 <= sale.day - entry.day <= age
+      )
+    ),
     cost: Money.units(counted.sum(entry => entry.cents)),
     revenue: @spent(counted, age),
     new_players: too_new.count(entry => entry.id is not none),

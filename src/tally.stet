@@ -4,6 +4,7 @@ import ./money { Money }
 pub data Tally {
   players: Int = 0,  // who have reached the chosen age
   returned: Int = 0,
+  payers: Int = 0,
   cost: Money = 0,
   revenue: Money = 0,
   new_players: Int = 0,  // who haven't
@@ -11,12 +12,13 @@ pub data Tally {
 }
 
 // These let one claim speak of all of a tally's fields. Money is counted in cents.
-pub type Measure = players | returned | cost | revenue | new_players | new_cost
+pub type Measure = players | returned | payers | cost | revenue | new_players | new_cost
 
 pub spec fn Tally.amount(self, measure: Measure) -> Int {
   match measure {
     :players => @players
     :returned => @returned
+    :payers => @payers
     :cost => @cost.units
     :revenue => @revenue.units
     :new_players => @new_players
@@ -32,6 +34,7 @@ pub fn Tally.plus(self, other: Tally) -> Tally {
   Tally {
     players: @players + other.players,
     returned: @returned + other.returned,
+    payers: @payers + other.payers,
     cost: @cost + other.cost,
     revenue: @revenue + other.revenue,
     new_players: @new_players + other.new_players,
