@@ -1,6 +1,6 @@
 // What the analyst is looking at. This module knows nothing about the screen.
 import ./cohort { Dimension }
-import ./columns { Column }
+import ./columns { Column, table_columns }
 import ./curve { Curve }
 import ./dataset { Dataset }
 import ./days { Age, Cutoff, usual_ages }
@@ -137,7 +137,7 @@ pub fn App.regroup(edit self) {
 }
 
 pub fn App.sort_by_next_column(edit self) {
-  @order = Column.all[(Int(@order) + 1) % Column.all.size]
+  @order = table_columns[(Int(@order) + 1) % table_columns.size]
   @refresh(@selected_label())
 }
 

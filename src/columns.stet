@@ -1,23 +1,33 @@
-// The table's columns, and what each shows of a row.
-import ./money { money_text }
+// The columns of the table and the grids, and what each shows of a row.
+import ./money { Money, money_text }
 import ./report { Row }
 import ./tally { Rate, Tally }
 
-pub table Column | title: Str {
-  label          | "Name"
-  players        | "Players"
-  returned       | "Returned"
-  return_rate    | "Return"
-  cost           | "Cost"
-  revenue        | "Revenue"
-  recovery_rate  | "Payback"
-  new_players    | "Too new"
+pub table Column     | title: Str {
+  label              | "Name"
+  players            | "Players"
+  returned           | "Returned"
+  return_rate        | "Return"
+  cost               | "Cost"
+  revenue            | "Revenue"
+  recovery_rate      | "Payback"
+  new_players        | "Too new"
+  payer_rate         | "Payers"
+  revenue_per_player | "Revenue per player"
+  cost_per_player    | "CPI"
 }
+
+// The rest are only in the grids.
+pub const table_columns: List<Column> = Column.all.first_items(Int(Column.new_players) + 1)
+
+// What's shown when there's nothing to divide by.
+pub const no_figure = "–"
 
 pub fn Column.cell(self, row: Row) -> Text {
   // A rate comes from the counts in its own row.
   claim if self is :return_rate { result == rate_text(row.tally.return_rate()) }
   claim if self is :recovery_rate { result == rate_text(row.tally.recovery_rate()) }
+  claim if self is :payer_rate { result == rate_text(row.tally.payer_rate()) }
 
   tally = row.tally
   match self {
@@ -29,6 +39,9 @@ pub fn Column.cell(self, row: Row) -> Text {
     :revenue => money_text(tally.revenue)
     :recovery_rate => rate_text(tally.recovery_rate())
     :new_players => tally.new_players.with_commas()
+    :payer_rate => rate_text(tally.payer_rate())
+    :revenue_per_player => average_text(tally.revenue_per_player())
+    :cost_per_player => average_text(tally.cost_per_player())
   }
 }
 
@@ -60,6 +73,9 @@ pub spec fn Column.puts_above(self, a: Row, b: Row) -> Bool {
     :revenue => a.tally.revenue.units - b.tally.revenue.units
     :recovery_rate => rate_lead(a.tally.recovery_rate(), b.tally.recovery_rate())
     :new_players => a.tally.new_players - b.tally.new_players
+    :payer_rate => rate_lead(a.tally.payer_rate(), b.tally.payer_rate())
+    :revenue_per_player => average_lead(a.tally.revenue_per_player(), b.tally.revenue_per_player())
+    :cost_per_player => average_lead(a.tally.cost_per_player(), b.tally.cost_per_player())
   }
 
   lead > 0 or (lead == 0 and a.label < b.label)
@@ -69,6 +85,15 @@ pub spec fn Column.puts_above(self, a: Row, b: Row) -> Bool {
 spec fn rate_lead(a: Rate?, b: Rate?) -> Int {
   match (a, b) {
     (some(first), some(second)) => first.tenths - second.tenths
+    (some(_), none) => 1
+    (none, some(_)) => -1
+    (none, none) => 0
+  }
+}
+
+spec fn average_lead(a: Money?, b: Money?) -> Int {
+  match (a, b) {
+    (some(first), some(second)) => first.units - second.units
     (some(_), none) => 1
     (none, some(_)) => -1
     (none, none) => 0
@@ -85,9 +110,16 @@ fn Column.figure(self, tally: Tally) -> i128? {
     :revenue => tally.revenue.units
     :recovery_rate => tally.recovery_rate()?.tenths
     :new_players => tally.new_players
+    :payer_rate => tally.payer_rate()?.tenths
+    :revenue_per_player => tally.revenue_per_player()?.units
+    :cost_per_player => tally.cost_per_player()?.units
   }
 }
 
 pub fn rate_text(rate: Rate?) -> Text {
-  if rate is some(known) { "{known}" } else { "–" }
+  if rate is some(known) { "{known}" } else { no_figure }
+}
+
+fn average_text(average: Money?) -> Text {
+  if average is some(known) { money_text(known) } else { no_figure }
 }

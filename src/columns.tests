@@ -1,11 +1,11 @@
 // Here a rate ranks the rows differently from either of its halves, and one is below zero.
 const sample_rows = [
   Row { label: "d", tally: Tally { new_players: 9 } },
-  Row { label: "c", tally: Tally { players: 2, returned: 2, cost: 70, revenue: 20 } },
-  Row { label: "b", tally: Tally { players: 10, returned: 5, cost: 5, revenue: 10 } },
+  Row { label: "c", tally: Tally { players: 2, returned: 2, payers: 1, cost: 70, revenue: 20 } },
+  Row { label: "b", tally: Tally { players: 10, returned: 5, payers: 3, cost: 5, revenue: 10 } },
   Row {
     label: "a",
-    tally: Tally { players: 3, returned: 1, cost: 90, revenue: -1, new_players: 1 },
+    tally: Tally { players: 3, returned: 1, payers: 2, cost: 90, revenue: -1, new_players: 1 },
   },
 ]
 
@@ -16,17 +16,33 @@ fn order_by(column: Column) -> Text {
 }
 
 test order_by {
-  :label         => "abcd"
-  :players       => "bacd"
-  :returned      => "bcad"
-  :return_rate   => "cbad"
-  :cost          => "acbd"
-  :revenue       => "cbda"
-  :recovery_rate => "bcad"
-  :new_players   => "dabc"
+  :label              => "abcd"
+  :players            => "bacd"
+  :returned           => "bcad"
+  :return_rate        => "cbad"
+  :cost               => "acbd"
+  :revenue            => "cbda"
+  :recovery_rate      => "bcad"
+  :new_players        => "dabc"
+  :payer_rate         => "acbd"
+  :revenue_per_player => "cbad"
+  :cost_per_player    => "cabd"
 }
 
 test "no amount is wider than its column" (rows: List<Row>) {
   widths = rows.map(row => Column.revenue.cell(row).char_count())
   expect Column.revenue.widest_figure(rows) == (widths.max() else 0)
+}
+
+fn per_player(revenue: Money, players: Int) -> Text {
+  Column.revenue_per_player.cell(Row { label: "a", tally: Tally { players, revenue } })
+}
+
+test per_player {
+  0.05, 2  => "0.03"
+  -0.05, 2 => "-0.03"
+  0.04, 3  => "0.01"
+  -0.01, 3 => "0.00"
+  5000, 2  => "2,500.00"
+  5, 0     => "–"
 }

@@ -62,6 +62,35 @@ pub fn Tally.recovery_rate(self) -> Rate? {
   rate(@revenue.units, @cost.units)
 }
 
+pub fn Tally.payer_rate(self) -> Rate? {
+  claim is_rate_of(result, @payers, @players)
+
+  rate(@payers, @players)
+}
+
+pub fn Tally.cost_per_player(self) -> Money? {
+  claim is_average_of(result, @cost, @players)
+
+  average(@cost, @players)
+}
+
+pub fn Tally.revenue_per_player(self) -> Money? {
+  claim is_average_of(result, @revenue, @players)
+
+  average(@revenue, @players)
+}
+
+// An average is the nearest cent, and of two that are as near, the farther from zero.
+spec fn is_average_of(found: Money?, total: Money, players: Int) -> Bool {
+  amount = found else return players <= 0
+  excess = 2 * (amount.units * players - total.units)
+  if total >= 0 { -players < excess <= players } else { -players <= excess < players }
+}
+
+fn average(total: Money, players: Int) -> Money? {
+  if players <= 0 { none } else { total.div(players, :half_up) }
+}
+
 // A share of a whole, in tenths of a percent.
 pub data Rate { tenths: i128 }
 

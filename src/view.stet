@@ -2,7 +2,7 @@
 import extra/term_ui as ui
 import extra/tui { Style }
 import ./app { App }
-import ./columns { Column }
+import ./columns { Column, table_columns }
 import ./days
 import ./detail_view
 import ./filter_view
@@ -86,10 +86,11 @@ fn report_table(edit app: App) {
   ui.with_size((width, _) => {
     report = app.report
     total = Row { label: "Total", tally: report.total }
-    titles = Column.all.map(column => column_title(app, column))
+    titles = table_columns.map(column => column_title(app, column))
 
     // These are fixed, since `:fit` would keep the width of whatever was in that position before.
-    widths = Column.all.map(column => column_width(column, titles[Int(column)], total, report.rows))
+    widths =
+      table_columns.map(column => column_width(column, titles[Int(column)], total, report.rows))
     shown = columns_that_fit(widths, app.order, width)
     headings = shown.map(column => ui.TableColumn {
       title: titles[Int(column)],
@@ -118,7 +119,7 @@ fn column_width(column: Column, title: Str, total: Row, rows: [Row]) -> Size {
 
 // Drops the counts behind the rates until the names have room. Opening a row still shows them.
 fn columns_that_fit(widths: [Size], order: Column, width: Int) -> List<Column> {
-  var shown: List<Column> = Column.all
+  var shown: List<Column> = table_columns
   for spare in [Column.returned, :revenue, :cost] {
     needed = shown.sum(column => widths[Int(column)] + 1)
     if needed > width and spare != order { shown.retain(column => column != spare) }
