@@ -53,8 +53,12 @@ pub fn Curve.new(cohorts: [Cohort], scope: Scope, cutoff: Cutoff) -> Curve? {
       and curve.revenue[cutoff.age].units == sum_in_scope(cohorts, scope, cutoff, :revenue)
   }
 
-  counted =
-    cohorts.filter(cohort => scope.includes(cohort) and cutoff.is_reached(cohort.origin.day))
+  Curve.of(scope.members(cohorts), cutoff)
+}
+
+// The curve of a row whose cohorts have already been found.
+pub fn Curve.of(members: [read Cohort], cutoff: Cutoff) -> Curve? {
+  counted = members.filter(cohort => cutoff.is_reached(cohort.origin.day))
   if counted.is_empty() { return none }
 
   ages = counted
@@ -70,7 +74,7 @@ spec fn is_counted(cohort: Cohort, scope: Scope, cutoff: Cutoff) -> Bool {
   scope.includes(cohort) and cutoff.last_day - cohort.origin.day >= cutoff.age
 }
 
-fn revenue_by_age(cohorts: [Cohort], last_age: Size) -> List<Money> {
+fn revenue_by_age(cohorts: [read Cohort], last_age: Size) -> List<Money> {
   claim result.size == last_age + 1
   claim every age, spent in result { spent.units == cohorts.sum(cohort => cohort.spent_by(age)) }
 

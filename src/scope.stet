@@ -20,6 +20,19 @@ pub fn Scope.includes(self, cohort: Cohort) -> Bool {
     and not Dimension.all.any(dimension => @hides(dimension, cohort.label(dimension)))
 }
 
+// These are borrowed, since copying a million players takes most of a second.
+pub fn Scope.members(self, cohorts: [Cohort]) -> List<read Cohort> {
+  from cohorts
+  claim identical(result, cohorts.filter(cohort => @includes(cohort)))
+
+  var members = List<read Cohort>()
+  for cohort in cohorts {
+    if @includes(cohort) { members.push(cohort) }
+  }
+
+  members
+}
+
 pub fn Scope.hides(self, dimension: Dimension, label: Str) -> Bool {
   @hidden.get(dimension) is some(labels) and labels.has(label)
 }
