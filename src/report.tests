@@ -4,6 +4,7 @@ import ./curve { Curve }
 import ./dataset { Dataset }
 import ./detail { Detail }
 import ./exports
+import ./grid { Grid, GridRow }
 import ./history { History }
 import ./money { Money }
 import ./scope { Group }
@@ -161,14 +162,9 @@ const some_groups = [
   Group { dimension: :week, label: "2027-02-08" },
 ]
 
-test "every row, total, curve and list of new players agrees with the model" (
-  world: World,
-  age: FewDays,
-  last_day: DayOfMonth,
-) {
-  dataset = Dataset.new(world.history(), day_number(last_day))
-  cutoff = Cutoff { age, last_day: dataset.last_day }
-  var scope = Scope {}, entries = world.entries(last_day)
+// Returns a scope, and the entries that are in it.
+fn draw_scope(take entries: List<Entry>) -> (Scope, List<Entry>) {
+  var scope = Scope {}
   for group in some_groups {
     match Sim.below(4) {
       0 => {
@@ -183,6 +179,17 @@ test "every row, total, curve and list of new players agrees with the model" (
     }
   }
 
+  (scope, entries)
+}
+
+test "every row, total, curve and list of new players agrees with the model" (
+  world: World,
+  age: FewDays,
+  last_day: DayOfMonth,
+) {
+  dataset = Dataset.new(world.history(), day_number(last_day))
+  cutoff = Cutoff { age, last_day: dataset.last_day }
+  (scope, entries) = draw_scope(world.entries(last_day))
   total = world.tally(entries, age, last_day)
   for dimension in Dimension.all {
     report = Report.new(dataset.cohorts, scope, dimension, cutoff)
@@ -203,6 +210,38 @@ test "every row, total, curve and list of new players agrees with the model" (
   ages = counted.filter(entry => entry.id is not none).map(player => last_day - player.day)
   revenue = List.filled_by((ages.min() else age) + 1, at => world.spent(counted, at))
   expect detail.curve == if counted.is_empty() { none } else { Curve { cost: total.cost, revenue } }
+}
+
+fn World.grid_row(self, entries: [Entry], ages: [Int], last_day: Int) -> GridRow {
+  GridRow {
+    cells: ages.map(age => if entries.any(entry => last_day - entry.day >= age) {
+      @tally(entries, age, last_day)
+    } else {
+      none
+    }),
+  }
+}
+
+test "every grid agrees with the model" (world: World, chosen: FewDays, last_day: DayOfMonth) {
+  dataset = Dataset.new(world.history(), day_number(last_day))
+  cutoff = Cutoff { age: chosen, last_day: dataset.last_day }
+  (scope, entries) = draw_scope(world.entries(last_day))
+  ages = List.filled_by(10, age => Int(age)).filter(age => {
+    is_reached = entries.any(entry => entry.id is not none and last_day - entry.day >= age)
+    age == chosen or (age is 0 | 1 | 3 | 7 and is_reached)
+  })
+
+  for dimension in Dimension.all {
+    found = Grid.new(dataset.cohorts, scope, dimension, cutoff)
+    expect found.ages.map(age => Int(age)) == ages
+    expect found.total == world.grid_row(entries, ages, last_day)
+    expect found.rows.keys().sorted()
+      == Report.new(dataset.cohorts, scope, dimension, cutoff).rows.map(row => row.label)
+    for label, row in found.rows {
+      inside = entries.filter(entry => entry.is_in(Group { dimension, label }))
+      expect row == world.grid_row(inside, ages, last_day)
+    }
+  }
 }
 
 // The rows that count anything, without what's too new.

@@ -42,6 +42,8 @@ pub fn Tally.plus(self, other: Tally) -> Tally {
   }
 }
 
+pub fn Tally.counts_nothing(self) -> Bool { @players == 0 and @cost == 0 }
+
 pub fn Tally.return_rate(self) -> Rate? {
   claim is_rate_of(result, @returned, @players)
 

@@ -141,7 +141,7 @@ fn cell_style(row: Row, column: Column, is_total: Bool) -> Style {
       and rate.tenths >= 1000)
 
   is_paid_back = column is :recovery_rate and 0 < row.tally.cost <= row.tally.revenue
-  is_too_new = row.tally.players == 0 and row.tally.cost == 0
+  is_too_new = row.tally.counts_nothing()
   Style { color: if is_paid_back { :green } else { :usual }, bold: is_total, dim: is_too_new }
 }
 

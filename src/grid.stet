@@ -1,0 +1,43 @@
+// The counts behind the grids: the table's rows, at several ages side by side.
+import ./cohort { Cohort, Dimension }
+import ./days { Age, Cutoff, Day, usual_ages }
+import ./scope { Scope }
+import ./tally { Tally }
+
+// There's a cell for each of the grid's ages, which is none if it's blank.
+pub data GridRow { cells: List<Tally?> }
+
+pub data Grid { ages: List<Age>, total: GridRow, rows: Map<Text, GridRow> }
+
+pub fn Grid.new(cohorts: [Cohort], scope: Scope, dimension: Dimension, cutoff: Cutoff) -> Grid {
+  members = scope.members(cohorts)
+  ages = ages_to_show(members, cutoff)
+  var rows = Map<Text, GridRow>()
+  for label, group in members.group_by(cohort => Text(cohort.label(dimension))) {
+    rows[label] = GridRow.new(group, ages, cutoff.last_day)
+  }
+
+  Grid { total: GridRow.new(members, ages, cutoff.last_day), ages, rows }
+}
+
+fn ages_to_show(members: [read Cohort], cutoff: Cutoff) -> List<Age> {
+  first_install = members
+      .filter(cohort => cohort.players.size > 0)
+      .map(cohort => cohort.origin.day)
+      .min()
+    else return [cutoff.age]
+  var ages = usual_ages.filter(age => first_install + age <= cutoff.last_day)
+  ages.push_unique(cutoff.age)
+  ages.sorted()
+}
+
+fn GridRow.new(members: [read Cohort], ages: [Age], last_day: Day) -> GridRow {
+  var sums = List.filled(ages.size, Tally {})
+  for cohort in members {
+    for at, age in ages {
+      sums[at] = sums[at].plus(cohort.tally(Cutoff { age, last_day }))
+    }
+  }
+
+  GridRow { cells: sums.map(sum => if sum.counts_nothing() { none } else { sum }) }
+}
