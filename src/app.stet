@@ -1,15 +1,24 @@
 // What the analyst is looking at. This module knows nothing about the screen.
 import ./cohort { Dimension }
-import ./columns { Column, table_columns }
+import ./columns { Column, grid_measures, table_columns }
 import ./curve { Curve }
 import ./dataset { Dataset }
 import ./days { Age, Cutoff, usual_ages }
 import ./detail { Detail }
+import ./grid { Grid }
 import ./report { Report }
 import ./scope { Group, Scope }
 
 // One tab of the filter.
 pub data Picker { dimension: Dimension, labels: List<Text> }
+
+pub data View {
+  measure: Column? = none,  // what the grid shows, or none for the table
+}
+
+fn View.order(self, table_order: Column) -> Column {
+  if @measure is none { table_order } else { :label }
+}
 
 // The state is copied for each key, so whatever is large is frozen.
 pub type App {
@@ -17,8 +26,10 @@ pub type App {
   pub readonly cutoff: Cutoff,
   pub readonly scope: Scope = Scope {},
   pub readonly dimension: Dimension = :campaign,
-  pub readonly order: Column = :label,
-  pub readonly report: Frozen<Report>,
+  pub readonly view: View = View {},
+  pub readonly order: Column = :label,  // the table's
+  pub readonly report: Frozen<Report>,  // in the order that's on the screen, in a grid too
+  pub readonly grid: Frozen<Grid>? = none,
   pub readonly selected: Size = 0,  // 0 is the total, and the report's rows follow it
   pub readonly opened: Frozen<Detail>? = none,
   pub selected_player: Size = 0,
@@ -29,9 +40,24 @@ pub type App {
 }
   // No key leaves the table showing the figures for another age, filter or level.
   claim every pub method {
-    if old @report
-        == sorted_report(old @dataset, old @scope, old @dimension, old @cutoff, old @order) {
-      @report == sorted_report(@dataset, @scope, @dimension, @cutoff, @order)
+    if old @report == sorted_report(
+      old @dataset,
+      old @scope,
+      old @dimension,
+      old @cutoff,
+      (old @view).order(old @order),
+    ) {
+      @report == sorted_report(@dataset, @scope, @dimension, @cutoff, @view.order(@order))
+    }
+  }
+
+  // Nor a grid.
+  claim every pub method {
+    if identical(
+      old @grid,
+      grid_for(old @dataset, old @scope, old @dimension, old @cutoff, old @view),
+    ) {
+      identical(@grid, grid_for(@dataset, @scope, @dimension, @cutoff, @view))
     }
   }
 
@@ -58,19 +84,37 @@ fn sorted_report(
   Frozen.of(report)
 }
 
+fn grid_for(
+  dataset: Dataset,
+  scope: Scope,
+  dimension: Dimension,
+  cutoff: Cutoff,
+  view: View,
+) -> Frozen<Grid>? {
+  if view.measure is none { return none }
+  Frozen.of(Grid.new(dataset.cohorts, scope, dimension, cutoff))
+}
+
 pub fn App.new(take dataset: Dataset, age: Age) -> App {
   claim result.cutoff == Cutoff { age, last_day: dataset.last_day }
-  claim result.report
-    == sorted_report(result.dataset, result.scope, result.dimension, result.cutoff, result.order)
+  claim result.report == sorted_report(
+    result.dataset,
+    result.scope,
+    result.dimension,
+    result.cutoff,
+    result.view.order(result.order),
+  )
+  claim result.view.measure is none and result.grid is none
 
   cutoff = Cutoff { age, last_day: dataset.last_day }
   report = sorted_report(dataset, Scope {}, :campaign, cutoff, :label)
   App { dataset: Frozen.of(dataset), cutoff, report }
 }
 
-// Works the report out again, and selects the row that has this label, or else the total.
+// Works the figures out again, and selects the row that has this label, or else the total.
 fn App.refresh(edit self, label: Text?) {
-  @report = sorted_report(@dataset, @scope, @dimension, @cutoff, @order)
+  @report = sorted_report(@dataset, @scope, @dimension, @cutoff, @view.order(@order))
+  @grid = grid_for(@dataset, @scope, @dimension, @cutoff, @view)
   @selected = if @report.rows.find_where(row => label == row.label) is some(at) {
     at + 1
   } else {
@@ -134,6 +178,18 @@ pub fn App.regroup(edit self) {
   at = free.find(@dimension) else panic("the rows are divided by a free dimension")
   @dimension = free[(at + 1) % free.size]
   @refresh(none)
+}
+
+// Steps from the table through each grid, and back to the table.
+pub fn App.next_view(edit self) {
+  next = if @view.measure is some(shown) and grid_measures.find(shown) is some(at) {
+    at + 1
+  } else {
+    0
+  }
+
+  @view.measure = grid_measures.get(next)
+  @refresh(@selected_label())
 }
 
 pub fn App.sort_by_next_column(edit self) {

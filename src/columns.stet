@@ -20,6 +20,11 @@ pub table Column     | title: Str {
 // The rest are only in the grids.
 pub const table_columns: List<Column> = Column.all.first_items(Int(Column.new_players) + 1)
 
+// Each of these has a grid, which shows it at several ages.
+pub const grid_measures: [Column] = [:recovery_rate, :return_rate, :payer_rate, :revenue_per_player]
+
+pub const min_name_width = 15
+
 // What's shown when there's nothing to divide by.
 pub const no_figure = "–"
 
@@ -100,7 +105,7 @@ spec fn average_lead(a: Money?, b: Money?) -> Int {
   }
 }
 
-fn Column.figure(self, tally: Tally) -> i128? {
+pub fn Column.figure(self, tally: Tally) -> i128? {
   match self {
     :label => none
     :players => tally.players

@@ -41,3 +41,7 @@ fn GridRow.new(members: [read Cohort], ages: [Age], last_day: Day) -> GridRow {
 
   GridRow { cells: sums.map(sum => if sum.counts_nothing() { none } else { sum }) }
 }
+
+// What the row's players and CPI come from. The first age is day 0, unless nobody has installed
+// yet, and then there are no players at any age.
+pub fn GridRow.start(self) -> Tally { @cells[0] else Tally {} }

@@ -1,16 +1,14 @@
 // What the screen shows, and what each key does.
 import extra/term_ui as ui
-import extra/tui { Style }
 import ./app { App }
-import ./columns { Column, table_columns }
+import ./columns { Column, min_name_width, table_columns }
 import ./days
 import ./detail_view
 import ./filter_view
+import ./grid_view
 import ./report { Row }
 import ./scope { Scope }
 import ./styles
-
-const min_name_width = 15
 
 const help = """
   Players   have had time to reach the chosen age. The install day is 0.
@@ -44,9 +42,14 @@ pub fn show(edit app: App) {
     if is_back_pressed() or ui.is_pressed(:enter) { app.close() }
   } else {
     heading(app, app.scope)
-    report_table(edit app)
+    if app.view.measure is some(measure) {
+      app.select(grid_view.show(app, measure))
+    } else {
+      report_table(edit app)
+    }
+
     ui.label(
-      "→ ← level  Enter open  g group  f filter  s sort  + - [ ] age  ? help  q quit",
+      "→ ← level  ↵ open  v view  g group  f filter  s sort  +- [] age  ? help  q quit",
       style: styles.muted,
     )
     table_keys(edit app)
@@ -79,6 +82,10 @@ fn heading(app: App, scope: Scope) {
     ui.label(scope.filter_summary(), style: styles.warning)
   })
 
+  if app.opened is none and app.view.measure is some(measure) {
+    ui.text("{measure.title} by age · All old enough", style: styles.heading)
+  }
+
   ui.separator()
 }
 
@@ -103,7 +110,7 @@ fn report_table(edit app: App) {
       column = shown[index]
       ui.label(
         column.cell(row),
-        style: cell_style(row, column, is_total: at == 0),
+        style: styles.cell_style(row, column, is_total: at == 0),
         align: alignment(column),
       )
     })
@@ -133,18 +140,6 @@ fn column_title(app: App, column: Column) -> Text {
   if column == app.order { "↓{column.title}" } else { column.title }
 }
 
-fn cell_style(row: Row, column: Column, is_total: Bool) -> Style {
-  // The color agrees with the figure that it's on.
-  claim (result.color is :green)
-    == (column is :recovery_rate
-      and row.tally.recovery_rate() is some(rate)
-      and rate.tenths >= 1000)
-
-  is_paid_back = column is :recovery_rate and 0 < row.tally.cost <= row.tally.revenue
-  is_too_new = row.tally.counts_nothing()
-  Style { color: if is_paid_back { :green } else { :usual }, bold: is_total, dim: is_too_new }
-}
-
 fn alignment(column: Column) -> ui.Align {
   if column is :label { :left } else { :right }
 }
@@ -157,6 +152,7 @@ fn table_keys(edit app: App) {
   if ui.is_pressed(:enter) { app.open() }
   if ui.is_pressed(:right) { app.descend() }
   if is_back_pressed() { app.ascend() }
+  if ui.is_pressed(:char('v')) { app.next_view() }
   if ui.is_pressed(:char('g')) { app.regroup() }
   if ui.is_pressed(:char('s')) { app.sort_by_next_column() }
   if ui.is_pressed(:char('f')) { app.open_filter(app.dimension) }

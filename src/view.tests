@@ -1,3 +1,4 @@
+import extra/tui { Style }
 import ./dataset { Dataset }
 import ./helpers
 import ./history { Cost, History, Origin, Purchase }
@@ -54,7 +55,7 @@ test "only a payback of 100% or more is green" {
 test "payback turns green on the very cent that covers the cost" {
   for (revenue, is_green) in [(Money(999.99), false), (Money(1000), true)] {
     row = Row { label: "A", tally: tally.Tally { players: 1, cost: 1000, revenue } }
-    expect (cell_style(row, :recovery_rate, is_total: false).color is :green) == is_green
+    expect (styles.cell_style(row, :recovery_rate, is_total: false).color is :green) == is_green
   }
 }
 
@@ -62,7 +63,7 @@ test "only a row in which nothing counts yet is dimmed" {
   expect styled_after("gg", style => style.dim) == "2026-12-14 0 0 – 0.00 0.00 – 1"
 
   bought_nobody = Row { label: "A", tally: tally.Tally { cost: 5 } }
-  expect not cell_style(bought_nobody, :cost, is_total: false).dim
+  expect not styles.cell_style(bought_nobody, :cost, is_total: false).dim
 }
 
 test "a younger age counts more players, and one that nobody has reached has no rate" {

@@ -1,0 +1,141 @@
+// The screen for a grid: one measure, with a column for each age.
+import extra/term_ui as ui
+import extra/tui { Style }
+import ./app { App }
+import ./columns { Column, min_name_width }
+import ./days { Age }
+import ./grid { Grid, GridRow }
+import ./report { Row }
+import ./styles
+import ./tally { Tally }
+
+type Content =
+  | label
+  | start(Column)  // a figure for what the row counts at day 0
+  | cell(measure: Column, at: Size)
+
+data GridColumn {
+  content: Content,
+  title: Text,
+  width: Size,
+  is_chosen: Bool = false,
+  has_stars: Bool = false,
+}
+
+// Returns the position of the row that's now selected.
+pub fn show(app: App, measure: Column) -> Size {
+  counts = app.grid else panic("a measure has a grid")
+  var selected = app.selected
+  ui.with_size((_, _) => {
+    shown = all_columns(app, counts, measure)
+    headings = shown.map(column => ui.TableColumn {
+      title: column.title,
+      width: if column.content is :label { :fill } else { :fixed(column.width) },
+      align: column.alignment(),
+    })
+
+    selected = ui.table_list(
+      "rows",
+      headings,
+      app.report.rows.size + 1,
+      app.selected,
+      (at, index) => {
+        label: Str = if at == 0 { "Total" } else { app.report.rows[at - 1].label }
+        row = if at == 0 { counts.total } else { counts.rows[label] }
+        column = shown[index]
+        ui.label(
+          column.text(label, row),
+          style: column.style(row, is_total: at == 0),
+          align: column.alignment(),
+        )
+      },
+    )
+
+    ui.text("* leaves out players who haven't reached that age yet", style: styles.muted)
+  })
+
+  selected
+}
+
+fn all_columns(app: App, counts: Grid, measure: Column) -> List<GridColumn> {
+  var rows: List<read GridRow> = [counts.total]
+  for _, row in counts.rows { rows.push(row) }
+
+  var found: List<GridColumn> = [
+    GridColumn { content: :label, title: app.dimension.title, width: min_name_width },
+    start_column(rows, :players),
+    start_column(rows, :cost_per_player),
+  ]
+  for at, age in counts.ages {
+    found.push(age_column(rows, measure, at, age, is_chosen: age == app.cutoff.age))
+  }
+
+  found
+}
+
+fn start_column(rows: [read GridRow], column: Column) -> GridColumn {
+  widest = column.widest_figure(rows.map(row => unnamed(row.start())))
+  GridColumn { content: :start(column), title: column.title, width: max(column.title.size, widest) }
+}
+
+fn age_column(
+  rows: [read GridRow],
+  measure: Column,
+  at: Size,
+  age: Age,
+  is_chosen: Bool,
+) -> GridColumn {
+  var title = if is_chosen { "[{age}]" } else { "{age}" }
+  var widest = measure.widest_figure(rows.filter_map(row => unnamed(try row.cells[at])))
+  has_stars = rows.any(row => has_star(row, measure, at))
+  if has_stars {
+    title.add(" ")
+    widest += 1
+  }
+
+  GridColumn {
+    content: :cell(measure, at),
+    width: max(title.size, widest),
+    title,
+    is_chosen,
+    has_stars,
+  }
+}
+
+// A star marks a figure that leaves out some of those whom day 0 counts.
+fn has_star(row: GridRow, measure: Column, at: Size) -> Bool {
+  row.cells[at] is some(cell)
+    and cell.players < row.start().players
+    and measure.figure(cell) is not none
+}
+
+fn GridColumn.text(self, label: Str, row: GridRow) -> Text {
+  match @content {
+    :label => label
+    :start(column) => column.cell(unnamed(row.start()))
+    :cell(measure, at) => {
+      cell = row.cells[at] else return ""
+
+      // The space keeps the digits in line with those that have a star.
+      mark = if has_star(row, measure, at) { "*" } else if @has_stars { " " } else { "" }
+      measure.cell(unnamed(cell)) + mark
+    }
+  }
+}
+
+fn GridColumn.style(self, row: GridRow, is_total: Bool) -> Style {
+  usual = if @content is :cell(measure, at) and row.cells[at] is some(cell) {
+    styles.cell_style(unnamed(cell), measure, is_total)
+  } else {
+    styles.cell_style(unnamed(row.start()), :label, is_total)
+  }
+
+  Style { ..usual, bold: usual.bold or @is_chosen }
+}
+
+fn GridColumn.alignment(self) -> ui.Align {
+  if @content is :label { :left } else { :right }
+}
+
+// A cell is written and colored as a row of the table with the same counts would be.
+fn unnamed(tally: Tally) -> Row { Row { label: "", tally } }

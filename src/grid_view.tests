@@ -1,0 +1,180 @@
+import ./dataset { Dataset }
+import ./exports
+import ./history { History }
+import ./view
+
+const down = "\x1b[B"
+const right = "\x1b[C"
+const left = "\x1b[D"
+
+const july_installs = """
+  player,campaign,date,country
+  a1,A,2026-06-01,US
+  a2,A,2026-06-01,DE
+  a3,A,2026-06-22,US
+  a4,A,2026-06-28,US
+  b1,B,2026-06-15,US
+  o1,,2026-06-01,US
+  """
+
+const july_plays = """
+  player,date
+  a1,2026-06-01
+  a1,2026-06-02
+  a1,2026-06-02
+  a1,2026-06-08
+  a1,2026-07-01
+  a2,2026-06-01
+  a3,2026-06-22
+  a4,2026-06-28
+  a4,2026-06-29
+  b1,2026-06-15
+  b1,2026-06-22
+  o1,2026-06-01
+  """
+
+const july_purchases = """
+  player,date,amount
+  a1,2026-06-01,4.00
+  a1,2026-06-03,6.00
+  a1,2026-06-11,20.00
+  a2,2026-06-01,0.00
+  a3,2026-06-30,35.00
+  a4,2026-06-28,1.02
+  b1,2026-06-16,12.00
+  b1,2026-06-20,-12.00
+  o1,2026-06-04,5.00
+  """
+
+const july_costs = """
+  campaign,date,cost
+  A,2026-06-01,20.00
+  A,2026-06-22,20.00
+  A,2026-06-28,10.00
+  B,2026-06-15,10.00
+  """
+
+fn july(more_installs: Str = "", more_costs: Str = "") -> Dataset {
+  var history = History.new()
+  exports.read(edit history, :installs, "{july_installs}\n{more_installs}")
+  exports.read(edit history, :plays, july_plays)
+  exports.read(edit history, :purchases, july_purchases)
+  exports.read(edit history, :costs, "{july_costs}\n{more_costs}")
+  Dataset.new(history, 20_635)  // through 2026-07-01
+}
+
+type Screen { app: App, session: ui.Session }
+
+fn Screen.new(take dataset: Dataset, width: Int = 80, age: Age = 7) -> Screen {
+  Screen { app: App.new(dataset, age), session: ui.Session.new((width, 24)) }
+}
+
+fn Screen.frame_after(edit self, keys: Str) -> tui.Frame {
+  @session.send_keys(keys, uses_alt: false)
+  @session.render((edit provider) => with ui.View = edit provider { view.show(edit @app) })
+}
+
+// Types the keys, and returns the lines with single spaces between words.
+fn Screen.after(edit self, keys: Str) -> List<Text> {
+  @frame_after(keys).text().lines().map(line => line.words().list().join(" "))
+}
+
+fn july_after(keys: Str, width: Int = 80) -> List<Text> {
+  var screen = Screen(july(), width)
+  screen.after(keys)
+}
+
+// Returns the words in the rows below the total that have such a style.
+fn styled_after(keys: Str, is_wanted: fn(Style) -> Bool) -> Text {
+  var screen = Screen(july())
+  runs =
+    screen.frame_after(keys).runs()[6..9].flat_map(line => line.filter(run => is_wanted(run.style)))
+  runs.map(run => run.text).join(" ").words().list().join(" ")
+}
+
+test "v shows payback at each usual age that a player has reached" {
+  lines = july_after("v")
+  expect lines[2] == "Payback by age · All old enough"
+  expect lines[4..10] == [
+    "Campaign Players CPI 0 1 3 [7] 14 30",
+    "Total 6 10.00 8.4% 28.4% 46.7% 30.0%* 116.7%* 175.0%*",
+    "(organic) 1 0.00 – – – – – –",
+    "A 4 12.50 10.0% 10.0% 22.0% 25.0%* 150.0%* 150.0%*",
+    "B 1 10.00 0.0% 120.0% 120.0% 0.0% 0.0%",
+    "",
+  ]
+
+  expect lines.has("* leaves out players who haven't reached that age yet")
+}
+
+test "the chosen age has a column, even if it's unusual or nobody has reached it" {
+  expect july_after("v+")[4..6] == [
+    "Campaign Players CPI 0 1 3 7 [8] 14 30",
+    "Total 6 10.00 8.4% 28.4% 46.7% 30.0%* 100.0%* 116.7%* 175.0%*",
+  ]
+
+  expect july_after("v]]]]")[4] == "Campaign Players CPI 0 1 3 7 14 30 [90]"
+}
+
+test "the chosen age is bold, and only a payback of 100% or more is green" {
+  expect styled_after("v", style => style.bold) == "– 25.0%* 0.0%"
+  expect styled_after("v", style => style.color is :green) == "150.0%* 150.0%* 120.0% 120.0%"
+  expect styled_after(each("vv", "vvv", "vvvv"), style => style.color is :green) == ""
+}
+
+test "v goes on to return, payers and revenue per player, and back to the table" {
+  for (keys, title, row) in [
+    ("vv", "Return", "Total 6 10.00 100.0% 33.3% 0.0% 40.0%* 0.0%* 33.3%*"),
+    ("vvv", "Payers", "A 4 12.50 50.0% 50.0% 50.0% 33.3%* 50.0%* 50.0%*"),
+    ("vvv", "Payers", "B 1 10.00 0.0% 100.0% 100.0% 100.0% 100.0%"),
+    ("vvvv", "Revenue per player", "A 4 12.50 1.26 1.26 2.76 3.33* 15.00* 15.00*"),
+  ] {
+    lines = july_after(keys)
+    expect lines[2].starts_with("{title} by age") and lines.has(row)
+  }
+
+  expect july_after("vvvvv") == july_after("")
+}
+
+test "a grid can be descended, regrouped, opened and filtered" {
+  var screen = Screen(july())
+  weeks = screen.after("v{down}{down}{right}g{down}{down}")
+  expect weeks[7] == "2026-06-22 2 15.00 3.4% 3.4% 3.4% 0.0%*"
+  expect screen.after("\r") == july_after("{down}{down}{right}g{down}{down}\r")
+  expect screen.after("v\r") == weeks
+  expect ui.highlighted_text(screen.frame_after("")).starts_with("2026-06-22")
+  expect screen.after("{left}f{down}{down}o\r")[4] == "Campaign Players CPI 0 1 3 [7] 14"
+}
+
+test "a grid follows an age that was changed in an opened row" {
+  expect july_after("v\r]\r") == july_after("]v")
+}
+
+test "changing view keeps the level, grouping, filter, age and selected row" {
+  var screen = Screen(july())
+  table_lines = screen.after("f{right} \r{down}{down}{right}g[s{down}")
+  expect table_lines[5].starts_with("2026-06-22")
+  for _ in 0..5 {
+    expect screen.after("v")[..2] == table_lines[..2]
+    expect ui.highlighted_text(screen.frame_after("")).starts_with("2026-06-22")
+  }
+
+  expect screen.after("") == table_lines
+}
+
+fn july_with_strays() -> Dataset { july("b2,B,2026-07-02,US", "C,2026-06-24,5.00") }
+
+test "an install after the last day earns no star, and a cost that bought nobody has a row" {
+  var screen = Screen(july_with_strays())
+  lines = screen.after("v")
+  expect lines[5] == "Total 6 10.83 7.7% 26.2% 43.1% 27.3%* 116.7%* 175.0%*"
+  expect lines[8..10] == ["B 1 10.00 0.0% 120.0% 120.0% 0.0% 0.0%", "C 0 – 0.0% 0.0% 0.0% 0.0%"]
+}
+
+test "with no players, a grid has just the chosen age" {
+  var screen = Screen(july_with_strays())
+  expect screen.after("vf{down}{down}{down}o\r")[4..7]
+    == ["Campaign Players CPI [7]", "Total 0 – 0.0%", "C 0 – 0.0%"]
+  expect screen.after("f{down}{down}{down} \r")[4..7]
+    == ["Campaign Players CPI [7]", "Total 0 –", ""]
+}
