@@ -5,7 +5,7 @@ import ./curve { Curve }
 import ./dataset { Dataset }
 import ./days { Age, Cutoff, usual_ages }
 import ./detail { Detail }
-import ./grid { Grid }
+import ./grid { Counting, Grid }
 import ./report { Report }
 import ./scope { Group, Scope }
 
@@ -14,6 +14,7 @@ pub data Picker { dimension: Dimension, labels: List<Text> }
 
 pub data View {
   measure: Column? = none,  // what the grid shows, or none for the table
+  counting: Counting = :all_old_enough,
 }
 
 fn View.order(self, table_order: Column) -> Column {
@@ -92,7 +93,7 @@ fn grid_for(
   view: View,
 ) -> Frozen<Grid>? {
   if view.measure is none { return none }
-  Frozen.of(Grid.new(dataset.cohorts, scope, dimension, cutoff))
+  Frozen.of(Grid.new(dataset.cohorts, scope, dimension, cutoff, view.counting))
 }
 
 pub fn App.new(take dataset: Dataset, age: Age) -> App {
@@ -189,6 +190,11 @@ pub fn App.next_view(edit self) {
   }
 
   @view.measure = grid_measures.get(next)
+  @refresh(@selected_label())
+}
+
+pub fn App.switch_counting(edit self) {
+  @view.counting = if @view.counting is :same_players { :all_old_enough } else { :same_players }
   @refresh(@selected_label())
 }
 

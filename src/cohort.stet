@@ -1,6 +1,6 @@
 // The players who installed on one day, from one campaign and in one country. They are all the same
 // age, so a cohort is either counted whole or too new.
-import ./days { Cutoff, Day }
+import ./days { Age, Cutoff, Day }
 import ./history { Origin, Purchase, has_paid_through, spent_through }
 import ./money { Money }
 import ./tally { Measure, Tally }
@@ -39,12 +39,18 @@ pub spec fn Cohort.contribution(self, cutoff: Cutoff, measure: Measure) -> Int {
   match measure {
     :new_players => if is_too_new { @players.size } else { 0 }
     :new_cost => if is_too_new { @cost.units } else { 0 }
-    _ if is_too_new => 0
+    else => if is_too_new { 0 } else { @amount_at(cutoff.age, measure) }
+  }
+}
+
+pub spec fn Cohort.amount_at(self, age: Int, measure: Measure) -> Int {
+  match measure {
+    :new_players | :new_cost => 0
     :players => @players.size
-    :returned => @players_on(@origin.day + cutoff.age)
-    :payers => @payers_through(@origin.day + cutoff.age)
+    :returned => @players_on(@origin.day + age)
+    :payers => @payers_through(@origin.day + age)
     :cost => @cost.units
-    :revenue => @spent_by(cutoff.age)
+    :revenue => @spent_by(age)
   }
 }
 
@@ -110,10 +116,18 @@ pub fn Cohort.tally(self, cutoff: Cutoff) -> Tally {
     return Tally { new_players: @players.size, new_cost: @cost }
   }
 
-  day_reached = @origin.day + cutoff.age
+  @tally_at(cutoff.age)
+}
+
+// What the cohort counts at an age, whether or not it has got there.
+pub fn Cohort.tally_at(self, age: Age) -> Tally {
+  claim every measure: Measure { result.amount(measure) == @amount_at(age, measure) }
+  claim 0 <= result.returned <= result.players and 0 <= result.payers <= result.players
+
+  day_reached = @origin.day + age
   Tally {
     players: @players.size,
-    returned: @played.get(day_reached) else 0,
+    returned: if Day.of(day_reached) is some(day) { @played.get(day) else 0 } else { 0 },
     payers: @first_paid.count(first => first <= day_reached),
     cost: @cost,
     revenue: @purchases.sum(purchase => if purchase.day <= day_reached {

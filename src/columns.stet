@@ -50,10 +50,11 @@ pub fn Column.cell(self, row: Row) -> Text {
   }
 }
 
-// The widest figure is the largest or the smallest, so the others needn't be written out.
+// The widest figure is the largest or the smallest, so the others needn't be written out. A row
+// with no figure is the last choice for both, since a zero is wider.
 pub fn Column.widest_figure(self, rows: [Row]) -> Size {
-  largest = rows.max_by(row => @figure(row.tally) else 0) else return 0
-  smallest = rows.min_by(row => @figure(row.tally) else 0) else return 0
+  largest = rows.max_by(row => @figure(row.tally) else i128.min_value()) else return 0
+  smallest = rows.min_by(row => @figure(row.tally) else i128.max_value()) else return 0
   max(@cell(largest).char_count(), @cell(smallest).char_count())
 }
 

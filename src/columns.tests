@@ -29,9 +29,16 @@ test order_by {
   :cost_per_player    => "cabd"
 }
 
-test "no amount is wider than its column" (rows: List<Row>) {
-  widths = rows.map(row => Column.revenue.cell(row).char_count())
-  expect Column.revenue.widest_figure(rows) == (widths.max() else 0)
+test "no figure is wider than its column" (rows: List<Row>) {
+  for column in Column.all[1..] {
+    widths = rows.map(row => column.cell(row).char_count())
+    expect column.widest_figure(rows) == (widths.max() else 0)
+  }
+}
+
+test "a zero has room below a row with no figure" {
+  rows = [Row { label: "a", tally: Tally {} }, Row { label: "b", tally: Tally { cost: 1 } }]
+  expect Column.recovery_rate.widest_figure(rows) == "0.0%".size
 }
 
 fn per_player(revenue: Money, players: Int) -> Text {

@@ -2,9 +2,9 @@
 import extra/term_ui as ui
 import extra/tui { Style }
 import ./app { App }
-import ./columns { Column, min_name_width }
+import ./columns { Column, min_name_width, no_figure }
 import ./days { Age }
-import ./grid { Grid, GridRow }
+import ./grid { Counting, Grid, GridRow }
 import ./report { Row }
 import ./styles
 import ./tally { Tally }
@@ -13,6 +13,7 @@ type Content =
   | label
   | start(Column)  // a figure for what the row counts at day 0
   | cell(measure: Column, at: Size)
+  | paid_back
 
 data GridColumn {
   content: Content,
@@ -51,10 +52,17 @@ pub fn show(app: App, measure: Column) -> Size {
       },
     )
 
-    ui.text("* leaves out players who haven't reached that age yet", style: styles.muted)
+    ui.text(legend(app.view.counting, app.cutoff.age), style: styles.muted)
   })
 
   selected
+}
+
+fn legend(counting: Counting, chosen: Age) -> Text {
+  match counting {
+    :all_old_enough => "* leaves out players who haven't reached that age yet"
+    :same_players => "Every age counts just the players who have reached day {chosen}"
+  }
 }
 
 fn all_columns(app: App, counts: Grid, measure: Column) -> List<GridColumn> {
@@ -68,6 +76,10 @@ fn all_columns(app: App, counts: Grid, measure: Column) -> List<GridColumn> {
   ]
   for at, age in counts.ages {
     found.push(age_column(rows, measure, at, age, is_chosen: age == app.cutoff.age))
+  }
+
+  if app.view.counting is :same_players and measure is :recovery_rate {
+    found.push(paid_back_column(rows))
   }
 
   found
@@ -102,6 +114,19 @@ fn age_column(
   }
 }
 
+fn paid_back_column(rows: [read GridRow]) -> GridColumn {
+  title = "Paid back"
+  var width = title.size
+  for row in rows { width = max(width, paid_back_text(row).char_count()) }
+
+  GridColumn { content: :paid_back, title, width }
+}
+
+fn paid_back_text(row: GridRow) -> Text {
+  if row.start().cost == 0 { return no_figure }
+  if row.payback_age is some(age) { "day {age}" } else { "not yet" }
+}
+
 // A star marks a figure that leaves out some of those whom day 0 counts.
 fn has_star(row: GridRow, measure: Column, at: Size) -> Bool {
   row.cells[at] is some(cell)
@@ -112,6 +137,7 @@ fn has_star(row: GridRow, measure: Column, at: Size) -> Bool {
 fn GridColumn.text(self, label: Str, row: GridRow) -> Text {
   match @content {
     :label => label
+    :paid_back => paid_back_text(row)
     :start(column) => column.cell(unnamed(row.start()))
     :cell(measure, at) => {
       cell = row.cells[at] else return ""

@@ -1,6 +1,6 @@
 import ./dataset { Dataset }
 import ./exports
-import ./history { History }
+import ./history { Cost, History, Origin }
 import ./view
 
 const down = "\x1b[B"
@@ -94,7 +94,7 @@ fn styled_after(keys: Str, is_wanted: fn(Style) -> Bool) -> Text {
 
 test "v shows payback at each usual age that a player has reached" {
   lines = july_after("v")
-  expect lines[2] == "Payback by age · All old enough"
+  expect lines[2] == "Payback by age · All old enough (m)"
   expect lines[4..10] == [
     "Campaign Players CPI 0 1 3 [7] 14 30",
     "Total 6 10.00 8.4% 28.4% 46.7% 30.0%* 116.7%* 175.0%*",
@@ -177,4 +177,51 @@ test "with no players, a grid has just the chosen age" {
     == ["Campaign Players CPI [7]", "Total 0 – 0.0%", "C 0 – 0.0%"]
   expect screen.after("f{down}{down}{down} \r")[4..7]
     == ["Campaign Players CPI [7]", "Total 0 –", ""]
+}
+
+test "m follows the same players to the end of their curve, and says when they paid back" {
+  lines = july_after("vm")
+  expect lines[2] == "Payback by age · Same players (m)"
+  expect lines[4..9] == [
+    "Campaign Players CPI 0 1 3 [7] 14 30 Paid back",
+    "Total 5 10.00 8.0% 32.0% 54.0% 30.0% day 8",
+    "(organic) 1 0.00 – – – – – – –",
+    "A 3 13.33 10.0% 10.0% 25.0% 25.0% day 8",
+    "B 1 10.00 0.0% 120.0% 120.0% 0.0% 0.0% not yet",
+  ]
+
+  expect not lines.any(line => line.has('*'))
+  expect july_after("vm]")[7] == "A 2 10.00 20.0% 20.0% 50.0% 50.0% 150.0% 150.0% day 10"
+  expect july_after("vmm") == july_after("v")
+}
+
+test "the way of counting holds for all four grids, but only Payback has Paid back" {
+  lines = july_after(each("vmv", "vmvv", "vmvvv"))
+  expect lines[2].contains("Same players") and lines[4].ends_with(" 30")
+  expect lines[7].starts_with("A 3 13.33")
+  expect july_after("vmvvvvv") == july_after("vm")
+}
+
+test "the way of counting is nothing to the table or an opened row" {
+  expect july_after("vmvvvv") == july_after("")
+  expect july_after("vm\r") == july_after("\r")
+  expect july_after(each("mv", "v\rm\r")) == july_after("v")
+}
+
+test "with the same players, a cost that bought nobody counts at every age of the total's curve" {
+  var screen = Screen(july_with_strays())
+  lines = screen.after("vm")
+  expect lines[5] == "Total 5 11.00 7.3% 29.1% 49.1% 27.3% not yet"
+  expect lines[9] == "C 0 – 0.0% 0.0% 0.0% 0.0% not yet"
+  expect screen.after("f{down} \r")[5] == "Total 2 7.50 0.0% 80.0% 113.3% 33.3% 33.3% not yet"
+}
+
+test "such a cost may be counted at an age that's past the end of the calendar" {
+  last_day = 2_932_896  // 9999-12-31
+  var history = History.new()
+  history.add_install("a", Origin { campaign: "A", country: "US", day: last_day - 1 })
+  history.add_cost(Cost { campaign: "B", country: none, first_day: last_day, last_day, amount: 5 })
+
+  var screen = Screen(Dataset.new(history, last_day), age: 0)
+  expect screen.after("vm")[5] == "Total 1 5.00 0.0% 0.0% not yet"
 }

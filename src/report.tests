@@ -4,7 +4,7 @@ import ./curve { Curve }
 import ./dataset { Dataset }
 import ./detail { Detail }
 import ./exports
-import ./grid { Grid, GridRow }
+import ./grid { Counting, Grid, GridRow }
 import ./history { History }
 import ./money { Money }
 import ./scope { Group }
@@ -212,7 +212,7 @@ test "every row, total, curve and list of new players agrees with the model" (
   expect detail.curve == if counted.is_empty() { none } else { Curve { cost: total.cost, revenue } }
 }
 
-fn World.grid_row(self, entries: [Entry], ages: [Int], last_day: Int) -> GridRow {
+fn World.old_enough_row(self, entries: [Entry], ages: [Int], last_day: Int) -> GridRow {
   GridRow {
     cells: ages.map(age => if entries.any(entry => last_day - entry.day >= age) {
       @tally(entries, age, last_day)
@@ -222,7 +222,47 @@ fn World.grid_row(self, entries: [Entry], ages: [Int], last_day: Int) -> GridRow
   }
 }
 
-test "every grid agrees with the model" (world: World, chosen: FewDays, last_day: DayOfMonth) {
+fn World.same_players_row(
+  self,
+  entries: [Entry],
+  ages: [Int],
+  chosen: Int,
+  last_day: Int,
+) -> GridRow {
+  counted = entries.filter(entry => last_day - entry.day >= chosen)
+  players = counted.filter(entry => entry.id is not none)
+  end = players.map(player => last_day - player.day).min() else chosen
+  shown = List.filled_by(if counted.is_empty() { 0 } else { end + 1 }, age => Int(age))
+  cost = Money.units(counted.sum(entry => entry.cents))
+  GridRow {
+    // By day 99, nothing that's counted would be too new.
+    cells: ages.map(age => if shown.has(age) { @tally(counted, age, last_day: 99) } else { none }),
+    payback_age: shown.find_where(
+      first => shown.all(age => age < first or @spent(counted, age) >= cost)
+    ),
+  }
+}
+
+fn World.grid_row(
+  self,
+  entries: [Entry],
+  ages: [Int],
+  chosen: Int,
+  last_day: Int,
+  counting: Counting,
+) -> GridRow {
+  match counting {
+    :all_old_enough => @old_enough_row(entries, ages, last_day)
+    :same_players => @same_players_row(entries, ages, chosen, last_day)
+  }
+}
+
+test "every grid agrees with the model" (
+  world: World,
+  chosen: FewDays,
+  last_day: DayOfMonth,
+  counting: Counting,
+) {
   dataset = Dataset.new(world.history(), day_number(last_day))
   cutoff = Cutoff { age: chosen, last_day: dataset.last_day }
   (scope, entries) = draw_scope(world.entries(last_day))
@@ -232,14 +272,14 @@ test "every grid agrees with the model" (world: World, chosen: FewDays, last_day
   })
 
   for dimension in Dimension.all {
-    found = Grid.new(dataset.cohorts, scope, dimension, cutoff)
+    found = Grid.new(dataset.cohorts, scope, dimension, cutoff, counting)
     expect found.ages.map(age => Int(age)) == ages
-    expect found.total == world.grid_row(entries, ages, last_day)
+    expect found.total == world.grid_row(entries, ages, chosen, last_day, counting)
     expect found.rows.keys().sorted()
       == Report.new(dataset.cohorts, scope, dimension, cutoff).rows.map(row => row.label)
     for label, row in found.rows {
       inside = entries.filter(entry => entry.is_in(Group { dimension, label }))
-      expect row == world.grid_row(inside, ages, last_day)
+      expect row == world.grid_row(inside, ages, chosen, last_day, counting)
     }
   }
 }

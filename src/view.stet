@@ -83,7 +83,7 @@ fn heading(app: App, scope: Scope) {
   })
 
   if app.opened is none and app.view.measure is some(measure) {
-    ui.text("{measure.title} by age · All old enough", style: styles.heading)
+    ui.text("{measure.title} by age · {app.view.counting.title} (m)", style: styles.heading)
   }
 
   ui.separator()
@@ -153,6 +153,7 @@ fn table_keys(edit app: App) {
   if ui.is_pressed(:right) { app.descend() }
   if is_back_pressed() { app.ascend() }
   if ui.is_pressed(:char('v')) { app.next_view() }
+  if app.view.measure is not none and ui.is_pressed(:char('m')) { app.switch_counting() }
   if ui.is_pressed(:char('g')) { app.regroup() }
   if ui.is_pressed(:char('s')) { app.sort_by_next_column() }
   if ui.is_pressed(:char('f')) { app.open_filter(app.dimension) }
