@@ -15,10 +15,14 @@ pub data Picker { dimension: Dimension, labels: List<Text> }
 pub data View {
   measure: Column? = none,  // what the grid shows, or none for the table
   counting: Counting = :all_old_enough,
+  sorts_by_figure: Bool = false,  // or else by name
 }
 
+// However a grid counts, its cells at the chosen age are the table's, so the table's rows can be
+// sorted in their place.
 fn View.order(self, table_order: Column) -> Column {
-  if @measure is none { table_order } else { :label }
+  measure = @measure else return table_order
+  if @sorts_by_figure { measure } else { :label }
 }
 
 // The state is copied for each key, so whatever is large is frozen.
@@ -195,6 +199,11 @@ pub fn App.next_view(edit self) {
 
 pub fn App.switch_counting(edit self) {
   @view.counting = if @view.counting is :same_players { :all_old_enough } else { :same_players }
+  @refresh(@selected_label())
+}
+
+pub fn App.switch_grid_order(edit self) {
+  @view.sorts_by_figure = not @view.sorts_by_figure
   @refresh(@selected_label())
 }
 

@@ -74,9 +74,7 @@ fn all_columns(app: App, counts: Grid, measure: Column) -> List<GridColumn> {
     start_column(rows, :players),
     start_column(rows, :cost_per_player),
   ]
-  for at, age in counts.ages {
-    found.push(age_column(rows, measure, at, age, is_chosen: age == app.cutoff.age))
-  }
+  for at, age in counts.ages { found.push(age_column(app, rows, measure, at, age)) }
 
   if app.view.counting is :same_players and measure is :recovery_rate {
     found.push(paid_back_column(rows))
@@ -90,14 +88,10 @@ fn start_column(rows: [read GridRow], column: Column) -> GridColumn {
   GridColumn { content: :start(column), title: column.title, width: max(column.title.size, widest) }
 }
 
-fn age_column(
-  rows: [read GridRow],
-  measure: Column,
-  at: Size,
-  age: Age,
-  is_chosen: Bool,
-) -> GridColumn {
-  var title = if is_chosen { "[{age}]" } else { "{age}" }
+fn age_column(app: App, rows: [read GridRow], measure: Column, at: Size, age: Age) -> GridColumn {
+  is_chosen = age == app.cutoff.age
+  arrow = if app.view.sorts_by_figure { "↓" } else { "" }
+  var title = if is_chosen { "{arrow}[{age}]" } else { "{age}" }
   var widest = measure.widest_figure(rows.filter_map(row => unnamed(try row.cells[at])))
   has_stars = rows.any(row => has_star(row, measure, at))
   if has_stars {
@@ -105,13 +99,8 @@ fn age_column(
     widest += 1
   }
 
-  GridColumn {
-    content: :cell(measure, at),
-    width: max(title.size, widest),
-    title,
-    is_chosen,
-    has_stars,
-  }
+  width = max(title.char_count(), widest)
+  GridColumn { content: :cell(measure, at), title, width, is_chosen, has_stars }
 }
 
 fn paid_back_column(rows: [read GridRow]) -> GridColumn {

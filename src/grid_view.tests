@@ -225,3 +225,27 @@ test "such a cost may be counted at an age that's past the end of the calendar" 
   var screen = Screen(Dataset.new(history, last_day), age: 0)
   expect screen.after("vm")[5] == "Total 1 5.00 0.0% 0.0% not yet"
 }
+
+fn order_after(keys: Str) -> Text {
+  below_total = july_after(keys).join("\n").cut_text("Total").1 else panic("there's no total")
+  below_total.lines()[1..4].map(line => Text(line.cut(' ').0)).join(" ")
+}
+
+test order_after {
+  "vs"      => "A B (organic)"
+  "vss"     => "(organic) A B"
+  "vsvv"    => "(organic) B A"
+  "vs["     => "B A (organic)"
+  "vsm["    => "B A (organic)"
+  "vs]]"    => "A (organic) B"  // A dash and a blank are tied.
+  "vsvvvv"  => "(organic) A B"  // The table has its own order.
+  "sv"      => "(organic) A B"
+  "svsvvvv" => "A (organic) B"
+}
+
+test "sorting a grid marks the chosen age, and keeps the same row selected" {
+  expect july_after("vs")[4] == "Campaign Players CPI 0 1 3 ↓[7] 14 30"
+  expect july_after(
+    each("v{down}{down}s\r", "vs{down}\r", "vs{down}vv\r", "vs{down}vvvv{right}")
+  )[1] == "All › A"
+}

@@ -153,11 +153,15 @@ fn table_keys(edit app: App) {
   if ui.is_pressed(:right) { app.descend() }
   if is_back_pressed() { app.ascend() }
   if ui.is_pressed(:char('v')) { app.next_view() }
-  if app.view.measure is not none and ui.is_pressed(:char('m')) { app.switch_counting() }
   if ui.is_pressed(:char('g')) { app.regroup() }
-  if ui.is_pressed(:char('s')) { app.sort_by_next_column() }
   if ui.is_pressed(:char('f')) { app.open_filter(app.dimension) }
   if ui.is_pressed(:char('c')) { app.clear_filter() }
+  if app.view.measure is none {
+    if ui.is_pressed(:char('s')) { app.sort_by_next_column() }
+  } else {
+    if ui.is_pressed(:char('s')) { app.switch_grid_order() }
+    if ui.is_pressed(:char('m')) { app.switch_counting() }
+  }
 }
 
 fn age_keys(edit app: App) {
