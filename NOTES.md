@@ -70,6 +70,6 @@ There are none.
   nothing in an opened row, and nor does `m` in the table.
 - The four grids share one order, apart from the table's: by name, or by the rounded figure at the
   chosen age, highest first, with rows that have none last and ties by name.
-- On a narrow screen, a grid's CPI makes way for 15 columns of names, and then the ages farthest from
-  the chosen one, the higher first in a tie. After that the names shrink, and last Paid back and
-  Players go, so that no figure is cut short.
+- On a narrow screen, a grid's CPI makes way for up to 15 columns of names, and then the ages
+  farthest from the chosen one, the higher first in a tie. After that the names shrink, and last Paid
+  back and Players go. If even the chosen age would be cut short, the screen says "Too narrow".

@@ -9,6 +9,8 @@ import ./report { Row }
 import ./styles
 import ./tally { Tally }
 
+const total_label = "Total"
+
 type Content =
   | label
   | start(Column)  // a figure for what the row counts at day 0
@@ -27,35 +29,69 @@ data GridColumn {
 pub fn show(app: App, measure: Column) -> Size {
   counts = app.grid else panic("a measure has a grid")
   var selected = app.selected
-  ui.with_size((_, _) => {
-    shown = all_columns(app, counts, measure)
-    headings = shown.map(column => ui.TableColumn {
-      title: column.title,
-      width: if column.content is :label { :fill } else { :fixed(column.width) },
-      align: column.alignment(),
-    })
+  ui.with_size((width, _) => {
+    shown = columns_that_fit(all_columns(app, counts, measure), counts.ages, app.cutoff.age, width)
+    if room_for_names(shown, width) < 0 { return ui.text("Too narrow", style: styles.warning) }
 
-    selected = ui.table_list(
-      "rows",
-      headings,
-      app.report.rows.size + 1,
-      app.selected,
-      (at, index) => {
-        label: Str = if at == 0 { "Total" } else { app.report.rows[at - 1].label }
-        row = if at == 0 { counts.total } else { counts.rows[label] }
-        column = shown[index]
-        ui.label(
-          column.text(label, row),
-          style: column.style(row, is_total: at == 0),
-          align: column.alignment(),
-        )
-      },
-    )
-
+    selected = row_list(app, counts, shown)
     ui.text(legend(app.view.counting, app.cutoff.age), style: styles.muted)
+    if shown.count(column => column.content is :cell(_, _)) < counts.ages.size {
+      ui.text("Some ages are hidden, for lack of room", style: styles.warning)
+    }
   })
 
   selected
+}
+
+fn row_list(app: App, counts: Grid, shown: [GridColumn]) -> Size {
+  headings = shown.map(column => ui.TableColumn {
+    title: column.title,
+    width: if column.content is :label { :fill } else { :fixed(column.width) },
+    align: column.alignment(),
+  })
+
+  ui.table_list("rows", headings, app.report.rows.size + 1, app.selected, (at, index) => {
+    label: Str = if at == 0 { total_label } else { app.report.rows[at - 1].label }
+    row = if at == 0 { counts.total } else { counts.rows[label] }
+    column = shown[index]
+    ui.label(
+      column.text(label, row),
+      style: column.style(row, is_total: at == 0),
+      align: column.alignment(),
+    )
+  })
+}
+
+fn columns_that_fit(
+  take shown: List<GridColumn>,
+  ages: [Age],
+  chosen: Age,
+  width: Size,
+) -> List<GridColumn> {
+  wanted = shown[0].width
+  if room_for_names(shown, width) < wanted {
+    shown.retain(column => column.content != :start(:cost_per_player))
+  }
+
+  for age in reverse ages.sorted_by(each => ((each - chosen).abs(), each)) {
+    if age != chosen and room_for_names(shown, width) < wanted {
+      shown.retain(column => not (column.content is :cell(_, at) and ages[at] == age))
+    }
+  }
+
+  // These only go if a figure would be cut short, or the names couldn't be read at all.
+  for spare in [Content.paid_back, :start(:players)] {
+    if room_for_names(shown, width) < total_label.size {
+      shown.retain(column => column.content != spare)
+    }
+  }
+
+  shown
+}
+
+// There's a space before each column of figures, and the last may have a scrollbar after it.
+fn room_for_names(shown: [GridColumn], width: Size) -> Int {
+  width - 1 - shown.sum(column => if column.content is :label { 0 } else { column.width + 1 })
 }
 
 fn legend(counting: Counting, chosen: Age) -> Text {
@@ -70,7 +106,7 @@ fn all_columns(app: App, counts: Grid, measure: Column) -> List<GridColumn> {
   for _, row in counts.rows { rows.push(row) }
 
   var found: List<GridColumn> = [
-    GridColumn { content: :label, title: app.dimension.title, width: min_name_width },
+    GridColumn { content: :label, title: app.dimension.title, width: name_width(app) },
     start_column(rows, :players),
     start_column(rows, :cost_per_player),
   ]
@@ -81,6 +117,12 @@ fn all_columns(app: App, counts: Grid, measure: Column) -> List<GridColumn> {
   }
 
   found
+}
+
+// Names get the room that they do in the table, unless they're all shorter, as weeks are.
+fn name_width(app: App) -> Size {
+  longest = app.report.rows.map(row => row.label.size).max() else 0
+  min(min_name_width, max(longest, max(app.dimension.title.size, total_label.size)))
 }
 
 fn start_column(rows: [read GridRow], column: Column) -> GridColumn {

@@ -1,6 +1,8 @@
 import ./dataset { Dataset }
+import ./demo
 import ./exports
-import ./history { Cost, History, Origin }
+import ./history { Cost, History, Origin, Purchase }
+import ./money { Money }
 import ./view
 
 const down = "\x1b[B"
@@ -248,4 +250,96 @@ test "sorting a grid marks the chosen age, and keeps the same row selected" {
   expect july_after(
     each("v{down}{down}s\r", "vs{down}\r", "vs{down}vv\r", "vs{down}vvvv{right}")
   )[1] == "All › A"
+}
+
+const hidden_note = "Some ages are hidden, for lack of room"
+
+// Returns the columns' titles in the order that they go as the screen gets narrower.
+fn dropped_after(keys: Str) -> Text {
+  var screen = Screen(july(), width: 100), dropped = List<Text>()
+  titles = screen.after(keys)[4].words().map(word => Text(word))
+  for width in reverse 12..100 {
+    screen.session.resize((width, 24))
+    lines = screen.after("")
+    header = lines.first_where(line => line.has('[')) else panic("the chosen age is gone")
+    for title in titles[1..] {
+      if not header.words().has(title) { dropped.push_unique(title) }
+    }
+
+    expect lines.join(" ").contains(hidden_note) == (dropped.size > 1)
+  }
+
+  dropped.join(" ")
+}
+
+test dropped_after {
+  "v"   => "CPI 30 14 0 1 3 Players"
+  "v[-" => "CPI 30 14 7 0 3 1 Players"
+  "v]]" => "CPI 0 1 3 7 14 Players"
+  "vm"  => "CPI 30 14 0 1 3 Paid back Players"
+}
+
+// It has more rows than fit, so there's a scrollbar. Each has one player, who spends `cents` times
+// the row's number.
+fn many_campaigns(cents: i32) -> Dataset {
+  var history = History.new()
+  for day in 0..26 {
+    campaign = "{Char(u8(65 + day))}"
+    history.add_install(campaign, Origin { campaign, country: "US", day })
+    history.add_purchase(campaign, Purchase { day: day + 3, amount: Money.units(Int(cents) * day) })
+    history.add_cost(Cost {
+      campaign,
+      country: none,
+      first_day: day,
+      last_day: day,
+      amount: Money.units(day % 3),
+    })
+  }
+
+  Dataset.new(history, 30)
+}
+
+test "no figure is cut short at any width" (cents: i32, choices: List<u8>, width: u8) {
+  keys = ["v", "m", "s", "]", "[", "\x1b[6~"]
+  var screen = Screen(many_campaigns(cents), width: 1 + width % 120)
+  _ = screen.after("v")
+  for choice in choices.first_items(6) {
+    lines = screen.frame_after(keys[choice % keys.size]).text().lines().map(line => Text(line))
+    if screen.app.view.measure is none { continue }
+
+    // Only a name, which starts its line, may end in an ellipsis.
+    for line in lines[2..23] { expect not (line.cut(' ').1 else "").contains("…") }
+  }
+}
+
+test "the demo's grids hide nothing at 100 columns, and CPI and the farthest ages at 60" {
+  var screen = Screen(Dataset.new(demo.history(), demo.last_day), width: 100)
+  expect screen.after("v")
+    .has("Brand search 5,673 0.96 30.0% 44.1%* 66.9%* 98.5%* 132.4%* 182.6%* 242.6%*")
+  for keys in ["", "m", "v", "m", "v", "m", "v", "m"] {
+    lines = screen.after(keys)
+    expect lines[4].trim_suffix(" Paid back") == "Campaign Players CPI 0 1 3 [7] 14 30 60"
+    expect not lines.has(hidden_note) and not lines.any(line => line.contains("…"))
+  }
+
+  screen.session.resize((60, 24))
+  narrow = screen.after("vv")
+  expect narrow[4] == "Campaign Players 0 1 3 [7] 14" and narrow.has(hidden_note)
+}
+
+test "the demo's players who have reached day 30 can be followed from day 0" {
+  var screen = Screen(Dataset.new(demo.history(), demo.last_day), width: 100, age: 30)
+  lines = screen.after("vm")
+  expect lines[4] == "Campaign Players CPI 0 1 3 7 14 [30] 60 Paid back"
+  expect lines[7].words().list()
+    is ["Brand", "search", "3,575", _, _, _, _, "100.5%", _, _, "day", "7"]
+  for (name, answer) in [
+    ("Total", "day 19"),
+    ("Playable puzzle", "day 12"),
+    ("Dragon video", "not yet"),
+  ] {
+    expect lines.any(line => line.starts_with(name) and line.ends_with(answer))
+  }
+
+  expect lines.has("Streamer week 0 – –")
 }
