@@ -58,16 +58,16 @@ pub fn Curve.new(cohorts: [Cohort], scope: Scope, cutoff: Cutoff) -> Curve? {
 
 // The curve of a row whose cohorts have already been found.
 pub fn Curve.of(members: [read Cohort], cutoff: Cutoff) -> Curve? {
-  counted = members.filter(cohort => cutoff.is_reached(cohort.origin.day))
-  if counted.is_empty() { return none }
-
-  ages = counted
-    .filter(cohort => cohort.players.size > 0)
-    .map(cohort => cutoff.last_day - cohort.origin.day)
-  Curve {
-    cost: counted.sum(cohort => cohort.cost),
-    revenue: revenue_by_age(counted, ages.min() else cutoff.age),
+  var counted = List<read Cohort>(), cost = Money(0), ages = List<Int>()
+  for cohort in members {
+    if not cutoff.is_reached(cohort.origin.day) { continue }
+    counted.push(cohort)
+    cost += cohort.cost
+    if cohort.players.size > 0 { ages.push(cutoff.last_day - cohort.origin.day) }
   }
+
+  if counted.is_empty() { return none }
+  Curve { cost, revenue: revenue_by_age(counted, ages.min() else cutoff.age) }
 }
 
 spec fn is_counted(cohort: Cohort, scope: Scope, cutoff: Cutoff) -> Bool {

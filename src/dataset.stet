@@ -86,11 +86,15 @@ fn gather_players(history: History) -> List<Cohort> {
       and is_gathered_from(cohort, history.players.values())
   }
 
-  var sorted = cohorts_by_origin(history.players).values()
+  by_origin = cohorts_by_origin(history.players)
+  var sorted = List<read Cohort>()
+  for _, cohort in by_origin { sorted.push(cohort) }
   sorted.sort_by(
     cohort => (cohort.origin.campaign[..], cohort.origin.day, cohort.origin.country[..])
   )
-  sorted
+
+  // Copying them only now lays their contents out in order, which makes every key much quicker.
+  sorted.map(cohort => copy cohort)
 }
 
 fn cohorts_by_origin(players: Map<Text, Player>) -> Map<Origin, Cohort> {

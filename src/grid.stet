@@ -27,12 +27,16 @@ pub fn Grid.new(
 ) -> Grid {
   members = scope.members(cohorts)
   ages = ages_to_show(members, cutoff)
+  sums = sums_by_label(members, dimension, ages, cutoff, counting)
   var rows = Map<Text, GridRow>()
   for label, group in members.group_by(cohort => Text(cohort.label(dimension))) {
-    rows[label] = GridRow.new(group, ages, cutoff, counting)
+    rows[label] = GridRow.new(sums[label], group, ages, cutoff, counting)
   }
 
-  Grid { total: GridRow.new(members, ages, cutoff, counting), ages, rows }
+  // This is from the sums and not the cells, since a row's cell may be blank where the total's
+  // isn't.
+  total = List.filled_by(ages.size, at => add_up(sums, at))
+  Grid { total: GridRow.new(total, members, ages, cutoff, counting), ages, rows }
 }
 
 fn ages_to_show(members: [read Cohort], cutoff: Cutoff) -> List<Age> {
@@ -46,40 +50,60 @@ fn ages_to_show(members: [read Cohort], cutoff: Cutoff) -> List<Age> {
   ages.sorted()
 }
 
-fn GridRow.new(members: [read Cohort], ages: [Age], cutoff: Cutoff, counting: Counting) -> GridRow {
-  match counting {
-    :all_old_enough => all_old_enough(members, ages, cutoff.last_day)
-    :same_players => same_players(members, ages, cutoff)
-  }
-}
-
-fn all_old_enough(members: [read Cohort], ages: [Age], last_day: Day) -> GridRow {
-  var sums = List.filled(ages.size, Tally {})
-  for cohort in members {
-    for at, age in ages {
-      sums[at] = sums[at].plus(cohort.tally(Cutoff { age, last_day }))
-    }
-  }
-
-  GridRow { cells: sums.map(sum => if sum.counts_nothing() { none } else { sum }) }
-}
-
-fn same_players(members: [read Cohort], ages: [Age], cutoff: Cutoff) -> GridRow {
-  curve = Curve.of(members, cutoff) else return GridRow { cells: List.filled(ages.size, none) }
-  var sums = List.filled(ages.size, Tally {})
-  for cohort in members {
-    if not cutoff.is_reached(cohort.origin.day) { continue }
-    for at, age in ages {
-      if age <= curve.last_age() { sums[at] = sums[at].plus(cohort.tally_at(age)) }
-    }
-  }
-
-  GridRow {
-    cells: List.filled_by(ages.size, at => if ages[at] <= curve.last_age() {
-      sums[at]
+fn Counting.tally(self, cohort: Cohort, chosen: Cutoff, age: Age) -> Tally {
+  match self {
+    :all_old_enough => cohort.tally(Cutoff { ..chosen, age })
+    :same_players => if chosen.is_reached(cohort.origin.day) {
+      cohort.tally_at(age)
     } else {
-      none
-    }),
+      Tally {}
+    }
+  }
+}
+
+// Returns each label's tally at each age. Reading the cohorts from memory is the slow part, so this
+// goes through them just once, in order.
+fn sums_by_label(
+  members: [read Cohort],
+  dimension: Dimension,
+  ages: [Age],
+  cutoff: Cutoff,
+  counting: Counting,
+) -> Map<Text, List<Tally>> {
+  var by_label = Map<Text, List<Tally>>()
+  for cohort in members {
+    edit sums =
+      by_label.get_or_insert_by(cohort.label(dimension), () => List.filled(ages.size, Tally {}))
+    for at, age in ages {
+      sums[at] = sums[at].plus(counting.tally(cohort, cutoff, age))
+    }
+  }
+
+  by_label
+}
+
+fn add_up(by_label: Map<Text, List<Tally>>, at: Size) -> Tally {
+  var total = Tally {}
+  for _, sums in by_label { total = total.plus(sums[at]) }
+
+  total
+}
+
+fn GridRow.new(
+  sums: [Tally],
+  members: [read Cohort],
+  ages: [Age],
+  cutoff: Cutoff,
+  counting: Counting,
+) -> GridRow {
+  if counting is :all_old_enough {
+    return GridRow { cells: sums.map(sum => if sum.counts_nothing() { none } else { sum }) }
+  }
+
+  curve = Curve.of(members, cutoff) else return GridRow { cells: List.filled(ages.size, none) }
+  last_age = curve.last_age()
+  GridRow {
+    cells: List.filled_by(ages.size, at => if ages[at] <= last_age { sums[at] } else { none }),
     payback_age: curve.payback_age(),
   }
 }
