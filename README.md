@@ -20,6 +20,36 @@ are left out of both, along with their cost.
 Opening a row shows its payback curve, and lists the players who are too new. The curve follows the
 players that the row counts, to the chosen age and then as far as the youngest of them has got.
 
+## The grids
+
+`v` steps from the table through four grids, which show its rows at several ages side by side:
+**Payback**, **Return**, **Payers** (the share who had bought something by that age) and **Revenue
+per player**.
+
+    Payback by age · All old enough (m)
+    ────────────────────────────────────────────────────────────────────────────────
+    Week             Players  CPI     0     1      3    [7]     14      30      60
+    Total             50,187 0.83 24.8% 35.2%* 48.5%* 67.2%* 88.9%* 120.8%* 155.2%*
+    2026-10-12         3,362 0.74 24.6% 34.8%  44.8%  60.5%  84.8%  115.4%  160.7%
+    …
+    2026-12-21         5,096 0.95 26.5% 35.7%  47.8%  66.9%*
+    2026-12-28         3,778 1.04 17.5% 26.7%* 32.7%*
+
+The chosen age is in brackets. Players and CPI, which is cost over players, are as counted at day 0.
+A "–" has nothing to divide by. On a narrow screen, CPI goes first, and then the ages farthest from
+the chosen one.
+
+`m` switches who is counted, in all four grids and nowhere else:
+
+- **All old enough** counts everyone who has reached each column's age, as the table would. Use it to
+  compare rows down a column, such as recent weeks with older ones. A `*` means that some of the
+  row's players are left out, so payback can fall along a row with no refund. A cell is blank if no
+  player or cost has got there.
+- **Same players** counts just those who have reached the chosen age, and is blank past the end of
+  the row's curve. Use it to read along a row, and see how one set of players paid back. Choose a
+  higher age to follow fewer players further. The Payback grid also gets **Paid back**, the day from
+  which the curve stays at or above its cost.
+
 ## Running it
 
 Build it with `stet release`, and then:
@@ -47,9 +77,11 @@ there may be no warning.
 | `]` `[` | Steps the age through 0, 1, 3, 7, 14, 30, 60, 90, 180 and 365 |
 | `g` | Groups by campaign, country or week. A week is named by its Monday |
 | `f` `c` | Filters, and clears the filter |
-| `s` | Sorts by the next column |
+| `v` | Steps through the four grids, and back to the table |
+| `m` | In a grid, switches who is counted |
+| `s` | Sorts the table by the next column, or the grids by name or by their figure at the chosen age |
 | `w` | Shows warnings about the data, such as rows that were left out or seem to be missing. Page Down scrolls them |
-| `?` `q` | Shows help, and quits |
+| `?` `q` | Shows help, which Page Down scrolls, and quits |
 
 ## The files
 

@@ -25,8 +25,26 @@ const help = """
   ] [    go to the next or previous usual age, such as 7, 14 or 30
   g      group by campaign, country or week
   f c    filter, and clear the filter
-  s      sort by the next column
+  v      step through the four grids, and back to the table
+  m      in a grid, switch who is counted
+  s      sort by the next column, or in a grid by name or the chosen age
   w      show warnings about the data
+
+  A grid shows one measure at several ages, with the chosen one in [ ].
+  There are grids of Payback, Return, Payers and Revenue per player.
+
+  Payers     is the share who had bought something by that age. Each
+             counts once, and a refund doesn't undo it.
+  CPI        is cost over players. Both are as counted at day 0.
+  Paid back  is the day from which the curve stays at or above its cost.
+
+  All old enough counts everyone who has reached each column's age. Use
+  it to compare rows down a column. A * means that some of the row's
+  players are left out, so payback can fall along a row with no refund.
+
+  Same players counts just those who have reached the chosen age, as far
+  as the youngest has got. Use it to read along a row, and see how one
+  set of players paid back. Choose a higher age to see further.
   """
 
 // This runs again after every key, so the state changes only inside a handler.
@@ -180,7 +198,7 @@ fn caveats_dialog(edit app: App) {
 }
 
 fn help_dialog(edit app: App) {
-  ui.dialog("help", "Help", width: :fixed(76), gap: 1, () => {
+  ui.dialog("help", "Help (Page Down and Page Up scroll)", width: :fixed(76), gap: 1, () => {
     ui.text(help)
     if is_dismissed('?') { app.shows_help = false }
   })

@@ -1,5 +1,6 @@
 import extra/tui { Style }
 import ./dataset { Dataset }
+import ./grid
 import ./helpers
 import ./history { Cost, History, Origin, Purchase }
 import ./money { Money }
@@ -315,9 +316,16 @@ test "? explains the columns and the keys" {
   expect screen_after("??") == screen_after("")
 }
 
+test "all of the help can be read at 80 by 24" {
+  first_page = screen_after("?").join("\n")
+  pages = first_page + screen_after("?\x1b[6~").join("\n")
+  expect first_page.contains("Page Down") and pages.contains("Enter close")
+  for line in help.lines() { expect pages.contains(line.words().list().join(" ")) }
+}
+
 test "q quits from every screen" {
   var app = App.new(helpers.example(), 7), session = ui.Session.new((80, 24))
-  session.send_keys(each("q", "\rq", "fq", "wq", "?q"), uses_alt: false)
+  session.send_keys(each("q", "\rq", "fq", "wq", "?q", "vq"), uses_alt: false)
   _ = render(edit session, edit app)
   expect session.has_quit()
 }
@@ -333,6 +341,13 @@ test "no keys or clicks, at any size, break the screen or leave it out of date" 
     fresh = report.Report.new(app.dataset.cohorts, app.scope, app.dimension, app.cutoff)
     expect app.report.total == fresh.total
       and app.report.rows.sorted_by(row => row.label) == fresh.rows
+    expect (app.grid is none) == (app.view.measure is none)
+    if app.grid is some(shown) {
+      expect shown == Frozen.of(
+        grid.Grid.new(app.dataset.cohorts, app.scope, app.dimension, app.cutoff, app.view.counting)
+      )
+    }
+
     if app.opened is some(detail) {
       expect detail.tally
         == report.Report.new(app.dataset.cohorts, detail.scope, :week, app.cutoff).total

@@ -68,6 +68,11 @@ fn main() {
     ("\r", "Payback: on day 8"),
     ("", "Too new to count: 70,000 players, and 70,000.00 of cost"),
     ("\r\x1b[B\x1b[C", "k00 930 0 0.0% 930.00 1,023.00 110.0% 70"),
+    ("\x1b[Dv", "Total 1,000,000 1.00 0.0% 0.0% 50.0% 50.0% 110.0%* 110.0%* 110.0%* 110.0%*"),
+    ("m", "Total 930,000 1.00 0.0% 0.0% 50.0% 50.0% 110.0% day 8"),
+    ("v", "Total 930,000 1.00 100.0% 100.0% 0.0% 50.0% 0.0%"),
+    ("v", "Total 930,000 1.00 0.0% 0.0% 10.0% 10.0% 10.0%"),
+    ("vs", "c00 18,600 1.00 0.00 0.00 0.50 0.50 1.10"),
   ] {
     terminal.add(keys.bytes)
     wait_for(terminal, edit screen, text)
