@@ -117,7 +117,8 @@ what's proved, and then where the proof stops.
   other, and is left out only if they hadn't installed by its day.
 - A folder's last day is always the one that `--through` gives, and loading never reads the clock.
 - A cohort counts just the players who share its campaign, country and day, with their purchases.
-  Each counts once per day however often they play, and no player is lost.
+  Each counts once per day however often they play, and no player is lost. Each is one payer at most,
+  from their first purchase above zero.
 
 Only tested: turning CSV into rows, and which amounts are refused.
 
@@ -169,7 +170,22 @@ which count each column shows, and which key does what.
 
 Only tested: that it follows a change of age, and the names in the list.
 
-**Tests.** A slow model works out the rows, the curves and the lists from generated files, whose
+**The grids**
+- The ages are the chosen one and the usual ones that a player in the total has reached, in order.
+- With All old enough, a cell has the counts that the table has for its row, or the total, at that
+  age. It's blank exactly when those have no players and no cost.
+- With Same players, every cell adds up just the cohorts that its row, or the total, counts at the
+  chosen age. None is at an age that one of their players has yet to reach.
+- Those cells have the cost and revenue of the row's curve, and are blank exactly where there's no
+  curve. The payback day is the curve's.
+- Payers is rounded like any rate. CPI and revenue per player are the nearest cent, with a half away
+  from zero.
+- A grid's counts are always those for the current age, level, filter and way of counting.
+
+Only tested: which count each column shows, the stars, the "–" under Paid back, which figure a grid
+is sorted by, what a change of view keeps, and what a narrow screen hides.
+
+**Tests.** A slow model works out the rows, grids, curves and lists from generated files, whose
 costs needn't divide evenly. Examples test the reading of files, the program on different days, and
 the warnings. Nothing is proved of how figures are written or drawn. Examples, random keys and a run
 of the built program on a million players test the screens.

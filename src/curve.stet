@@ -12,6 +12,7 @@ pub data Curve { cost: Money, revenue: List<Money> } where revenue.size > 0
 
 // Returns none if nothing in the scope has reached the chosen age.
 pub fn Curve.new(cohorts: [Cohort], scope: Scope, cutoff: Cutoff) -> Curve? {
+  claim result == Curve.of(scope.members(cohorts), cutoff)
   claim (result is not none) == cohorts.any(cohort => is_counted(cohort, scope, cutoff))
 
   // No player is shown at an age that they haven't had time to reach.
@@ -58,8 +59,33 @@ pub fn Curve.new(cohorts: [Cohort], scope: Scope, cutoff: Cutoff) -> Curve? {
 
 // The curve of a row whose cohorts have already been found.
 pub fn Curve.of(members: [read Cohort], cutoff: Cutoff) -> Curve? {
+  claim (result is not none) == members.any(cohort => has_reached(cohort, cutoff))
+  claim if result is some(curve) { is_last_age(curve.last_age(), members, cutoff) }
+  claim if result is some(curve) {
+    curve.cost.units == members.sum(cohort => cohort.contribution(cutoff, :cost))
+  }
+
+  claim if result is some(curve) {
+    every age, spent in curve.revenue {
+      spent.units
+        == members.sum(cohort => if has_reached(cohort, cutoff) { cohort.spent_by(age) } else { 0 })
+    }
+  }
+
   var counted = List<read Cohort>(), cost = Money(0), ages = List<Int>()
-  for cohort in members {
+  for at, cohort in members {
+    invariant identical(counted, members[..at].filter(done => has_reached(done, cutoff)))
+    invariant cost.units == members[..at].sum(done => done.contribution(cutoff, :cost))
+    invariant every done in members[..at] {
+      if limits_curve(done, cutoff) { ages.has(cutoff.last_day - done.origin.day) }
+    }
+
+    invariant every age in ages {
+      any done in members {
+        limits_curve(done, cutoff) and cutoff.last_day - done.origin.day == age
+      }
+    }
+
     if not cutoff.is_reached(cohort.origin.day) { continue }
     counted.push(cohort)
     cost += cohort.cost
@@ -68,6 +94,23 @@ pub fn Curve.of(members: [read Cohort], cutoff: Cutoff) -> Curve? {
 
   if counted.is_empty() { return none }
   Curve { cost, revenue: revenue_by_age(counted, ages.min() else cutoff.age) }
+}
+
+pub spec fn has_reached(cohort: Cohort, cutoff: Cutoff) -> Bool {
+  cutoff.last_day - cohort.origin.day >= cutoff.age
+}
+
+pub spec fn limits_curve(cohort: Cohort, cutoff: Cutoff) -> Bool {
+  has_reached(cohort, cutoff) and cohort.players.size > 0
+}
+
+// It's the age of the youngest player who counts, or if there's none, the chosen age.
+spec fn is_last_age(age: Int, members: [Cohort], cutoff: Cutoff) -> Bool {
+  if not members.any(cohort => limits_curve(cohort, cutoff)) { return age == cutoff.age }
+  members.any(cohort => limits_curve(cohort, cutoff) and cutoff.last_day - cohort.origin.day == age)
+    and members.all(
+      cohort => not limits_curve(cohort, cutoff) or cutoff.last_day - cohort.origin.day >= age
+    )
 }
 
 spec fn is_counted(cohort: Cohort, scope: Scope, cutoff: Cutoff) -> Bool {

@@ -52,7 +52,7 @@ spec fn has_label(cohorts: [Cohort], scope: Scope, dimension: Dimension, label: 
   any cohort in cohorts { scope.includes(cohort) and cohort.label(dimension) == label }
 }
 
-spec fn sum_with_label(
+pub spec fn sum_with_label(
   cohorts: [Cohort],
   scope: Scope,
   dimension: Dimension,
