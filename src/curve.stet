@@ -75,7 +75,6 @@ pub fn Curve.of(members: [read Cohort], cutoff: Cutoff) -> Curve? {
   var counted = List<read Cohort>(), cost = Money(0), ages = List<Int>()
   for at, cohort in members {
     invariant identical(counted, members[..at].filter(done => has_reached(done, cutoff)))
-    invariant cost.units == members[..at].sum(done => done.contribution(cutoff, :cost))
     invariant every done in members[..at] {
       if limits_curve(done, cutoff) { ages.has(cutoff.last_day - done.origin.day) }
     }

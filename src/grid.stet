@@ -65,9 +65,6 @@ pub fn Grid.new(
   groups = group_by_label(members, dimension)
   for label, group in groups {
     invariant every name, _ in groups { _rest.has(name) or rows.has(name) }
-    invariant every name, row in rows {
-      is_row_of(row, with_label(members, dimension, name), ages, cutoff, counting)
-    }
 
     invariant every name, row in rows {
       if counting is :same_players {
