@@ -105,7 +105,8 @@ up to and including that day, and their proportion of the money, rounded down to
 has the rest, and is too new at every age. Each is then shared as a cost of its own.
 
 Everything is held in memory. Two million players with ten million plays took 10 seconds and 2 GB to
-load, and then under a second for any key.
+load, and then under a second for any key in the table. With a million players, a key in a grid took
+0.1 seconds for 50 campaigns, and up to 0.8 for 50,000.
 
 ## What's proved, and what's tested
 
