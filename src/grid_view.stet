@@ -31,16 +31,21 @@ pub fn show(app: App, measure: Column) -> Size {
   var selected = app.selected
   ui.with_size((width, _) => {
     shown = columns_that_fit(all_columns(app, counts, measure), counts.ages, app.cutoff.age, width)
-    if room_for_names(shown, width) < 0 { return ui.text("Too narrow", style: styles.warning) }
+    if room_for_names(shown, width) < 1 { return ui.text("Too narrow", style: styles.warning) }
 
     selected = row_list(app, counts, shown)
-    ui.text(legend(app.view.counting, app.cutoff.age), style: styles.muted)
+    note(legend(app.view.counting, app.cutoff.age), styles.muted)
     if shown.count(column => column.content is :cell(_, _)) < counts.ages.size {
-      ui.text("Some ages are hidden, for lack of room", style: styles.warning)
+      note("Some ages are hidden, for lack of room", styles.warning)
     }
   })
 
   selected
+}
+
+// A note may wrap, but not so far that it leaves no room for the rows.
+fn note(text: Str, style: Style) {
+  ui.column(height: :at_most(4), () => ui.text(text, style: style))
 }
 
 fn row_list(app: App, counts: Grid, shown: [GridColumn]) -> Size {

@@ -307,9 +307,17 @@ test "no figure is cut short at any width" (cents: i32, choices: List<u8>, width
     lines = screen.frame_after(keys[choice % keys.size]).text().lines().map(line => Text(line))
     if screen.app.view.measure is none { continue }
 
-    // Only a name, which starts its line, may end in an ellipsis.
-    for line in lines[2..23] { expect not (line.cut(' ').1 else "").contains("…") }
+    // Above the notes, only a name, which starts its line, may end in an ellipsis.
+    notes = lines.find_where(line => line.starts_with("*") or line.starts_with("Every")) else 23
+    for line in lines[2..notes] { expect not (line.cut(' ').1 else "").contains("…") }
   }
+}
+
+test "the narrowest grid still has rows, and anything less says that it's too narrow" {
+  var screen = Screen(many_campaigns(0), width: 7)
+  expect screen.after("vv").join(" ").contains("Too narrow")
+  screen.session.resize((8, 24))
+  expect screen.after("").count(line => line.contains("0.0%")) > 5
 }
 
 test "the demo's grids hide nothing at 100 columns, and CPI and the farthest ages at 60" {
