@@ -2,7 +2,10 @@
 
 ## Open questions about the spec
 
-There are none.
+- After a fee, revenue has fractions of a cent, and the ticket doesn't say where to round them. They
+  are kept until a figure is shown, so rule 4 holds of the exact amounts. But the Revenue that's
+  shown for the rows may not add up to the Total's, by less than a cent for each row and the Total.
+  Is that all right? Otherwise a row's revenue would have to depend on the rows beside it.
 
 ## Rules that must always hold
 
@@ -21,6 +24,9 @@ There are none.
 10. With Same players, all of a row's figures count the same players and cost, at no age that any of
     those players has yet to reach, and its payback agrees with its curve.
 11. A grid's Total comes from counts, and nobody is a payer twice.
+12. With no fee, or a fee of 0, revenue is just what the players spent, less refunds.
+13. The fee is taken off once, wherever revenue is used, and is never rounded purchase by purchase.
+14. The fee never changes players, returns, payers, cost, who is too new, or the warnings.
 
 ## Other rules
 
@@ -39,6 +45,12 @@ There are none.
   It counts once that day has reached the chosen age, even where that shows 0.0% with no players. If
   it's 0.00, it makes no row.
 - Rates are rounded to the nearest tenth of a percent, but never up to 100.0%.
+- Payback, its green, the day that a row paid back and revenue per player come from the exact revenue
+  after the fee. So a row that's a fraction of a cent short hasn't paid back.
+- Revenue is shown, and sorted, to the nearest cent, with a half away from zero, but is never rounded
+  up to a cost that it falls short of.
+- `--fee` is written without an exponent, and a third decimal place is refused even if it's 0.
+- A fee above 0 is named in the line below the heading, with no zeros at the end of its decimals.
 - Names are compared exactly, apart from spaces around them, so `us` and `US` are two countries.
 - A play or a purchase with no install on or before its day is left out, with a warning.
 - There's a warning if nobody played on some day after the first install, up to the last day.
