@@ -16,7 +16,7 @@ type Plot { left: Int, columns: Int, rows: Int, last_age: Int, low: Money, high:
 // Draws nothing if there's no room.
 pub fn draw(edit frame: Frame, curve: Curve, chosen_age: Int) {
   var low = Money(0), high = max(curve.cost, 0.01)
-  for amount in curve.revenue { (low, high) = (min(low, amount), max(high, amount)) }
+  for amount in curve.spent { (low, high) = (min(low, amount), max(high, amount)) }
 
   // Where two of these share a row, the later one is shown.
   levels = [low, high, 0, curve.cost].map(level => (level, level_text(curve, level)))
@@ -92,7 +92,7 @@ fn put_age(edit frame: Frame, plot: Plot, column: Int, text: Str, style: Style) 
 }
 
 fn draw_line(edit frame: Frame, plot: Plot, curve: Curve) {
-  var cells = Map<(Int, Int), u8>(), previous = plot.dot_row(F64(curve.revenue[0]))
+  var cells = Map<(Int, Int), u8>(), previous = plot.dot_row(F64(curve.spent[0]))
   last = if curve.last_age() == 0 { 0 } else { plot.last_dot_column() }
   for x in 0..=last {
     y = plot.dot_row(amount_at(curve, x, plot.last_dot_column()))
@@ -112,7 +112,7 @@ fn draw_line(edit frame: Frame, plot: Plot, curve: Curve) {
 // The curve's height at `x / width` of the way along, on a straight line between two ages.
 fn amount_at(curve: Curve, x: Int, width: Int) -> F64 {
   position = x * curve.last_age()
-  before = F64(curve.revenue[position / width])
-  after = F64(curve.revenue[position.ceil_div(width)])
+  before = F64(curve.spent[position / width])
+  after = F64(curve.spent[position.ceil_div(width)])
   before + (after - before) * F64(position % width) / F64(width)
 }

@@ -5,7 +5,7 @@ fn drawn(curve: Curve, chosen_age: Int, size: (Int, Int)) -> List<Text> {
 }
 
 test "a curve crosses the line of its cost, and the chosen age is marked" {
-  expect drawn(Curve { cost: 10, revenue: [0, 5, 10, 15, 20] }, 2, (36, 7)) == [
+  expect drawn(Curve { cost: 10, spent: [0, 5, 10, 15, 20] }, 2, (36, 7)) == [
     "200.0% ┤             ┊        ⢀⣀⠤⠔⠒⠉",
     "       │             ┊   ⣀⡠⠤⠒⠉⠁",
     "100.0% ┤╌╌╌╌╌╌╌╌╌╌╌⣀⡠⠤⠒⠊⠉╌╌╌╌╌╌╌╌╌╌╌",
@@ -17,7 +17,7 @@ test "a curve crosses the line of its cost, and the chosen age is marked" {
 }
 
 test "with no cost the axis is in money, and refunds can take it below zero" {
-  expect drawn(Curve { cost: 0, revenue: [0, -5, 10] }, 2, (36, 7)) == [
+  expect drawn(Curve { cost: 0, spent: [0, -5, 10] }, 2, (36, 7)) == [
     "10.00 ┤                          ⣀⠔⠊",
     "      │                       ⣀⠔⠊  ┊",
     "      │                    ⣀⠔⠊     ┊",
@@ -35,7 +35,7 @@ test "any curve can be drawn at any size" (
   columns: u8,
   rows: u8,
 ) {
-  revenue = ([first] + rest).map(cents => Money.units(cents))
-  curve = Curve { cost: Money.units(cost), revenue }
+  spent = ([first] + rest).map(cents => Money.units(cents))
+  curve = Curve { cost: Money.units(cost), spent }
   _ = drawn(curve, each(0, curve.last_age()), (Int(columns), Int(rows)))
 }

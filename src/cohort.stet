@@ -50,7 +50,7 @@ pub spec fn Cohort.amount_at(self, age: Int, measure: Measure) -> Int {
     :returned => @players_on(@origin.day + age)
     :payers => @payers_through(@origin.day + age)
     :cost => @cost.units
-    :revenue => @spent_by(age)
+    :spent => @spent_by(age)
   }
 }
 
@@ -130,7 +130,7 @@ pub fn Cohort.tally_at(self, age: Age) -> Tally {
     returned: if Day.of(day_reached) is some(day) { @played.get(day) else 0 } else { 0 },
     payers: @first_paid.count(first => first <= day_reached),
     cost: @cost,
-    revenue: @purchases.sum(purchase => if purchase.day <= day_reached {
+    spent: @purchases.sum(purchase => if purchase.day <= day_reached {
       purchase.amount
     } else {
       0

@@ -13,7 +13,7 @@ fn installed_on_day_100() -> Cohort {
 
 test "a return counts once on that very day, and spending counts up to it" {
   expect installed_on_day_100().tally(Cutoff { age: 7, last_day: 107 })
-    == Tally { players: 3, returned: 1, payers: 1, cost: 10, revenue: 4 }
+    == Tally { players: 3, returned: 1, payers: 1, cost: 10, spent: 4 }
 }
 
 test "a cohort that's a day too new is in neither half of a rate, and nor is its cost" {

@@ -41,7 +41,7 @@ pub fn Column.cell(self, row: Row) -> Text {
     :returned => tally.returned.with_commas()
     :return_rate => rate_text(tally.return_rate())
     :cost => money_text(tally.cost)
-    :revenue => money_text(tally.revenue)
+    :revenue => money_text(tally.spent)
     :recovery_rate => rate_text(tally.recovery_rate())
     :new_players => tally.new_players.with_commas()
     :payer_rate => rate_text(tally.payer_rate())
@@ -76,7 +76,7 @@ pub spec fn Column.puts_above(self, a: Row, b: Row) -> Bool {
     :returned => a.tally.returned - b.tally.returned
     :return_rate => rate_lead(a.tally.return_rate(), b.tally.return_rate())
     :cost => a.tally.cost.units - b.tally.cost.units
-    :revenue => a.tally.revenue.units - b.tally.revenue.units
+    :revenue => a.tally.spent.units - b.tally.spent.units
     :recovery_rate => rate_lead(a.tally.recovery_rate(), b.tally.recovery_rate())
     :new_players => a.tally.new_players - b.tally.new_players
     :payer_rate => rate_lead(a.tally.payer_rate(), b.tally.payer_rate())
@@ -113,7 +113,7 @@ pub fn Column.figure(self, tally: Tally) -> i128? {
     :returned => tally.returned
     :return_rate => tally.return_rate()?.tenths
     :cost => tally.cost.units
-    :revenue => tally.revenue.units
+    :revenue => tally.spent.units
     :recovery_rate => tally.recovery_rate()?.tenths
     :new_players => tally.new_players
     :payer_rate => tally.payer_rate()?.tenths

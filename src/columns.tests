@@ -1,11 +1,11 @@
 // Here a rate ranks the rows differently from either of its halves, and one is below zero.
 const sample_rows = [
   Row { label: "d", tally: Tally { new_players: 9 } },
-  Row { label: "c", tally: Tally { players: 2, returned: 2, payers: 1, cost: 70, revenue: 20 } },
-  Row { label: "b", tally: Tally { players: 10, returned: 5, payers: 3, cost: 5, revenue: 10 } },
+  Row { label: "c", tally: Tally { players: 2, returned: 2, payers: 1, cost: 70, spent: 20 } },
+  Row { label: "b", tally: Tally { players: 10, returned: 5, payers: 3, cost: 5, spent: 10 } },
   Row {
     label: "a",
-    tally: Tally { players: 3, returned: 1, payers: 2, cost: 90, revenue: -1, new_players: 1 },
+    tally: Tally { players: 3, returned: 1, payers: 2, cost: 90, spent: -1, new_players: 1 },
   },
 ]
 
@@ -41,8 +41,8 @@ test "a zero has room below a row with no figure" {
   expect Column.recovery_rate.widest_figure(rows) == "0.0%".size
 }
 
-fn per_player(revenue: Money, players: Int) -> Text {
-  Column.revenue_per_player.cell(Row { label: "a", tally: Tally { players, revenue } })
+fn per_player(spent: Money, players: Int) -> Text {
+  Column.revenue_per_player.cell(Row { label: "a", tally: Tally { players, spent } })
 }
 
 test per_player {

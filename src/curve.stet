@@ -6,9 +6,9 @@ import ./money { Money }
 import ./report { sum_in_scope }
 import ./scope { Scope }
 
-// `revenue` has an item for each age from 0. It runs to the chosen age, and then on for as long as
+// `spent` has an item for each age from 0. It runs to the chosen age, and then on for as long as
 // every one of its players has had time to go.
-pub data Curve { cost: Money, revenue: List<Money> } where revenue.size > 0
+pub data Curve { cost: Money, spent: List<Money> } where spent.size > 0
 
 // Returns none if nothing in the scope has reached the chosen age.
 pub fn Curve.new(cohorts: [Cohort], scope: Scope, cutoff: Cutoff) -> Curve? {
@@ -39,7 +39,7 @@ pub fn Curve.new(cohorts: [Cohort], scope: Scope, cutoff: Cutoff) -> Curve? {
 
   // It follows the same players from end to end.
   claim if result is some(curve) {
-    every age, spent in curve.revenue {
+    every age, spent in curve.spent {
       spent.units == cohorts.sum(cohort => if is_counted(cohort, scope, cutoff) {
         cohort.spent_by(age)
       } else {
@@ -51,7 +51,7 @@ pub fn Curve.new(cohorts: [Cohort], scope: Scope, cutoff: Cutoff) -> Curve? {
   // It agrees with its row.
   claim if result is some(curve) {
     curve.cost.units == sum_in_scope(cohorts, scope, cutoff, :cost)
-      and curve.revenue[cutoff.age].units == sum_in_scope(cohorts, scope, cutoff, :revenue)
+      and curve.spent[cutoff.age].units == sum_in_scope(cohorts, scope, cutoff, :spent)
   }
 
   Curve.of(scope.members(cohorts), cutoff)
@@ -66,7 +66,7 @@ pub fn Curve.of(members: [read Cohort], cutoff: Cutoff) -> Curve? {
   }
 
   claim if result is some(curve) {
-    every age, spent in curve.revenue {
+    every age, spent in curve.spent {
       spent.units
         == members.sum(cohort => if has_reached(cohort, cutoff) { cohort.spent_by(age) } else { 0 })
     }
@@ -92,7 +92,7 @@ pub fn Curve.of(members: [read Cohort], cutoff: Cutoff) -> Curve? {
   }
 
   if counted.is_empty() { return none }
-  Curve { cost, revenue: revenue_by_age(counted, ages.min() else cutoff.age) }
+  Curve { cost, spent: spent_by_age(counted, ages.min() else cutoff.age) }
 }
 
 pub spec fn has_reached(cohort: Cohort, cutoff: Cutoff) -> Bool {
@@ -116,7 +116,7 @@ spec fn is_counted(cohort: Cohort, scope: Scope, cutoff: Cutoff) -> Bool {
   scope.includes(cohort) and cutoff.last_day - cohort.origin.day >= cutoff.age
 }
 
-fn revenue_by_age(cohorts: [read Cohort], last_age: Size) -> List<Money> {
+fn spent_by_age(cohorts: [read Cohort], last_age: Size) -> List<Money> {
   claim result.size == last_age + 1
   claim every age, spent in result { spent.units == cohorts.sum(cohort => cohort.spent_by(age)) }
 
@@ -167,17 +167,17 @@ fn running_totals(daily: [Money]) -> List<Money> {
   totals
 }
 
-pub fn Curve.last_age(self) -> Size { @revenue.size - 1 }
+pub fn Curve.last_age(self) -> Size { @spent.size - 1 }
 
 // The age from which the cost stays covered. Refunds can undo an earlier one.
 pub fn Curve.payback_age(self) -> Size? {
-  claim (result is none) == (@revenue[@revenue.size - 1] < @cost)
+  claim (result is none) == (@spent[@spent.size - 1] < @cost)
   claim if result is some(first) {
-    first < @revenue.size
-      and (first == 0 or @revenue[first - 1] < @cost)
-      and every age in first..@revenue.size { @revenue[age] >= @cost }
+    first < @spent.size
+      and (first == 0 or @spent[first - 1] < @cost)
+      and every age in first..@spent.size { @spent[age] >= @cost }
   }
 
-  last_short = @revenue.find_last_where(spent => spent < @cost) else return 0
+  last_short = @spent.find_last_where(spent => spent < @cost) else return 0
   if last_short == @last_age() { none } else { last_short + 1 }
 }

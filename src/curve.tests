@@ -10,7 +10,7 @@ fn curve_of(campaign: Str, age: days.Age) -> Curve? {
 
 test "a curve leaves out the too new at every age, and follows a refund down" {
   expect curve_of("Video", 7)
-    == Curve { cost: 12, revenue: [0, 4.98, 1.99, 1.99, 1.99, 1.99, 1.99, 7.97] }
+    == Curve { cost: 12, spent: [0, 4.98, 1.99, 1.99, 1.99, 1.99, 1.99, 7.97] }
 }
 
 test "a curve goes on as far as its youngest player has" {
@@ -19,9 +19,9 @@ test "a curve goes on as far as its youngest player has" {
   expect curve_of("Search", 14) is none
 }
 
-expect Curve { cost: 5, revenue: [1, 5, 4, 5, 9] }.payback_age() == 3
-expect Curve { cost: 5, revenue: [5] }.payback_age() == 0
-expect Curve { cost: 5, revenue: [1, 6, 4] }.payback_age() is none
+expect Curve { cost: 5, spent: [1, 5, 4, 5, 9] }.payback_age() == 3
+expect Curve { cost: 5, spent: [5] }.payback_age() == 0
+expect Curve { cost: 5, spent: [1, 6, 4] }.payback_age() is none
 
 test "a cent that bought nobody doesn't cut the curve short" {
   var bought = Cohort.new(Origin { campaign: "A", country: "US", day: 0 })

@@ -75,7 +75,7 @@ fn player_cell(cohort: Cohort, player: Size, column: Size, cutoff: Cutoff) -> Te
 
 fn summary(tally: Tally) -> Text {
   returned = "{tally.returned.with_commas()} of {tally.players.with_commas()} returned"
-  recovered = "{money_text(tally.revenue)} of {money_text(tally.cost)} recovered"
+  recovered = "{money_text(tally.spent)} of {money_text(tally.cost)} recovered"
   "{returned} ({rate_text(tally.return_rate())})    {recovered} ({rate_text(tally.recovery_rate())})"
 }
 
@@ -95,7 +95,7 @@ fn milestones(curve: Curve, chosen_age: Age, width: Size) -> Text {
   ages.sort()
   ages.dedup()
   var figures =
-    ages.last_items(5).map(age => "day {age}: {chart.level_text(curve, curve.revenue[age])}")
+    ages.last_items(5).map(age => "day {age}: {chart.level_text(curve, curve.spent[age])}")
   while figures.size > 1 and figures.join("  ").char_count() > width { _ = figures.remove(0) }
   figures.join("  ")
 }

@@ -155,7 +155,7 @@ spec fn follows(row: GridRow, ages: [Age], found: Curve?) -> Bool {
   drawn = found else return row.payback_age is none and row.cells.all(cell => cell is none)
   row.payback_age == drawn.payback_age() and row.cells.size == ages.size and every at, age in ages {
     if row.cells[at] is some(cell) {
-      cell.cost == drawn.cost and drawn.revenue.get(age) == cell.revenue
+      cell.cost == drawn.cost and drawn.spent.get(age) == cell.spent
     } else {
       age > drawn.last_age()
     }

@@ -150,7 +150,7 @@ fn World.tally(self, entries: [Entry], age: Int, last_day: Int) -> Tally {
       )
     ),
     cost: Money.units(counted.sum(entry => entry.cents)),
-    revenue: @spent(counted, age),
+    spent: @spent(counted, age),
     new_players: too_new.count(entry => entry.id is not none),
     new_cost: Money.units(too_new.sum(entry => entry.cents)),
   }
@@ -208,8 +208,8 @@ test "every row, total, curve and list of new players agrees with the model" (
 
   counted = entries.filter(entry => last_day - entry.day >= age)
   ages = counted.filter(entry => entry.id is not none).map(player => last_day - player.day)
-  revenue = List.filled_by((ages.min() else age) + 1, at => world.spent(counted, at))
-  expect detail.curve == if counted.is_empty() { none } else { Curve { cost: total.cost, revenue } }
+  spent = List.filled_by((ages.min() else age) + 1, at => world.spent(counted, at))
+  expect detail.curve == if counted.is_empty() { none } else { Curve { cost: total.cost, spent } }
 }
 
 fn World.old_enough_row(self, entries: [Entry], ages: [Int], last_day: Int) -> GridRow {

@@ -14,7 +14,7 @@ pub fn cell_style(row: Row, column: Column, is_total: Bool) -> Style {
       and row.tally.recovery_rate() is some(rate)
       and rate.tenths >= 1000)
 
-  is_paid_back = column is :recovery_rate and 0 < row.tally.cost <= row.tally.revenue
+  is_paid_back = column is :recovery_rate and 0 < row.tally.cost <= row.tally.spent
   is_too_new = row.tally.counts_nothing()
   Style { color: if is_paid_back { :green } else { :usual }, bold: is_total, dim: is_too_new }
 }

@@ -6,13 +6,13 @@ pub data Tally {
   returned: Int = 0,
   payers: Int = 0,
   cost: Money = 0,
-  revenue: Money = 0,
+  spent: Money = 0,
   new_players: Int = 0,  // who haven't
   new_cost: Money = 0,
 }
 
 // These let one claim speak of all of a tally's fields. Money is counted in cents.
-pub type Measure = players | returned | payers | cost | revenue | new_players | new_cost
+pub type Measure = players | returned | payers | cost | spent | new_players | new_cost
 
 pub spec fn Tally.amount(self, measure: Measure) -> Int {
   match measure {
@@ -20,7 +20,7 @@ pub spec fn Tally.amount(self, measure: Measure) -> Int {
     :returned => @returned
     :payers => @payers
     :cost => @cost.units
-    :revenue => @revenue.units
+    :spent => @spent.units
     :new_players => @new_players
     :new_cost => @new_cost.units
   }
@@ -36,7 +36,7 @@ pub fn Tally.plus(self, other: Tally) -> Tally {
     returned: @returned + other.returned,
     payers: @payers + other.payers,
     cost: @cost + other.cost,
-    revenue: @revenue + other.revenue,
+    spent: @spent + other.spent,
     new_players: @new_players + other.new_players,
     new_cost: @new_cost + other.new_cost,
   }
@@ -56,12 +56,12 @@ pub fn Tally.return_rate(self) -> Rate? {
 }
 
 pub fn Tally.recovery_rate(self) -> Rate? {
-  claim is_rate_of(result, @revenue.units, @cost.units)
+  claim is_rate_of(result, @spent.units, @cost.units)
 
   // A row that's a cent short never reads as paid back, and one that has paid back always does.
-  claim if result is some(share) { (share.tenths >= 1000) == (@revenue >= @cost) }
+  claim if result is some(share) { (share.tenths >= 1000) == (@spent >= @cost) }
 
-  rate(@revenue.units, @cost.units)
+  rate(@spent.units, @cost.units)
 }
 
 pub fn Tally.payer_rate(self) -> Rate? {
@@ -77,9 +77,9 @@ pub fn Tally.cost_per_player(self) -> Money? {
 }
 
 pub fn Tally.revenue_per_player(self) -> Money? {
-  claim is_average_of(result, @revenue, @players)
+  claim is_average_of(result, @spent, @players)
 
-  average(@revenue, @players)
+  average(@spent, @players)
 }
 
 // An average is the nearest cent, and of two that are as near, the farther from zero.

@@ -54,8 +54,8 @@ test "only a payback of 100% or more is green" {
 }
 
 test "payback turns green on the very cent that covers the cost" {
-  for (revenue, is_green) in [(Money(999.99), false), (Money(1000), true)] {
-    row = Row { label: "A", tally: tally.Tally { players: 1, cost: 1000, revenue } }
+  for (spent, is_green) in [(Money(999.99), false), (Money(1000), true)] {
+    row = Row { label: "A", tally: tally.Tally { players: 1, cost: 1000, spent } }
     expect (styles.cell_style(row, :recovery_rate, is_total: false).color is :green) == is_green
   }
 }
