@@ -5,6 +5,7 @@ import ./curve { Curve }
 import ./dataset { Dataset }
 import ./days { Age, Cutoff, usual_ages }
 import ./detail { Detail }
+import ./fee { Fee, no_fee }
 import ./grid { Counting, Grid }
 import ./report { Report }
 import ./scope { Group, Scope }
@@ -29,6 +30,7 @@ fn View.order(self, table_order: Column) -> Column {
 pub type App {
   pub readonly dataset: Frozen<Dataset>,
   pub readonly cutoff: Cutoff,
+  pub readonly fee: Fee,
   pub readonly scope: Scope = Scope {},
   pub readonly dimension: Dimension = :campaign,
   pub readonly view: View = View {},
@@ -51,8 +53,9 @@ pub type App {
       old @dimension,
       old @cutoff,
       (old @view).order(old @order),
+      old @fee,
     ) {
-      @report == sorted_report(@dataset, @scope, @dimension, @cutoff, @view.order(@order))
+      @report == sorted_report(@dataset, @scope, @dimension, @cutoff, @view.order(@order), @fee)
     }
   }
 
@@ -60,13 +63,15 @@ pub type App {
   claim every pub method {
     if identical(
       old @grid,
-      grid_for(old @dataset, old @scope, old @dimension, old @cutoff, old @view),
+      grid_for(old @dataset, old @scope, old @dimension, old @cutoff, old @view, old @fee),
     ) {
-      identical(@grid, grid_for(@dataset, @scope, @dimension, @cutoff, @view))
+      identical(@grid, grid_for(@dataset, @scope, @dimension, @cutoff, @view, @fee))
     }
   }
 
-  claim every pub method { @cutoff.last_day == old @cutoff.last_day }
+  claim every pub method {
+    @cutoff.last_day == old @cutoff.last_day and @fee == old @fee
+  }
 
   // A filter holds at every level, age and grouping, until she changes it.
   claim every pub method except [toggle, show_only, show_all, clear_filter] {
@@ -79,13 +84,14 @@ fn sorted_report(
   dimension: Dimension,
   cutoff: Cutoff,
   order: Column,
+  fee: Fee,
 ) -> Frozen<Report> {
   claim result.total == Report.new(dataset.cohorts, scope, dimension, cutoff).total
   claim is_permutation(result.rows, Report.new(dataset.cohorts, scope, dimension, cutoff).rows)
-  claim result.rows.sorted((a, b) => order.puts_above(a, b))
+  claim result.rows.sorted((a, b) => order.puts_above(a, b, fee))
 
   var report = Report.new(dataset.cohorts, scope, dimension, cutoff)
-  order.sort(edit report.rows)
+  order.sort(edit report.rows, fee)
   Frozen.of(report)
 }
 
@@ -95,31 +101,33 @@ fn grid_for(
   dimension: Dimension,
   cutoff: Cutoff,
   view: View,
+  fee: Fee,
 ) -> Frozen<Grid>? {
   if view.measure is none { return none }
-  Frozen.of(Grid.new(dataset.cohorts, scope, dimension, cutoff, view.counting))
+  Frozen.of(Grid.new(dataset.cohorts, scope, dimension, cutoff, view.counting, fee))
 }
 
-pub fn App.new(take dataset: Dataset, age: Age) -> App {
-  claim result.cutoff == Cutoff { age, last_day: dataset.last_day }
+pub fn App.new(take dataset: Dataset, age: Age, fee: Fee = no_fee) -> App {
+  claim result.cutoff == Cutoff { age, last_day: dataset.last_day } and result.fee == fee
   claim result.report == sorted_report(
     result.dataset,
     result.scope,
     result.dimension,
     result.cutoff,
     result.view.order(result.order),
+    result.fee,
   )
   claim result.view.measure is none and result.grid is none
 
   cutoff = Cutoff { age, last_day: dataset.last_day }
-  report = sorted_report(dataset, Scope {}, :campaign, cutoff, :label)
-  App { dataset: Frozen.of(dataset), cutoff, report }
+  report = sorted_report(dataset, Scope {}, :campaign, cutoff, :label, fee)
+  App { dataset: Frozen.of(dataset), cutoff, fee, report }
 }
 
 // Works the figures out again, and selects the row that has this label, or else the total.
 fn App.refresh(edit self, label: Text?) {
-  @report = sorted_report(@dataset, @scope, @dimension, @cutoff, @view.order(@order))
-  @grid = grid_for(@dataset, @scope, @dimension, @cutoff, @view)
+  @report = sorted_report(@dataset, @scope, @dimension, @cutoff, @view.order(@order), @fee)
+  @grid = grid_for(@dataset, @scope, @dimension, @cutoff, @view, @fee)
   @selected = if @report.rows.find_where(row => label == row.label) is some(at) {
     at + 1
   } else {

@@ -2,6 +2,7 @@
 import extra/tui { Frame, Style }
 import ./columns { rate_text }
 import ./curve { Curve }
+import ./fee { Fee, Revenue, parts_per_cent }
 import ./money { Money, money_text }
 import ./styles
 import ./tally
@@ -11,44 +12,53 @@ const dot_bits: [[u8; 2]; 4] = [[0x01, 0x08], [0x02, 0x10], [0x04, 0x20], [0x40,
 const blank_braille = 0x2800
 
 // The cells inside the axes, and the ages and amounts that they span.
-type Plot { left: Int, columns: Int, rows: Int, last_age: Int, low: Money, high: Money }
+type Plot { left: Int, columns: Int, rows: Int, last_age: Int, low: F64, high: F64 }
 
 // Draws nothing if there's no room.
-pub fn draw(edit frame: Frame, curve: Curve, chosen_age: Int) {
-  var low = Money(0), high = max(curve.cost, 0.01)
-  for amount in curve.spent { (low, high) = (min(low, amount), max(high, amount)) }
+pub fn draw(edit frame: Frame, curve: Curve, fee: Fee, chosen_age: Int) {
+  var least = Money(0), most = Money(0)
+  for spent in curve.spent { (least, most) = (min(least, spent), max(most, spent)) }
+
+  (low, peak) = (fee.taken_off(least), fee.taken_off(most))
+  lowest_top = max(curve.cost, 0.01)
+  high = if peak.covers(lowest_top) { peak } else { Revenue.equal_to(lowest_top) }
 
   // Where two of these share a row, the later one is shown.
-  levels = [low, high, 0, curve.cost].map(level => (level, level_text(curve, level)))
+  levels = [low, high, Revenue.equal_to(0), Revenue.equal_to(curve.cost)].map(
+    level => (level, level_text(curve, level))
+  )
   left = (levels.map(level => level.1.size).max() else 0) + 2
   plot = Plot {
     left,
     columns: frame.columns - left,
     rows: frame.rows - 2,
     last_age: max(curve.last_age(), 1),
-    low,
-    high,
+    low: height(low),
+    high: height(high),
   }
 
   if plot.columns < 2 or plot.rows < 1 { return }
 
   draw_axes(edit frame, plot, levels)
   if curve.cost > 0 {
-    frame.put(left, plot.dot_row(F64(curve.cost)) / 4, "╌".repeat(plot.columns), styles.muted)
+    row = plot.dot_row(height(Revenue.equal_to(curve.cost))) / 4
+    frame.put(left, row, "╌".repeat(plot.columns), styles.muted)
   }
 
   draw_ages(edit frame, plot, curve.last_age(), chosen_age)
-  draw_line(edit frame, plot, curve)
+  draw_line(edit frame, plot, curve, fee)
 }
 
 // Players who cost nothing have no rate, so their axis is in money.
-pub fn level_text(curve: Curve, level: Money) -> Text {
+pub fn level_text(curve: Curve, level: Revenue) -> Text {
   if curve.cost == 0 {
-    money_text(level)
+    money_text(level.rounded())
   } else {
-    rate_text(tally.rate(level.units, curve.cost.units))
+    rate_text(tally.payback(level, curve.cost))
   }
 }
+
+fn height(revenue: Revenue) -> F64 { F64(revenue.parts) / F64(100 * parts_per_cent) }
 
 fn Plot.last_dot_column(self) -> Int { @columns * 2 - 1 }
 
@@ -56,15 +66,15 @@ fn Plot.column_of(self, age: Int) -> Int { @left + age * @last_dot_column() / @l
 
 fn Plot.dot_row(self, amount: F64) -> Int {
   last = @rows * 4 - 1
-  depth = (F64(@high) - amount) / (F64(@high) - F64(@low))
+  depth = (@high - amount) / (@high - @low)
   (depth * F64(last)).round().to_int_clamped(0, last)
 }
 
-fn draw_axes(edit frame: Frame, plot: Plot, levels: [(Money, Text)]) {
+fn draw_axes(edit frame: Frame, plot: Plot, levels: [(Revenue, Text)]) {
   for row in 0..plot.rows { frame.put(plot.left - 1, row, "│", styles.muted) }
   frame.put(plot.left - 1, plot.rows, "└" + "─".repeat(plot.columns), styles.muted)
   for (level, text) in levels {
-    frame.put(0, plot.dot_row(F64(level)) / 4, "{text} ┤".pad_start(plot.left), styles.muted)
+    frame.put(0, plot.dot_row(height(level)) / 4, "{text} ┤".pad_start(plot.left), styles.muted)
   }
 }
 
@@ -91,11 +101,11 @@ fn put_age(edit frame: Frame, plot: Plot, column: Int, text: Str, style: Style) 
   frame.put(min(column - text.size / 2, frame.columns - text.size), plot.rows + 1, text, style)
 }
 
-fn draw_line(edit frame: Frame, plot: Plot, curve: Curve) {
-  var cells = Map<(Int, Int), u8>(), previous = plot.dot_row(F64(curve.spent[0]))
+fn draw_line(edit frame: Frame, plot: Plot, curve: Curve, fee: Fee) {
+  var cells = Map<(Int, Int), u8>(), previous = plot.dot_row(height(curve.revenue(0, fee)))
   last = if curve.last_age() == 0 { 0 } else { plot.last_dot_column() }
   for x in 0..=last {
-    y = plot.dot_row(amount_at(curve, x, plot.last_dot_column()))
+    y = plot.dot_row(amount_at(curve, fee, x, plot.last_dot_column()))
     for dot in min(y, previous + 1)..=max(y, previous - 1) {
       cells.get_or_insert((x / 2, dot / 4), 0) |= dot_bits[dot % 4][x % 2]
     }
@@ -110,9 +120,9 @@ fn draw_line(edit frame: Frame, plot: Plot, curve: Curve) {
 }
 
 // The curve's height at `x / width` of the way along, on a straight line between two ages.
-fn amount_at(curve: Curve, x: Int, width: Int) -> F64 {
+fn amount_at(curve: Curve, fee: Fee, x: Int, width: Int) -> F64 {
   position = x * curve.last_age()
-  before = F64(curve.spent[position / width])
-  after = F64(curve.spent[position.ceil_div(width)])
+  before = height(curve.revenue(position / width, fee))
+  after = height(curve.revenue(position.ceil_div(width), fee))
   before + (after - before) * F64(position % width) / F64(width)
 }

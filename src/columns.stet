@@ -1,4 +1,5 @@
 // The columns of the table and the grids, and what each shows of a row.
+import ./fee { Fee }
 import ./money { Money, money_text }
 import ./report { Row }
 import ./tally { Rate, Tally }
@@ -28,10 +29,10 @@ pub const min_name_width = 15
 // What's shown when there's nothing to divide by.
 pub const no_figure = "–"
 
-pub fn Column.cell(self, row: Row) -> Text {
+pub fn Column.cell(self, row: Row, fee: Fee) -> Text {
   // A rate comes from the counts in its own row.
   claim if self is :return_rate { result == rate_text(row.tally.return_rate()) }
-  claim if self is :recovery_rate { result == rate_text(row.tally.recovery_rate()) }
+  claim if self is :recovery_rate { result == rate_text(row.tally.recovery_rate(fee)) }
   claim if self is :payer_rate { result == rate_text(row.tally.payer_rate()) }
 
   tally = row.tally
@@ -41,46 +42,47 @@ pub fn Column.cell(self, row: Row) -> Text {
     :returned => tally.returned.with_commas()
     :return_rate => rate_text(tally.return_rate())
     :cost => money_text(tally.cost)
-    :revenue => money_text(tally.spent)
-    :recovery_rate => rate_text(tally.recovery_rate())
+    :revenue => money_text(tally.rounded_revenue(fee))
+    :recovery_rate => rate_text(tally.recovery_rate(fee))
     :new_players => tally.new_players.with_commas()
     :payer_rate => rate_text(tally.payer_rate())
-    :revenue_per_player => average_text(tally.revenue_per_player())
+    :revenue_per_player => average_text(tally.revenue_per_player(fee))
     :cost_per_player => average_text(tally.cost_per_player())
   }
 }
 
 // The widest figure is the largest or the smallest, so the others needn't be written out. A row
 // with no figure is the last choice for both, since a zero is wider.
-pub fn Column.widest_figure(self, rows: [Row]) -> Size {
-  largest = rows.max_by(row => @figure(row.tally) else i128.min_value()) else return 0
-  smallest = rows.min_by(row => @figure(row.tally) else i128.max_value()) else return 0
-  max(@cell(largest).char_count(), @cell(smallest).char_count())
+pub fn Column.widest_figure(self, rows: [Row], fee: Fee) -> Size {
+  largest = rows.max_by(row => @figure(row.tally, fee) else i128.min_value()) else return 0
+  smallest = rows.min_by(row => @figure(row.tally, fee) else i128.max_value()) else return 0
+  max(@cell(largest, fee).char_count(), @cell(smallest, fee).char_count())
 }
 
 // Names go up. Figures go down, and rows that have none come last.
-pub fn Column.sort(self, edit rows: [Row]) {
+pub fn Column.sort(self, edit rows: [Row], fee: Fee) {
   claim is_permutation(rows, old rows)
-  claim rows.sorted((a, b) => @puts_above(a, b))
+  claim rows.sorted((a, b) => @puts_above(a, b, fee))
 
   rows.sort_by(row => {
-    figure = @figure(row.tally)
+    figure = @figure(row.tally, fee)
     (figure is none, -(figure else 0), row.label[..])
   })
 }
 
-pub spec fn Column.puts_above(self, a: Row, b: Row) -> Bool {
+pub spec fn Column.puts_above(self, a: Row, b: Row, fee: Fee) -> Bool {
   lead = match self {
     :label => 0
     :players => a.tally.players - b.tally.players
     :returned => a.tally.returned - b.tally.returned
     :return_rate => rate_lead(a.tally.return_rate(), b.tally.return_rate())
     :cost => a.tally.cost.units - b.tally.cost.units
-    :revenue => a.tally.spent.units - b.tally.spent.units
-    :recovery_rate => rate_lead(a.tally.recovery_rate(), b.tally.recovery_rate())
+    :revenue => a.tally.rounded_revenue(fee).units - b.tally.rounded_revenue(fee).units
+    :recovery_rate => rate_lead(a.tally.recovery_rate(fee), b.tally.recovery_rate(fee))
     :new_players => a.tally.new_players - b.tally.new_players
     :payer_rate => rate_lead(a.tally.payer_rate(), b.tally.payer_rate())
-    :revenue_per_player => average_lead(a.tally.revenue_per_player(), b.tally.revenue_per_player())
+    :revenue_per_player =>
+      average_lead(a.tally.revenue_per_player(fee), b.tally.revenue_per_player(fee))
     :cost_per_player => average_lead(a.tally.cost_per_player(), b.tally.cost_per_player())
   }
 
@@ -106,18 +108,18 @@ spec fn average_lead(a: Money?, b: Money?) -> Int {
   }
 }
 
-pub fn Column.figure(self, tally: Tally) -> i128? {
+pub fn Column.figure(self, tally: Tally, fee: Fee) -> i128? {
   match self {
     :label => none
     :players => tally.players
     :returned => tally.returned
     :return_rate => tally.return_rate()?.tenths
     :cost => tally.cost.units
-    :revenue => tally.spent.units
-    :recovery_rate => tally.recovery_rate()?.tenths
+    :revenue => tally.rounded_revenue(fee).units
+    :recovery_rate => tally.recovery_rate(fee)?.tenths
     :new_players => tally.new_players
     :payer_rate => tally.payer_rate()?.tenths
-    :revenue_per_player => tally.revenue_per_player()?.units
+    :revenue_per_player => tally.revenue_per_player(fee)?.units
     :cost_per_player => tally.cost_per_player()?.units
   }
 }

@@ -1,3 +1,5 @@
+import ./fee { no_fee }
+
 // Here a rate ranks the rows differently from either of its halves, and one is below zero.
 const sample_rows = [
   Row { label: "d", tally: Tally { new_players: 9 } },
@@ -11,7 +13,7 @@ const sample_rows = [
 
 fn order_by(column: Column) -> Text {
   var sorted: List<Row> = sample_rows
-  column.sort(edit sorted)
+  column.sort(edit sorted, no_fee)
   sorted.map(row => row.label).join("")
 }
 
@@ -29,20 +31,20 @@ test order_by {
   :cost_per_player    => "cabd"
 }
 
-test "no figure is wider than its column" (rows: List<Row>) {
+test "no figure is wider than its column" (rows: List<Row>, fee: Fee) {
   for column in Column.all[1..] {
-    widths = rows.map(row => column.cell(row).char_count())
-    expect column.widest_figure(rows) == (widths.max() else 0)
+    widths = rows.map(row => column.cell(row, fee).char_count())
+    expect column.widest_figure(rows, fee) == (widths.max() else 0)
   }
 }
 
 test "a zero has room below a row with no figure" {
   rows = [Row { label: "a", tally: Tally {} }, Row { label: "b", tally: Tally { cost: 1 } }]
-  expect Column.recovery_rate.widest_figure(rows) == "0.0%".size
+  expect Column.recovery_rate.widest_figure(rows, no_fee) == "0.0%".size
 }
 
 fn per_player(spent: Money, players: Int) -> Text {
-  Column.revenue_per_player.cell(Row { label: "a", tally: Tally { players, spent } })
+  Column.revenue_per_player.cell(Row { label: "a", tally: Tally { players, spent } }, no_fee)
 }
 
 test per_player {
@@ -52,4 +54,27 @@ test per_player {
   -0.01, 3 => "0.00"
   5000, 2  => "2,500.00"
   5, 0     => "–"
+}
+
+// Returns Revenue, Payback and Revenue per player, for two players and a fee of 30%.
+fn after_fee(spent: Money, cost: Money) -> Text {
+  row = Row { label: "a", tally: Tally { players: 2, cost, spent } }
+  [Column.revenue, :recovery_rate, :revenue_per_player]
+    .map(column => column.cell(row, Fee { percent: 30 }))
+    .join(" ")
+}
+
+test after_fee {
+  0.99, 1   => "0.69 69.3% 0.35"
+  0.07, 1   => "0.05 4.9% 0.02"
+  14.28, 20 => "10.00 50.0% 5.00"
+  14.28, 10 => "9.99 99.9% 5.00"  // 9.996 isn't rounded up to the cost.
+  14.29, 10 => "10.00 100.0% 5.00"
+  -10, 10   => "-7.00 -70.0% -3.50"
+}
+
+test "a fee that leaves rows with the same figure leaves them in order of name" {
+  var sorted: List<Row> = sample_rows
+  each(Column.revenue, :recovery_rate, :revenue_per_player).sort(edit sorted, Fee { percent: 100 })
+  expect sorted.map(row => row.label).join("") == "abcd"
 }

@@ -1,6 +1,7 @@
 // A payback curve: what one fixed set of players had spent by each age.
 import ./cohort { Cohort }
 import ./days { Cutoff }
+import ./fee { Fee, Revenue }
 import ./history { spent_through }
 import ./money { Money }
 import ./report { sum_in_scope }
@@ -169,15 +170,21 @@ fn running_totals(daily: [Money]) -> List<Money> {
 
 pub fn Curve.last_age(self) -> Size { @spent.size - 1 }
 
+pub fn Curve.revenue(self, age: Size, fee: Fee) -> Revenue {
+  require age < @spent.size
+
+  fee.taken_off(@spent[age])
+}
+
 // The age from which the cost stays covered. Refunds can undo an earlier one.
-pub fn Curve.payback_age(self) -> Size? {
-  claim (result is none) == (@spent[@spent.size - 1] < @cost)
+pub fn Curve.payback_age(self, fee: Fee) -> Size? {
+  claim (result is none) == not @revenue(@spent.size - 1, fee).covers(@cost)
   claim if result is some(first) {
     first < @spent.size
-      and (first == 0 or @spent[first - 1] < @cost)
-      and every age in first..@spent.size { @spent[age] >= @cost }
+      and (first == 0 or not @revenue(first - 1, fee).covers(@cost))
+      and every age in first..@spent.size { @revenue(age, fee).covers(@cost) }
   }
 
-  last_short = @spent.find_last_where(spent => spent < @cost) else return 0
+  last_short = @spent.find_last_where(spent => not fee.taken_off(spent).covers(@cost)) else return 0
   if last_short == @last_age() { none } else { last_short + 1 }
 }

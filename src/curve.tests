@@ -1,3 +1,4 @@
+import ./fee { no_fee }
 import ./helpers
 import ./history { Origin, Purchase }
 import ./scope { Group }
@@ -19,9 +20,10 @@ test "a curve goes on as far as its youngest player has" {
   expect curve_of("Search", 14) is none
 }
 
-expect Curve { cost: 5, spent: [1, 5, 4, 5, 9] }.payback_age() == 3
-expect Curve { cost: 5, spent: [5] }.payback_age() == 0
-expect Curve { cost: 5, spent: [1, 6, 4] }.payback_age() is none
+expect Curve { cost: 5, spent: [1, 5, 4, 5, 9] }.payback_age(no_fee) == 3
+expect Curve { cost: 5, spent: [5] }.payback_age(no_fee) == 0
+expect Curve { cost: 5, spent: [1, 6, 4] }.payback_age(no_fee) is none
+expect Curve { cost: 10, spent: [10, 14.28, 14.29] }.payback_age(Fee { percent: 30 }) == 2
 
 test "a cent that bought nobody doesn't cut the curve short" {
   var bought = Cohort.new(Origin { campaign: "A", country: "US", day: 0 })
@@ -32,5 +34,5 @@ test "a cent that bought nobody doesn't cut the curve short" {
   nobody.add_cost(0.01)
 
   curve = Curve.new([bought, nobody], Scope {}, Cutoff { age: 7, last_day: 60 })
-  expect curve?.last_age() == 60 and curve?.payback_age() == 20 and curve?.cost == 100.01
+  expect curve?.last_age() == 60 and curve?.payback_age(no_fee) == 20 and curve?.cost == 100.01
 }

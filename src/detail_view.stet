@@ -6,6 +6,7 @@ import ./columns { rate_text }
 import ./curve { Curve }
 import ./days { Age, Cutoff, usual_ages }
 import ./detail { Detail }
+import ./fee { Fee }
 import ./money { money_text }
 import ./styles
 import ./tally { Tally }
@@ -19,18 +20,18 @@ const player_columns = [
 ]
 
 // Returns the position that's now selected among the players who are too new.
-pub fn show(detail: Detail, cohorts: [Cohort], cutoff: Cutoff, selected: Size) -> Size {
-  payback_panel(detail, cutoff.age)
+pub fn show(detail: Detail, cohorts: [Cohort], cutoff: Cutoff, fee: Fee, selected: Size) -> Size {
+  payback_panel(detail, fee, cutoff.age)
   too_new_panel(detail, cohorts, cutoff, selected)
 }
 
-fn payback_panel(detail: Detail, age: Age) {
+fn payback_panel(detail: Detail, fee: Fee, age: Age) {
   if detail.curve is some(curve) {
-    ui.text(summary(detail.tally))
-    ui.panel(curve_title(curve), height: :weighted(5), padding: (1, 0), () => {
-      ui.canvas((edit frame) => chart.draw(edit frame, curve, age))
+    ui.text(summary(detail.tally, fee))
+    ui.panel(curve_title(curve, fee), height: :weighted(5), padding: (1, 0), () => {
+      ui.canvas((edit frame) => chart.draw(edit frame, curve, fee, age))
       ui.with_size(height: :fixed(1), (width, _) => {
-        ui.label(milestones(curve, age, width), align: :right)
+        ui.label(milestones(curve, fee, age, width), align: :right)
       })
     })
   } else {
@@ -73,20 +74,20 @@ fn player_cell(cohort: Cohort, player: Size, column: Size, cutoff: Cutoff) -> Te
   }
 }
 
-fn summary(tally: Tally) -> Text {
+fn summary(tally: Tally, fee: Fee) -> Text {
   returned = "{tally.returned.with_commas()} of {tally.players.with_commas()} returned"
-  recovered = "{money_text(tally.spent)} of {money_text(tally.cost)} recovered"
-  "{returned} ({rate_text(tally.return_rate())})    {recovered} ({rate_text(tally.recovery_rate())})"
+  recovered = "{money_text(tally.rounded_revenue(fee))} of {money_text(tally.cost)} recovered"
+  "{returned} ({rate_text(tally.return_rate())})    {recovered} ({rate_text(tally.recovery_rate(fee))})"
 }
 
-fn curve_title(curve: Curve) -> Text {
+fn curve_title(curve: Curve, fee: Fee) -> Text {
   if curve.cost == 0 { return "Revenue, with no cost to pay back" }
-  age = curve.payback_age() else return "Payback: not yet, by day {curve.last_age()}"
+  age = curve.payback_age(fee) else return "Payback: not yet, by day {curve.last_age()}"
   "Payback: on day {age}"
 }
 
 // The curve's exact values at its last few ages of note. The earliest make way if there's no room.
-fn milestones(curve: Curve, chosen_age: Age, width: Size) -> Text {
+fn milestones(curve: Curve, fee: Fee, chosen_age: Age, width: Size) -> Text {
   var ages: List<Int> = [chosen_age, curve.last_age()]
   for age in usual_ages {
     if age < curve.last_age() { ages.push(age) }
@@ -95,7 +96,7 @@ fn milestones(curve: Curve, chosen_age: Age, width: Size) -> Text {
   ages.sort()
   ages.dedup()
   var figures =
-    ages.last_items(5).map(age => "day {age}: {chart.level_text(curve, curve.spent[age])}")
+    ages.last_items(5).map(age => "day {age}: {chart.level_text(curve, curve.revenue(age, fee))}")
   while figures.size > 1 and figures.join("  ").char_count() > width { _ = figures.remove(0) }
   figures.join("  ")
 }

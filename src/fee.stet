@@ -4,7 +4,7 @@
 // figure is needed, and leaves a Revenue. That's another type, so the fee can't come off it again.
 import ./money { Money }
 
-type Hundredths = Decimal(2)
+pub type Hundredths = Decimal(2)
 pub type Percent = Hundredths where 0 <= it <= 100
 pub data Fee { percent: Percent }
 

@@ -2,6 +2,7 @@
 import ./cohort { Cohort, Dimension }
 import ./curve { Curve, has_reached, limits_curve }
 import ./days { Age, Cutoff, usual_ages }
+import ./fee { Fee }
 import ./report { sum_in_scope, sum_with_label }
 import ./scope { Group, Scope }
 import ./tally { Measure, Tally }
@@ -25,6 +26,7 @@ pub fn Grid.new(
   dimension: Dimension,
   cutoff: Cutoff,
   counting: Counting,
+  fee: Fee,
 ) -> Grid {
   claim result.ages == ages_to_show(scope.members(cohorts), cutoff)
   claim is_row_of(result.total, in_scope(cohorts, scope), result.ages, cutoff, counting)
@@ -40,7 +42,7 @@ pub fn Grid.new(
 
   // With the same players, payback agrees with the curve of the row's cohorts.
   claim if counting is :same_players {
-    follows(result.total, result.ages, Curve.new(cohorts, scope, cutoff))
+    follows(result.total, result.ages, Curve.new(cohorts, scope, cutoff), fee)
   }
 
   claim every label, row in result.rows {
@@ -49,6 +51,7 @@ pub fn Grid.new(
         row,
         result.ages,
         Curve.of(with_label(in_scope(cohorts, scope), dimension, label), cutoff),
+        fee,
       )
     }
   }
@@ -68,18 +71,18 @@ pub fn Grid.new(
 
     invariant every name, row in rows {
       if counting is :same_players {
-        follows(row, ages, Curve.of(with_label(members, dimension, name), cutoff))
+        follows(row, ages, Curve.of(with_label(members, dimension, name), cutoff), fee)
       }
     }
 
     prove identical(group, with_label(members, dimension, label))
-    rows[label] = GridRow.new(sums[label], group, ages, cutoff, counting)
+    rows[label] = GridRow.new(sums[label], group, ages, cutoff, counting, fee)
   }
 
   // This is from the sums and not the cells, since a row's cell may be blank where the total's
   // isn't.
   total = List.filled_by(ages.size, at => add_up(sums, at))
-  Grid { total: GridRow.new(total, members, ages, cutoff, counting), ages, rows }
+  Grid { total: GridRow.new(total, members, ages, cutoff, counting, fee), ages, rows }
 }
 
 spec fn in_scope(cohorts: [Cohort], scope: Scope) -> [Cohort] {
@@ -151,15 +154,17 @@ spec fn is_row_of(
   }
 }
 
-spec fn follows(row: GridRow, ages: [Age], found: Curve?) -> Bool {
+spec fn follows(row: GridRow, ages: [Age], found: Curve?, fee: Fee) -> Bool {
   drawn = found else return row.payback_age is none and row.cells.all(cell => cell is none)
-  row.payback_age == drawn.payback_age() and row.cells.size == ages.size and every at, age in ages {
-    if row.cells[at] is some(cell) {
-      cell.cost == drawn.cost and drawn.spent.get(age) == cell.spent
-    } else {
-      age > drawn.last_age()
+  row.payback_age == drawn.payback_age(fee)
+    and row.cells.size == ages.size
+    and every at, age in ages {
+      if row.cells[at] is some(cell) {
+        cell.cost == drawn.cost and drawn.spent.get(age) == cell.spent
+      } else {
+        age > drawn.last_age()
+      }
     }
-  }
 }
 
 // With all who are old enough, a cell has the sums that the table's row has at that age.
@@ -343,10 +348,11 @@ fn GridRow.new(
   ages: [Age],
   cutoff: Cutoff,
   counting: Counting,
+  fee: Fee,
 ) -> GridRow {
   proved require are_sums_of(sums, members, ages, cutoff, counting)
   claim is_row_of(result, members, ages, cutoff, counting)
-  claim if counting is :same_players { follows(result, ages, Curve.of(members, cutoff)) }
+  claim if counting is :same_players { follows(result, ages, Curve.of(members, cutoff), fee) }
 
   if counting is :all_old_enough {
     return GridRow { cells: sums.map(sum => if sum.counts_nothing() { none } else { sum }) }
@@ -356,7 +362,7 @@ fn GridRow.new(
   last_age = curve.last_age()
   GridRow {
     cells: List.filled_by(ages.size, at => if ages[at] <= last_age { sums[at] } else { none }),
-    payback_age: curve.payback_age(),
+    payback_age: curve.payback_age(fee),
   }
 }
 

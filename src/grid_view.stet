@@ -4,6 +4,7 @@ import extra/tui { Style }
 import ./app { App }
 import ./columns { Column, min_name_width, no_figure }
 import ./days { Age }
+import ./fee { Fee }
 import ./grid { Counting, Grid, GridRow }
 import ./report { Row }
 import ./styles
@@ -60,8 +61,8 @@ fn row_list(app: App, counts: Grid, shown: [GridColumn]) -> Size {
     row = if at == 0 { counts.total } else { counts.rows[label] }
     column = shown[index]
     ui.label(
-      column.text(label, row),
-      style: column.style(row, is_total: at == 0),
+      column.text(label, row, app.fee),
+      style: column.style(row, app.fee, is_total: at == 0),
       align: column.alignment(),
     )
   })
@@ -112,8 +113,8 @@ fn all_columns(app: App, counts: Grid, measure: Column) -> List<GridColumn> {
 
   var found: List<GridColumn> = [
     GridColumn { content: :label, title: app.dimension.title, width: name_width(app) },
-    start_column(rows, :players),
-    start_column(rows, :cost_per_player),
+    start_column(rows, :players, app.fee),
+    start_column(rows, :cost_per_player, app.fee),
   ]
   for at, age in counts.ages { found.push(age_column(app, rows, measure, at, age)) }
 
@@ -130,8 +131,8 @@ fn name_width(app: App) -> Size {
   min(min_name_width, max(longest, max(app.dimension.title.size, total_label.size)))
 }
 
-fn start_column(rows: [read GridRow], column: Column) -> GridColumn {
-  widest = column.widest_figure(rows.map(row => unnamed(row.start())))
+fn start_column(rows: [read GridRow], column: Column, fee: Fee) -> GridColumn {
+  widest = column.widest_figure(rows.map(row => unnamed(row.start())), fee)
   GridColumn { content: :start(column), title: column.title, width: max(column.title.size, widest) }
 }
 
@@ -139,8 +140,8 @@ fn age_column(app: App, rows: [read GridRow], measure: Column, at: Size, age: Ag
   is_chosen = age == app.cutoff.age
   arrow = if app.view.sorts_by_figure { "↓" } else { "" }
   var title = if is_chosen { "{arrow}[{age}]" } else { "{age}" }
-  var widest = measure.widest_figure(rows.filter_map(row => unnamed(try row.cells[at])))
-  has_stars = rows.any(row => has_star(row, measure, at))
+  var widest = measure.widest_figure(rows.filter_map(row => unnamed(try row.cells[at])), app.fee)
+  has_stars = rows.any(row => has_star(row, measure, at, app.fee))
   if has_stars {
     title.add(" ")
     widest += 1
@@ -164,32 +165,32 @@ fn paid_back_text(row: GridRow) -> Text {
 }
 
 // A star marks a figure that leaves out some of those whom day 0 counts.
-fn has_star(row: GridRow, measure: Column, at: Size) -> Bool {
+fn has_star(row: GridRow, measure: Column, at: Size, fee: Fee) -> Bool {
   row.cells[at] is some(cell)
     and cell.players < row.start().players
-    and measure.figure(cell) is not none
+    and measure.figure(cell, fee) is not none
 }
 
-fn GridColumn.text(self, label: Str, row: GridRow) -> Text {
+fn GridColumn.text(self, label: Str, row: GridRow, fee: Fee) -> Text {
   match @content {
     :label => label
     :paid_back => paid_back_text(row)
-    :start(column) => column.cell(unnamed(row.start()))
+    :start(column) => column.cell(unnamed(row.start()), fee)
     :cell(measure, at) => {
       cell = row.cells[at] else return ""
 
       // The space keeps the digits in line with those that have a star.
-      mark = if has_star(row, measure, at) { "*" } else if @has_stars { " " } else { "" }
-      measure.cell(unnamed(cell)) + mark
+      mark = if has_star(row, measure, at, fee) { "*" } else if @has_stars { " " } else { "" }
+      measure.cell(unnamed(cell), fee) + mark
     }
   }
 }
 
-fn GridColumn.style(self, row: GridRow, is_total: Bool) -> Style {
+fn GridColumn.style(self, row: GridRow, fee: Fee, is_total: Bool) -> Style {
   usual = if @content is :cell(measure, at) and row.cells[at] is some(cell) {
-    styles.cell_style(unnamed(cell), measure, is_total)
+    styles.cell_style(unnamed(cell), measure, fee, is_total)
   } else {
-    styles.cell_style(unnamed(row.start()), :label, is_total)
+    styles.cell_style(unnamed(row.start()), :label, fee, is_total)
   }
 
   Style { ..usual, bold: usual.bold or @is_chosen }

@@ -4,10 +4,12 @@ import ./curve { Curve }
 import ./dataset { Dataset }
 import ./detail { Detail }
 import ./exports
+import ./fee { Fee }
 import ./grid { Counting, Grid, GridRow }
 import ./history { History }
 import ./money { Money }
 import ./scope { Group }
+import ./styles
 
 // There are few of each, so that rows often meet. Days are of February 2027, which began on a
 // Monday.
@@ -136,6 +138,19 @@ fn World.spent(self, entries: [Entry], age: Int) -> Money {
   }))
 }
 
+// A fee with two decimal places leaves an amount with six.
+type Exact = Decimal(6)
+
+fn exact(amount: Money) -> Exact { Exact.units(amount.units * 10_000) }
+
+// Takes the fee off each purchase, and gives it back with each refund.
+fn World.revenue(self, entries: [Entry], age: Int, fee: Fee) -> Exact {
+  @sales.sum(sale => {
+    price = exact(World { ..self, sales: [sale] }.spent(entries, age))
+    price - (price.mul(fee.percent, :down) else panic("prices are small")).div(100, :down)
+  })
+}
+
 fn World.tally(self, entries: [Entry], age: Int, last_day: Int) -> Tally {
   counted = entries.filter(entry => last_day - entry.day >= age)
   too_new = entries.filter(entry => last_day - entry.day < age)
@@ -212,6 +227,37 @@ test "every row, total, curve and list of new players agrees with the model" (
   expect detail.curve == if counted.is_empty() { none } else { Curve { cost: total.cost, spent } }
 }
 
+test "whatever rests on revenue agrees with the model, at any fee" (
+  world: World,
+  age: FewDays,
+  last_day: DayOfMonth,
+  dimension: Dimension,
+  fee: Fee,
+) {
+  dataset = Dataset.new(world.history(), day_number(last_day))
+  report =
+    Report.new(dataset.cohorts, Scope {}, dimension, Cutoff { age, last_day: dataset.last_day })
+  counted = world.entries(last_day).filter(entry => last_day - entry.day >= age)
+  for row in report.rows {
+    inside = counted.filter(entry => entry.is_in(Group { dimension, label: row.label }))
+    revenue = world.revenue(inside, age, fee)
+    cost = exact(Money.units(inside.sum(entry => entry.cents)))
+    players = inside.count(entry => entry.id is not none)
+
+    shown = exact(row.tally.rounded_revenue(fee))
+    is_just_short = 0 < revenue < cost and cost - revenue <= 0.005
+    expect shown == if is_just_short { cost - 0.01 } else { revenue.round(2, :half_up) else never }
+    expect row.tally.revenue_per_player(fee).map(each => exact(each))
+      == if players == 0 { none } else { revenue.div_to_places(players, 2, :half_up) }
+
+    tenths = revenue.units.mul_div(1000, cost.units, :half_up)
+    expect row.tally.recovery_rate(fee)?.tenths
+      == tenths.map(nearest => i128(if revenue < cost { min(nearest, 999) } else { nearest }))
+    expect (styles.cell_style(row, :recovery_rate, fee, is_total: false).color is :green)
+      == (0 < cost <= revenue)
+  }
+}
+
 fn World.old_enough_row(self, entries: [Entry], ages: [Int], last_day: Int) -> GridRow {
   GridRow {
     cells: ages.map(age => if entries.any(entry => last_day - entry.day >= age) {
@@ -228,6 +274,7 @@ fn World.same_players_row(
   ages: [Int],
   chosen: Int,
   last_day: Int,
+  fee: Fee,
 ) -> GridRow {
   counted = entries.filter(entry => last_day - entry.day >= chosen)
   players = counted.filter(entry => entry.id is not none)
@@ -238,7 +285,7 @@ fn World.same_players_row(
     // By day 99, nothing that's counted would be too new.
     cells: ages.map(age => if shown.has(age) { @tally(counted, age, last_day: 99) } else { none }),
     payback_age: shown.find_where(
-      first => shown.all(age => age < first or @spent(counted, age) >= cost)
+      first => shown.all(age => age < first or @revenue(counted, age, fee) >= exact(cost))
     ),
   }
 }
@@ -250,10 +297,11 @@ fn World.grid_row(
   chosen: Int,
   last_day: Int,
   counting: Counting,
+  fee: Fee,
 ) -> GridRow {
   match counting {
     :all_old_enough => @old_enough_row(entries, ages, last_day)
-    :same_players => @same_players_row(entries, ages, chosen, last_day)
+    :same_players => @same_players_row(entries, ages, chosen, last_day, fee)
   }
 }
 
@@ -262,6 +310,7 @@ test "every grid agrees with the model" (
   chosen: FewDays,
   last_day: DayOfMonth,
   counting: Counting,
+  fee: Fee,
 ) {
   dataset = Dataset.new(world.history(), day_number(last_day))
   cutoff = Cutoff { age: chosen, last_day: dataset.last_day }
@@ -272,14 +321,14 @@ test "every grid agrees with the model" (
   })
 
   for dimension in Dimension.all {
-    found = Grid.new(dataset.cohorts, scope, dimension, cutoff, counting)
+    found = Grid.new(dataset.cohorts, scope, dimension, cutoff, counting, fee)
     expect found.ages.map(age => Int(age)) == ages
-    expect found.total == world.grid_row(entries, ages, chosen, last_day, counting)
+    expect found.total == world.grid_row(entries, ages, chosen, last_day, counting, fee)
     expect found.rows.keys().sorted()
       == Report.new(dataset.cohorts, scope, dimension, cutoff).rows.map(row => row.label)
     for label, row in found.rows {
       inside = entries.filter(entry => entry.is_in(Group { dimension, label }))
-      expect row == world.grid_row(inside, ages, chosen, last_day, counting)
+      expect row == world.grid_row(inside, ages, chosen, last_day, counting, fee)
     }
   }
 }

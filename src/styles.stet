@@ -1,5 +1,6 @@
 import extra/tui { Style }
 import ./columns { Column }
+import ./fee { Fee }
 import ./report { Row }
 
 pub const heading = Style { color: :cyan, bold: true }
@@ -7,14 +8,16 @@ pub const muted = Style { dim: true }
 pub const curve = Style { color: :green, bold: true }
 pub const warning = Style { color: :yellow }
 
-pub fn cell_style(row: Row, column: Column, is_total: Bool) -> Style {
+pub fn cell_style(row: Row, column: Column, fee: Fee, is_total: Bool) -> Style {
   // The color agrees with the figure that it's on.
   claim (result.color is :green)
     == (column is :recovery_rate
-      and row.tally.recovery_rate() is some(rate)
+      and row.tally.recovery_rate(fee) is some(rate)
       and rate.tenths >= 1000)
 
-  is_paid_back = column is :recovery_rate and 0 < row.tally.cost <= row.tally.spent
+  is_paid_back = column is :recovery_rate
+    and row.tally.cost > 0
+    and row.tally.revenue(fee).covers(row.tally.cost)
   is_too_new = row.tally.counts_nothing()
   Style { color: if is_paid_back { :green } else { :usual }, bold: is_total, dim: is_too_new }
 }

@@ -1,4 +1,5 @@
 // The counts behind a row. A tally holds no rate, so rates can't be added or averaged by mistake.
+import ./fee { Fee, Parts, Revenue, is_nearest_cent, parts_per_cent }
 import ./money { Money }
 
 pub data Tally {
@@ -6,7 +7,7 @@ pub data Tally {
   returned: Int = 0,
   payers: Int = 0,
   cost: Money = 0,
-  spent: Money = 0,
+  spent: Money = 0,      // by the players, less refunds, and before any fee
   new_players: Int = 0,  // who haven't
   new_cost: Money = 0,
 }
@@ -55,13 +56,27 @@ pub fn Tally.return_rate(self) -> Rate? {
   rate(@returned, @players)
 }
 
-pub fn Tally.recovery_rate(self) -> Rate? {
-  claim is_rate_of(result, @spent.units, @cost.units)
+pub fn Tally.revenue(self, fee: Fee) -> Revenue { fee.taken_off(@spent) }
 
-  // A row that's a cent short never reads as paid back, and one that has paid back always does.
-  claim if result is some(share) { (share.tenths >= 1000) == (@spent >= @cost) }
+// Like a rate, it isn't rounded up so far that the row would seem to have paid back.
+pub fn Tally.rounded_revenue(self, fee: Fee) -> Money {
+  revenue = @revenue(fee)
+  nearest = revenue.rounded()
+  if @cost > 0 and nearest == @cost and not revenue.covers(@cost) {
+    nearest - 0.01
+  } else {
+    nearest
+  }
+}
 
-  rate(@spent.units, @cost.units)
+pub fn Tally.recovery_rate(self, fee: Fee) -> Rate? {
+  claim is_rate_of(result, @revenue(fee).parts, @cost.units * parts_per_cent)
+
+  // A row that's short by any amount never reads as paid back, and one that has paid back always
+  // does.
+  claim if result is some(share) { (share.tenths >= 1000) == @revenue(fee).covers(@cost) }
+
+  payback(@revenue(fee), @cost)
 }
 
 pub fn Tally.payer_rate(self) -> Rate? {
@@ -73,13 +88,14 @@ pub fn Tally.payer_rate(self) -> Rate? {
 pub fn Tally.cost_per_player(self) -> Money? {
   claim is_average_of(result, @cost, @players)
 
-  average(@cost, @players)
+  if @players <= 0 { none } else { @cost.div(@players, :half_up) }
 }
 
-pub fn Tally.revenue_per_player(self) -> Money? {
-  claim is_average_of(result, @spent, @players)
+pub fn Tally.revenue_per_player(self, fee: Fee) -> Money? {
+  claim (result is none) == (@players <= 0)
+  claim if result is some(amount) { is_nearest_cent(amount, @revenue(fee).parts, @players) }
 
-  average(@spent, @players)
+  if @players <= 0 { none } else { @revenue(fee).per(@players) }
 }
 
 // An average is the nearest cent, and of two that are as near, the farther from zero.
@@ -87,10 +103,6 @@ spec fn is_average_of(found: Money?, total: Money, players: Int) -> Bool {
   amount = found else return players <= 0
   excess = 2 * (amount.units * players - total.units)
   if total >= 0 { -players < excess <= players } else { -players <= excess < players }
-}
-
-fn average(total: Money, players: Int) -> Money? {
-  if players <= 0 { none } else { total.div(players, :half_up) }
 }
 
 // A share of a whole, in tenths of a percent.
@@ -108,12 +120,16 @@ pub spec fn is_rate_of(found: Rate?, part: Int, whole: Int) -> Bool {
     }
 }
 
-pub fn rate(part: Int, whole: Int) -> Rate? {
+pub fn payback(revenue: Revenue, cost: Money) -> Rate? {
+  rate(revenue.parts, Revenue.equal_to(cost).parts)
+}
+
+fn rate(part: Parts, whole: Parts) -> Rate? {
   claim is_rate_of(result, part, whole)
   claim never panics
 
   if whole <= 0 { return none }
-  size = (i128(part).abs() * 2000 + whole) / (i128(whole) * 2)
+  size = (part.abs() * 2000 + whole) / (whole * 2)
   if part < 0 { return Rate { tenths: -size } }
   Rate { tenths: if part < whole { min(size, 999) } else { size } }
 }

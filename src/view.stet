@@ -4,6 +4,7 @@ import ./app { App }
 import ./columns { Column, min_name_width, table_columns }
 import ./days
 import ./detail_view
+import ./fee { Fee }
 import ./filter_view
 import ./grid_view
 import ./report { Row }
@@ -53,7 +54,7 @@ pub fn show(edit app: App) {
     heading(app, detail.scope)
     ui.column(height: :fill, () => {
       app.selected_player =
-        detail_view.show(detail, app.dataset.cohorts, app.cutoff, app.selected_player)
+        detail_view.show(detail, app.dataset.cohorts, app.cutoff, app.fee, app.selected_player)
     })
 
     ui.label("↑ ↓ players  ← back  + - [ ] age  ? help  q quit", style: styles.muted)
@@ -114,8 +115,9 @@ fn report_table(edit app: App) {
     titles = table_columns.map(column => column_title(app, column))
 
     // These are fixed, since `:fit` would keep the width of whatever was in that position before.
-    widths =
-      table_columns.map(column => column_width(column, titles[Int(column)], total, report.rows))
+    widths = table_columns.map(
+      column => column_width(column, titles[Int(column)], total, report.rows, app.fee)
+    )
     shown = columns_that_fit(widths, app.order, width)
     headings = shown.map(column => ui.TableColumn {
       title: titles[Int(column)],
@@ -127,8 +129,8 @@ fn report_table(edit app: App) {
       row = if at == 0 { total } else { report.rows[at - 1] }
       column = shown[index]
       ui.label(
-        column.cell(row),
-        style: styles.cell_style(row, column, is_total: at == 0),
+        column.cell(row, app.fee),
+        style: styles.cell_style(row, column, app.fee, is_total: at == 0),
         align: alignment(column),
       )
     })
@@ -137,9 +139,12 @@ fn report_table(edit app: App) {
   })
 }
 
-fn column_width(column: Column, title: Str, total: Row, rows: [Row]) -> Size {
+fn column_width(column: Column, title: Str, total: Row, rows: [Row], fee: Fee) -> Size {
   if column is :label { return min_name_width }
-  max(title.char_count(), max(column.cell(total).char_count(), column.widest_figure(rows)))
+  max(
+    title.char_count(),
+    max(column.cell(total, fee).char_count(), column.widest_figure(rows, fee)),
+  )
 }
 
 // Drops the counts behind the rates until the names have room. Opening a row still shows them.

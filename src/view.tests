@@ -1,5 +1,6 @@
 import extra/tui { Style }
 import ./dataset { Dataset }
+import ./fee { no_fee }
 import ./grid
 import ./helpers
 import ./history { Cost, History, Origin, Purchase }
@@ -56,7 +57,8 @@ test "only a payback of 100% or more is green" {
 test "payback turns green on the very cent that covers the cost" {
   for (spent, is_green) in [(Money(999.99), false), (Money(1000), true)] {
     row = Row { label: "A", tally: tally.Tally { players: 1, cost: 1000, spent } }
-    expect (styles.cell_style(row, :recovery_rate, is_total: false).color is :green) == is_green
+    expect (styles.cell_style(row, :recovery_rate, no_fee, is_total: false).color is :green)
+      == is_green
   }
 }
 
@@ -64,7 +66,7 @@ test "only a row in which nothing counts yet is dimmed" {
   expect styled_after("gg", style => style.dim) == "2026-12-14 0 0 – 0.00 0.00 – 1"
 
   bought_nobody = Row { label: "A", tally: tally.Tally { cost: 5 } }
-  expect not styles.cell_style(bought_nobody, :cost, is_total: false).dim
+  expect not styles.cell_style(bought_nobody, :cost, no_fee, is_total: false).dim
 }
 
 test "a younger age counts more players, and one that nobody has reached has no rate" {
@@ -334,8 +336,9 @@ test "no keys or clicks, at any size, break the screen or leave it out of date" 
   choices: List<u8>,
   width: u8,
   height: u8,
+  fee: Fee,
 ) {
-  var app = App.new(helpers.example(), 7), session = ui.Session.new((Int(width), Int(height)))
+  var app = App.new(helpers.example(), 7, fee), session = ui.Session.new((Int(width), Int(height)))
   for choice in choices.first_items(60) {
     _ = render(edit session, edit app)
     fresh = report.Report.new(app.dataset.cohorts, app.scope, app.dimension, app.cutoff)
@@ -344,7 +347,9 @@ test "no keys or clicks, at any size, break the screen or leave it out of date" 
     expect (app.grid is none) == (app.view.measure is none)
     if app.grid is some(shown) {
       expect shown == Frozen.of(
-        grid.Grid.new(app.dataset.cohorts, app.scope, app.dimension, app.cutoff, app.view.counting)
+        grid.Grid.new(
+          app.dataset.cohorts, app.scope, app.dimension, app.cutoff, app.view.counting, app.fee,
+        )
       )
     }
 
