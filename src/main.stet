@@ -13,6 +13,7 @@ import ./dataset { Dataset }
 import ./days { Age }
 import ./demo
 import ./exports { Export }
+import ./fee { Fee, no_fee }
 import ./history { History }
 import ./view
 
@@ -22,13 +23,15 @@ data Options {
   demo: Bool,           // use made-up players in place of a folder
   age: Age = 7,         // compare players this many days after they installed
   through: time.Date?,  // the last day that the exports cover in full, which a FOLDER needs
+  // the store's cut of revenue, 0 to 100, for exports that don't already have it taken off
+  fee: Fee = no_fee,
 }
   where demo == (folder is none), "give either a FOLDER or --demo",
     folder is none or through is not none,
     "a FOLDER needs --through DATE, the last day that the exports cover in full"
 
 Options is cli.Cli {
-  folder as "FOLDER", age as "--age DAYS", through as "--through DATE"
+  folder as "FOLDER", age as "--age DAYS", through as "--through DATE", fee as "--fee PERCENT"
 }
 
 type CantLoad { message: LogLine }
@@ -77,7 +80,7 @@ fn run_on_screen(edit app: App) -> ui.Ending {
 fn main() -> u8 {
   options = cli.read<Options>("cohorts") catch e { return cli.report(e) }
   dataset = load(options) catch e { return io.report(1, "cohorts: {e.message}") }
-  var app = App.new(dataset, options.age)
+  var app = App.new(dataset, options.age, options.fee)
   ending = run_on_screen(edit app) catch e {
     return io.report(1, "cohorts: can't use the terminal: {e}")
   }

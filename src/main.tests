@@ -24,10 +24,12 @@ with Env = FakeEnv { vars: Map(), arguments: ["game", "--through", "2026-12-15"]
   Terminal = FakeTerminal.new()
 
 // What a terminal showed just before the program left its full screen.
-fn last_screen() -> Text {
+fn last_screen() -> Text { last_frame().text() }
+
+fn last_frame() -> tui.Frame {
   var pane = tui.Pane.new(80, 24, 0)
   _ = pane.push(Stdout.out.cut_bytes("\x1b[?1049l").0)
-  pane.frame(0).text()
+  pane.frame(0)
 }
 
 test "q quits, and the terminal is put back" {
@@ -299,4 +301,172 @@ test "1500 is read between semicolons, and 1.500 between commas" {
   costs = "campaign;date;end_date;cost\nV;2026-06-01;2026-06-15;{amount}"
   write_file(:costs, costs.replace(";", separator))
   expect screen_after("").contains("Total 15 15 100.0% {cost} 150.00")
+}
+
+const shop_installs = """
+  player,campaign,date,country
+  a1,A,2026-06-01,US
+  a2,A,2026-06-01,US
+  a3,A,2026-06-28,US
+  b1,B,2026-06-15,US
+  o1,,2026-06-01,US
+  """
+
+const shop_plays = """
+  player,date
+  a1,2026-06-01
+  a1,2026-06-08
+  a2,2026-06-01
+  a3,2026-06-28
+  b1,2026-06-15
+  o1,2026-06-01
+  """
+
+const shop_purchases = """
+  player,date,amount
+  a1,2026-06-01,8.00
+  a1,2026-06-03,16.00
+  a1,2026-06-11,8.00
+  a3,2026-06-28,4.00
+  b1,2026-06-16,12.00
+  b1,2026-06-20,-12.00
+  o1,2026-06-04,4.00
+  """
+
+const shop_costs = """
+  campaign,date,cost
+  A,2026-06-01,20.00
+  A,2026-06-28,10.00
+  B,2026-06-15,10.00
+  """
+
+fn write_shop(fee: Str?) {
+  Env.vars["TERM"] = "xterm-256color"  // Otherwise nothing is green.
+  Env.arguments = ["game", "--through", "2026-07-01"]
+  if fee is some(percent) { Env.arguments.append(["--fee", percent]) }
+  write_file(:installs, shop_installs)
+  write_file(:plays, shop_plays)
+  write_file(:purchases, shop_purchases)
+  write_file(:costs, shop_costs)
+}
+
+fn green_words() -> Text {
+  runs = last_frame().runs().flat_map(line => line.filter(run => run.style.color is :green))
+  runs.map(run => run.text).join(" ").words().list().join(" ")
+}
+
+const down = "\x1b[B"
+
+test "a fee comes off the table's revenue and payback, and the heading says so" {
+  write_shop("30")
+  screen = screen_after("")
+  for shown in [
+    "Day 7 after installing 3 warnings (w) Data through 2026-07-01",
+    "after 30% fee",
+    "Total 4 1 25.0% 30.00 19.60 65.3% 1 (organic) 1 0 0.0% 0.00 2.80 – 0",
+    "A 2 1 50.0% 20.00 16.80 84.0% 1 B 1 0 0.0% 10.00 0.00 0.0% 0",
+  ] {
+    expect screen.contains(shown)
+  }
+
+  expect green_words() == ""
+}
+
+test "an opened row pays back later after a fee" {
+  write_shop("30")
+  screen = screen_after("{down}{down}\r")
+  for shown in [
+    "after 30% fee",
+    "16.80 of 20.00 recovered (84.0%)",
+    "Payback: on day 10",
+    "day 30: 112.0%",
+    "Too new to count: 1 player, and 10.00 of cost",
+  ] {
+    expect screen.contains(shown)
+  }
+}
+
+test "with no fee, the same row pays back on day 2" {
+  write_shop(none)
+  screen = screen_after("{down}{down}\r")
+  expect screen.contains("24.00 of 20.00 recovered (120.0%)")
+    and screen.contains("Payback: on day 2 ")
+}
+
+test "a fee comes off the Payback grid, however it counts" {
+  write_shop("30")
+  (keys, shown, green) = each(
+    (
+      "v",
+      "Total 5 8.00 21.0% 42.0% 77.0% 65.3%* 84.0%* 126.0%* (organic)",
+      "126.0%* 112.0%* 112.0%*",
+    ),
+    ("v", "B 1 10.00 0.0% 84.0% 84.0% 0.0% 0.0% *", "126.0%* 112.0%* 112.0%*"),
+    ("vm", "A 2 10.00 28.0% 28.0% 84.0% 84.0% 112.0% 112.0% day 10", "112.0% 112.0%"),
+    ("vm", "84.0% not yet (organic)", "112.0% 112.0%"),
+  )
+  screen = screen_after(keys)
+  expect screen.contains("after 30% fee") and screen.contains(shown) and green_words() == green
+}
+
+test "with no fee, the same total pays back on day 10" {
+  write_shop(none)
+  expect screen_after("vm").contains("120.0% day 10 (organic)")
+}
+
+test "a fee may have decimals" {
+  write_shop("12.5")
+  (keys, shown, green) = each(
+    ("", "A 2 1 50.0% 20.00 21.00 105.0% 1", "105.0%"),
+    ("", "Total 4 1 25.0% 30.00 24.50 81.7% 1", "105.0%"),
+    ("vvvv", "A 3 10.00 3.50 3.50 8.17 10.50* 14.00* 14.00*", ""),
+  )
+  screen = screen_after(keys)
+  expect screen.contains("after 12.5% fee") and screen.contains(shown) and green_words() == green
+}
+
+test "a fee of 100 leaves no revenue" {
+  write_shop("100")
+  screen = screen_after("")
+  expect screen.contains("Total 4 1 25.0% 30.00 0.00 0.0% 1 (organic) 1 0 0.0% 0.00 0.00 – 0")
+  expect screen.contains("A 2 1 50.0% 20.00 0.00 0.0% 1 B 1 0 0.0% 10.00 0.00 0.0% 0")
+}
+
+test "payers go by what was paid, whatever the fee" {
+  write_shop(if each(true, false) { "100" } else { none })
+  expect screen_after("vvv").contains("Total 5 8.00 40.0% 60.0% 80.0% 75.0%* 75.0%* 66.7%*")
+}
+
+test "a thousand purchases of 0.99 leave 693.00, in one cohort or in a thousand" {
+  write_shop("30")
+  players = each(1, 1000)
+  write_file(:installs, "player,date,campaign,country")
+  write_file(:plays, "player,date")
+  write_file(:purchases, "player,date,amount")
+  write_file(:costs, "campaign,date,cost\nA,2026-06-01,693.00")
+  for n in 0..players { add_row(:installs, "p{n},2026-06-01,A,country {n}") }
+  for n in 0..1000 { add_row(:purchases, "p{n % players},2026-06-01,0.99") }
+
+  if each(true, false) {
+    expect screen_after("").contains("A {players.with_commas()} 0 0.0% 693.00 693.00 100.0% 0")
+    expect green_words() == "100.0% 100.0%"
+  } else {
+    expect screen_after("{down}\r").contains("Payback: on day 0")
+  }
+}
+
+test "the demo is the same with a fee of 0 as with none, and can have a fee" {
+  (fee, figures) =
+    each(("", "23,852.20 67.2%"), ("0", "23,852.20 67.2%"), ("30", "16,696.54 47.0%"))
+  Env.arguments = if fee.is_empty() { ["--demo"] } else { ["--demo", "--fee", fee] }
+  screen = screen_after("")
+  expect screen.contains("Total 44,061 6,046 13.7% 35,490.87 {figures} 6,126")
+  expect screen.contains("fee") == (fee == "30")
+}
+
+test "a bad fee is refused" {
+  run_as_written()
+  Env.arguments = ["--demo", "--fee", each("100.01", "-1", "12.345", "30%", "half")]
+  expect main() == 2 and Stdout.out.is_empty()
+  expect Log.lines.any(line => line.contains("--fee must be a number from 0 to 100"))
 }

@@ -105,7 +105,15 @@ fn heading(app: App, scope: Scope) {
     ui.text("{measure.title} by age · {app.view.counting.title} (m)", style: styles.heading)
   }
 
-  ui.separator()
+  rule_with_fee(app.fee)
+}
+
+// The lines above have no room to spare at 80 columns, so the fee is named at the end of this one.
+fn rule_with_fee(fee: Fee) {
+  ui.row(gap: 1, () => {
+    ui.column(width: :fill, () => ui.separator())
+    if fee.percent > 0 { ui.label("after {fee}% fee", style: styles.heading) }
+  })
 }
 
 fn report_table(edit app: App) {

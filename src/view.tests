@@ -377,6 +377,22 @@ fn untidy() -> Dataset {
   Dataset.new(history, 9)
 }
 
+test "the longest fee has room at 80 columns, and takes none from the rest of the heading" {
+  keys = each("", "v", "\r", "f{right}{right} \r{down}\r")
+  screens = [no_fee, Fee { percent: 12.25 }].map(fee => {
+    var app = App.new(untidy(), 365, fee), session = ui.Session.new((80, 24))
+    session.send_keys(keys, uses_alt: false)
+    render(edit session, edit app).text()
+  })
+
+  expect screens[1].words()
+    .list()
+    .join(" ")
+    .starts_with("Day 365 after installing 11 warnings (w) Data through 1970-01-10")
+  expect screens[1].contains("─ after 12.25% fee")
+  expect screens[1].replace(" after 12.25% fee", "─".repeat(17)) == screens[0]
+}
+
 test "Page Down reaches the warnings that don't fit" {
   var app = App.new(untidy(), 7), session = ui.Session.new((80, 24))
   expect app.dataset.caveats.size == 11
