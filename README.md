@@ -50,6 +50,20 @@ the chosen one.
   higher age to follow fewer players further. The Payback grid also gets **Paid back**, the day from
   which the curve stays at or above its cost.
 
+## The store's fee
+
+Purchases are often exported at the price that the player paid, of which the store keeps 15 or 30
+percent. `--fee 30` takes that off, and the table, the grids and an opened row then say
+`after 30% fee`. **It's for exports that don't already have the fee taken off.** With ones that do,
+you'd lose it twice.
+
+Revenue is then what the players spent, less refunds, less that percentage, so a refund gives its fee
+back. Payback and its green, Revenue per player, the sorting, the curves and the day that a row paid
+back all follow. Payers still goes by what the player paid.
+
+Nothing is rounded until it's shown: at 30, a thousand purchases of 0.99 leave 693.00. So the rows'
+Revenue, in whole cents, can add up to a little more or less than the Total's.
+
 ## Running it
 
 Build it with `stet release`, and then:
@@ -57,8 +71,10 @@ Build it with `stet release`, and then:
     out/main --demo                                # made-up players
     out/main example --through 2026-12-15          # a folder of exports
     out/main example --through 2026-12-10 --age 3
+    out/main example --through 2026-12-15 --fee 12.5
 
-`--age` is 7 unless you say.
+`--age` is 7 unless you say. `--fee` is 0 unless you say, and is a number from 0 to 100 with at most
+two decimal places.
 
 A folder needs `--through`, the last day that its exports cover in full. Choose the last whole day,
 in UTC, before the oldest of the four was made: for exports made at noon on the 16th, that's the

@@ -470,3 +470,22 @@ test "a bad fee is refused" {
   expect main() == 2 and Stdout.out.is_empty()
   expect Log.lines.any(line => line.contains("--fee must be a number from 0 to 100"))
 }
+
+test "--help and the help both say which exports the fee is for" {
+  run_as_written()
+  explanation = if each(true, false) {
+    screen_after("?")
+  } else {
+    Env.arguments = ["--help"]
+
+    // main would quit after printing it, which ends a test.
+    _ = cli.read<Options>("cohorts", prints_help: false) catch e {
+      for line in e.help { Console.print("{line}") }
+    }
+
+    Stdout.out.utf8_lossy()
+  }
+
+  expect explanation.contains("--fee PERCENT")
+  expect explanation.contains("for exports that don't already have it taken off")
+}

@@ -15,7 +15,10 @@ const help = """
   Players   have had time to reach the chosen age. The install day is 0.
   Returned  played on exactly that day.
   Cost      is those players' share of what was spent.
-  Revenue   is what they spent up to and on that day, less refunds.
+  Revenue   is what they spent up to and on that day, less refunds,
+            and less the store's fee if you start with --fee PERCENT.
+            That's for exports that don't already have it taken off.
+            A refund gives its fee back, and Payers ignores the fee.
   Payback   is revenue over cost.
   Too new   are left out of every figure, and so is their cost.
 
