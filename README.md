@@ -179,7 +179,7 @@ which count each column shows, and which key does what.
 - It's the selected row that opens, with that row's counts, and a curve for the same filter and age.
 - It has a curve exactly when one of its cohorts has reached the chosen age. The curve covers that
   age, and ends at the age of the youngest player who counts, if there is one.
-- At each age, the curve has what those same cohorts had spent by then. Its cost, and its revenue at
+- At each age, the curve has what those same cohorts had spent by then. Its cost, and that amount at
   the chosen age, are the row's.
 - The payback day is the first from which the curve stays at or above its cost. There's none just if
   it ends below its cost.
@@ -202,10 +202,22 @@ Only tested: that it follows a change of age, and the names in the list.
 Only tested: which count each column shows, the stars, the "–" under Paid back, which figure a grid
 is sorted by, what a change of view keeps, and what a narrow screen hides.
 
+**The fee**
+- The revenue of a row, a cell or a day of a curve is exactly what was spent, less the percentage
+  once. Payback, its green, revenue per player and the payback day come from that exact amount, so a
+  row that's still losing money after the fee is never green.
+- The Revenue column has the nearest cent, but stays a cent below a cost that hasn't been covered.
+- With a fee of 0, revenue, payback and revenue per player are those of what was spent.
+- The counts are the same at any fee, and so is every other column. No key changes the fee.
+
+Only tested: reading `--fee`, that the screens draw with that fee and name it, and that it leaves the
+warnings alone.
+
 **Tests.** A slow model works out the rows, grids, curves and lists from generated files, whose
-costs needn't divide evenly. Examples test the reading of files, the program on different days, and
-the warnings. Nothing is proved of how figures are written or drawn. Examples, random keys and a run
-of the built program on a million players test the screens.
+costs needn't divide evenly. It takes any fee off each purchase, exactly. Examples test the reading
+of files, the program on different days, and the warnings. Nothing is proved of how figures are
+written or drawn. Examples, random keys and a run of the built program on a million players test the
+screens.
 
 **At run time.** The proofs say what an answer is, and not that the program can't stop before it has
 one. Amounts too large to add up are refused as they're read. Other arithmetic and indexes are

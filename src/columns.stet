@@ -35,6 +35,10 @@ pub fn Column.cell(self, row: Row, fee: Fee) -> Text {
   claim if self is :recovery_rate { result == rate_text(row.tally.recovery_rate(fee)) }
   claim if self is :payer_rate { result == rate_text(row.tally.payer_rate()) }
 
+  // Revenue is never shown before the fee.
+  claim if self is :revenue { result == money_text(row.tally.rounded_revenue(fee)) }
+  claim if self is :revenue_per_player { result == average_text(row.tally.revenue_per_player(fee)) }
+
   tally = row.tally
   match self {
     :label => row.label
@@ -49,6 +53,11 @@ pub fn Column.cell(self, row: Row, fee: Fee) -> Text {
     :revenue_per_player => average_text(tally.revenue_per_player(fee))
     :cost_per_player => average_text(tally.cost_per_player())
   }
+}
+
+pub proof fn fee_changes_only_revenue(column: Column, row: Row, fee: Fee, other: Fee) {
+  require column is not (:revenue | :recovery_rate | :revenue_per_player)
+  claim column.cell(row, fee) == column.cell(row, other)
 }
 
 // The widest figure is the largest or the smallest, so the others needn't be written out. A row

@@ -172,6 +172,7 @@ pub fn Curve.last_age(self) -> Size { @spent.size - 1 }
 
 pub fn Curve.revenue(self, age: Size, fee: Fee) -> Revenue {
   require age < @spent.size
+  claim result.parts == @spent[age].units * (10_000 - fee.percent.units)
 
   fee.taken_off(@spent[age])
 }

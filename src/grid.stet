@@ -360,6 +360,10 @@ fn GridRow.new(
 
   curve = Curve.of(members, cutoff) else return GridRow { cells: List.filled(ages.size, none) }
   last_age = curve.last_age()
+  prove every at, age in ages {
+    if age <= last_age { curve.spent[age].units == sums[at].amount(:spent) }
+  }
+
   GridRow {
     cells: List.filled_by(ages.size, at => if ages[at] <= last_age { sums[at] } else { none }),
     payback_age: curve.payback_age(fee),

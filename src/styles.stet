@@ -15,6 +15,12 @@ pub fn cell_style(row: Row, column: Column, fee: Fee, is_total: Bool) -> Style {
       and row.tally.recovery_rate(fee) is some(rate)
       and rate.tenths >= 1000)
 
+  // A row that's still losing money, once the store has had its share, is never green.
+  claim if result.color is :green {
+    (row.tally.spent.units - row.tally.cost.units) * 10_000
+      >= row.tally.spent.units * fee.percent.units
+  }
+
   is_paid_back = column is :recovery_rate
     and row.tally.cost > 0
     and row.tally.revenue(fee).covers(row.tally.cost)

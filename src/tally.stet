@@ -1,5 +1,5 @@
 // The counts behind a row. A tally holds no rate, so rates can't be added or averaged by mistake.
-import ./fee { Fee, Parts, Revenue, is_nearest_cent, parts_per_cent }
+import ./fee { Fee, Parts, Revenue, is_nearest_cent, no_fee, parts_per_cent }
 import ./money { Money }
 
 pub data Tally {
@@ -56,10 +56,21 @@ pub fn Tally.return_rate(self) -> Rate? {
   rate(@returned, @players)
 }
 
-pub fn Tally.revenue(self, fee: Fee) -> Revenue { fee.taken_off(@spent) }
+pub fn Tally.revenue(self, fee: Fee) -> Revenue {
+  claim result.parts == @spent.units * (10_000 - fee.percent.units)
+
+  fee.taken_off(@spent)
+}
 
 // Like a rate, it isn't rounded up so far that the row would seem to have paid back.
 pub fn Tally.rounded_revenue(self, fee: Fee) -> Money {
+  claim is_nearest_cent(result, @revenue(fee).parts, 1)
+    or (@cost > 0
+      and result.units == @cost.units - 1
+      and is_nearest_cent(@cost, @revenue(fee).parts, 1))
+  claim if @cost > 0 { (result >= @cost) == @revenue(fee).covers(@cost) }
+  claim (result.units * parts_per_cent - @revenue(fee).parts).abs() < parts_per_cent
+
   revenue = @revenue(fee)
   nearest = revenue.rounded()
   if @cost > 0 and nearest == @cost and not revenue.covers(@cost) {
@@ -96,6 +107,14 @@ pub fn Tally.revenue_per_player(self, fee: Fee) -> Money? {
   claim if result is some(amount) { is_nearest_cent(amount, @revenue(fee).parts, @players) }
 
   if @players <= 0 { none } else { @revenue(fee).per(@players) }
+}
+
+// With no fee, each figure is that of what the players spent.
+pub proof fn no_fee_takes_nothing(tally: Tally) {
+  claim tally.rounded_revenue(no_fee) == tally.spent
+  claim is_rate_of(tally.recovery_rate(no_fee), tally.spent.units, tally.cost.units)
+  claim is_average_of(tally.revenue_per_player(no_fee), tally.spent, tally.players)
+  claim tally.revenue(no_fee).covers(tally.cost) == (tally.spent >= tally.cost)
 }
 
 // An average is the nearest cent, and of two that are as near, the farther from zero.
