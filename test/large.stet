@@ -47,8 +47,8 @@ fn wait_for(terminal: net.Conn, edit screen: tui.Pane, text: Str) {
   }
 }
 
-fn main() {
-  write_export()
+// Each step has the keys to type, and what the screen should then show.
+fn run(fee_arguments: [Text], steps: [(Str, Str)]) {
   program = settings.program("PROGRAM") else panic("PROGRAM isn't set")
   options = exec.Start {
     input: :terminal,
@@ -58,22 +58,11 @@ fn main() {
     input_permit: exec.any_input(),
   }
 
-  command = exec.any_command(program.words() + ["game", "--through", "2025-04-17"])
+  command = exec.any_command(program.words() + ["game", "--through", "2025-04-17"] + fee_arguments)
   :started(child) = exec.start(command, options) else panic("it didn't start")
   terminal = Exec.stream(child, :input) else panic("it has no terminal")
   var screen = tui.Pane.new(100, 24, 0)
-  for (keys, text) in [
-    ("", "Total 1,000,000 500,000 50.0% 1,000,000.00 500,000.00 50.0% 0"),
-    ("]", "Total 930,000 0 0.0% 930,000.00 1,023,000.00 110.0% 70,000"),
-    ("\r", "Payback: on day 8"),
-    ("", "Too new to count: 70,000 players, and 70,000.00 of cost"),
-    ("\r\x1b[B\x1b[C", "k00 930 0 0.0% 930.00 1,023.00 110.0% 70"),
-    ("\x1b[Dv", "Total 1,000,000 1.00 0.0% 0.0% 50.0% 50.0% 110.0%* 110.0%* 110.0%* 110.0%*"),
-    ("m", "Total 930,000 1.00 0.0% 0.0% 50.0% 50.0% 110.0% day 8"),
-    ("v", "Total 930,000 1.00 100.0% 100.0% 0.0% 50.0% 0.0%"),
-    ("v", "Total 930,000 1.00 0.0% 0.0% 10.0% 10.0% 10.0%"),
-    ("vs", "c00 18,600 1.00 0.00 0.00 0.50 0.50 1.10"),
-  ] {
+  for (keys, text) in steps {
     terminal.add(keys.bytes)
     wait_for(terminal, edit screen, text)
   }
@@ -83,4 +72,34 @@ fn main() {
   // Read to the end, since it can't end while the terminal's buffer is full.
   while tasks.limit_waits(30s, () => terminal.next()) is not none {}
   if not exec.wait_for_end(child) is :exited(0) { panic("it didn't end cleanly") }
+}
+
+fn main() {
+  write_export()
+  run(
+    [],
+    [
+      ("", "Total 1,000,000 500,000 50.0% 1,000,000.00 500,000.00 50.0% 0"),
+      ("]", "Total 930,000 0 0.0% 930,000.00 1,023,000.00 110.0% 70,000"),
+      ("\r", "Payback: on day 8"),
+      ("", "Too new to count: 70,000 players, and 70,000.00 of cost"),
+      ("\r\x1b[B\x1b[C", "k00 930 0 0.0% 930.00 1,023.00 110.0% 70"),
+      ("\x1b[Dv", "Total 1,000,000 1.00 0.0% 0.0% 50.0% 50.0% 110.0%* 110.0%* 110.0%* 110.0%*"),
+      ("m", "Total 930,000 1.00 0.0% 0.0% 50.0% 50.0% 110.0% day 8"),
+      ("v", "Total 930,000 1.00 100.0% 100.0% 0.0% 50.0% 0.0%"),
+      ("v", "Total 930,000 1.00 0.0% 0.0% 10.0% 10.0% 10.0%"),
+      ("vs", "c00 18,600 1.00 0.00 0.00 0.50 0.50 1.10"),
+    ],
+  )
+
+  run(
+    ["--fee", "12.25"],
+    [
+      ("", "Total 1,000,000 500,000 50.0% 1,000,000.00 438,750.00 43.9% 0"),
+      ("]", "Total 930,000 0 0.0% 930,000.00 897,682.50 96.5% 70,000"),
+      ("\r", "Payback: not yet, by day 14"),
+      ("\rvm", "Total 930,000 1.00 0.0% 0.0% 43.9% 43.9% 96.5% not yet"),
+      ("vvvs", "c00 18,600 1.00 0.00 0.00 0.44 0.44 0.97"),
+    ],
+  )
 }
