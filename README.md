@@ -206,7 +206,7 @@ is sorted by, what a change of view keeps, and what a narrow screen hides.
 - The revenue of a row, a cell or a day of a curve is exactly what was spent, less the percentage
   once. Payback, its green, revenue per player and the payback day come from that exact amount, so a
   row that's still losing money after the fee is never green.
-- The Revenue column has the nearest cent, but stays a cent below a cost that hasn't been covered.
+- The Revenue column has the nearest cent, but is never rounded up to a cost that it falls short of.
 - With a fee of 0, revenue, payback and revenue per player are those of what was spent.
 - The counts are the same at any fee, and so is every other column. No key changes the fee.
 
