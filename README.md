@@ -129,20 +129,25 @@ load, and then under a second for any key in the table. With a million players, 
 Players who share a campaign, a country and an install day form a cohort. Each part below says
 what's proved, and then where the proof stops.
 
+The proofs are about the figures, and not the screen. **In every part, these are only tested:** which
+key does what, which count goes in which column, and how figures, colors and curves are drawn.
+
 **Loading**
 - A player belongs to their earliest install day. A play or a purchase goes to its own player and no
   other, and is left out only if they hadn't installed by its day.
 - A folder's last day is always the one that `--through` gives, and loading never reads the clock.
-- A cohort counts just the players who share its campaign, country and day, with their purchases.
-  Each counts once per day however often they play, and no player is lost. Each is one payer at most,
-  from their first purchase above zero.
+- A cohort counts just the players who share its campaign, country and day, with their purchases, and
+  no player is lost.
+- A player counts once per day however often they play, and as one payer from their first purchase
+  above zero.
 
-Only tested: turning CSV into rows, and which amounts are refused.
+Only tested: reading the files and the command line, including which day a timestamp falls on and
+which amounts are refused.
 
 **Costs**
-- Cutting a cost gives the two parts above if it runs past the last day, and otherwise leaves it
-  whole. Below, each part is a cost.
-- The cohorts up to the last day are charged, in all, just the money for the days up to it, whatever
+- A cost that runs past the last day is cut in two, as "The files" says, and any other is left whole.
+  Below, each part is a cost.
+- The cost that can be counted adds up to just the money for the days up to the last day, whatever
   the installs are.
 - A cohort gets its part of each cost that paid for it, by its number of players, and nothing from
   any other cost. Rounding can move that by less than a cent for each of those costs.
@@ -150,9 +155,11 @@ Only tested: turning CSV into rows, and which amounts are refused.
 - A cost that bought nobody is kept whole, on its last day, unless it's 0.00.
 - The search for cohorts that no cost row covers finds them all, and no others.
 
-Only tested: that it's exactly those parts which are shared, which cohort gets an odd cent, that
-those cents don't pile up over many costs, that installs, plays and purchases after the last day
-change nothing that any row counts, and the warning that's made from that search.
+Only tested:
+- that each cost keeps its own days and country between being cut and being shared
+- which cohort gets an odd cent, and that those cents don't pile up over many costs
+- that installs, plays and purchases after the last day change nothing that any row counts
+- the warning about players with no cost row, which is made from that search
 
 **The table**
 - A cohort that hasn't reached the chosen age adds its players and its cost to "too new", and
@@ -167,25 +174,27 @@ change nothing that any row counts, and the warning that's made from that search
   never up to 100.0%. A row has no such rate exactly when it counts no players, or no cost.
 - Payback is green exactly when it's 100.0% or more.
 - Sorting keeps every row, and orders them by the column's own figure and then by name.
-- Ticking a name in the filter, showing only it, or showing all leaves the other two tabs alone.
-  Showing only one hides every other name in the data. Apart from clearing it, nothing else changes
-  the filter.
+- The filter changes only when you tick a name, show only one, show all or clear it. The first three
+  leave its other two tabs alone, and showing only one name hides every other in its tab.
 - The table's figures are always those for the current age, level and filter.
 
-Only tested: a cohort's names, including which week a day is in, which way half a tenth is rounded,
-which count each column shows, and which key does what.
+Only tested:
+- a cohort's names, including which week a day is in
+- that you descend into the row that you selected, and sort by the column that you chose
+- which way half a tenth is rounded
 
 **An opened row**
 - It's the selected row that opens, with that row's counts, and a curve for the same filter and age.
 - It has a curve exactly when one of its cohorts has reached the chosen age. The curve covers that
   age, and ends at the age of the youngest player who counts, if there is one.
-- At each age, the curve has what those same cohorts had spent by then. Its cost, and that amount at
-  the chosen age, are the row's.
-- The payback day is the first from which the curve stays at or above its cost. There's none just if
-  it ends below its cost.
+- At each age, the curve has what the players who count had spent by then, less any fee. Its cost,
+  and its revenue at the chosen age, are the row's.
+- The payback day is the first from which the curve stays at or above its cost. A curve lacks one
+  only if it ends below its cost.
 - The list has each player who is too new, once, and nobody else, in order of install day.
 
-Only tested: that it follows a change of age, and the names in the list.
+Only tested: that it follows a change of age, the percentages beside and under the curve, and the
+names in the list.
 
 **The grids**
 - The ages are the chosen one and the usual ones that a player in the total has reached, in order.
@@ -197,10 +206,11 @@ Only tested: that it follows a change of age, and the names in the list.
   curve. The payback day is the curve's.
 - Payers is rounded like any rate. CPI and revenue per player are the nearest cent, with a half away
   from zero.
-- A grid's counts are always those for the current age, level, filter and way of counting.
+- No key forgets to bring the grid up to date.
 
-Only tested: which count each column shows, the stars, the "–" under Paid back, which figure a grid
-is sorted by, what a change of view keeps, and what a narrow screen hides.
+These are proved of a grid made for any age, level, filter, way of counting and fee. **That it's made
+for the ones you chose is only tested.** So are the stars, the "–" under Paid back, which figure a
+grid is sorted by, what a change of view keeps, and what a narrow screen hides.
 
 **The fee**
 - The revenue of a row, a cell or a day of a curve is exactly what was spent, less the percentage
@@ -208,16 +218,15 @@ is sorted by, what a change of view keeps, and what a narrow screen hides.
   row that's still losing money after the fee is never green.
 - The Revenue column has the nearest cent, but is never rounded up to a cost that it falls short of.
 - With a fee of 0, revenue, payback and revenue per player are those of what was spent.
-- The counts are the same at any fee, and so is every other column. No key changes the fee.
+- The fee never changes players, returns, payers, cost, CPI or who is too new. No key changes the fee.
 
-Only tested: reading `--fee`, that the screens draw with that fee and name it, and that it leaves the
+Only tested: that each screen uses the fee that you gave and names it, and that the fee leaves the
 warnings alone.
 
 **Tests.** A slow model works out the rows, grids, curves and lists from generated files, whose
 costs needn't divide evenly. It takes any fee off each purchase, exactly. Examples test the reading
-of files, the program on different days, and the warnings. Nothing is proved of how figures are
-written or drawn. Examples, random keys and a run of the built program on a million players test the
-screens.
+of files, the program on different days, and the warnings. Examples, random keys and a run of the
+built program on a million players test the screens.
 
 **At run time.** The proofs say what an answer is, and not that the program can't stop before it has
 one. Amounts too large to add up are refused as they're read. Other arithmetic and indexes are
