@@ -489,3 +489,76 @@ test "--help and the help both say which exports the fee is for" {
   expect explanation.contains("--fee PERCENT")
   expect explanation.contains("for exports that don't already have it taken off")
 }
+
+fn november(day: Int) -> Text { "2026-11-{day.zero_pad(2)}" }
+
+// On each day, a player installs from A in US and then one in BR. Each plays and spends 5.00 that
+// day.
+fn write_november(first_day: Int = 1) {
+  Env.arguments = ["game", "--through", "2026-11-30", "--age", "0"]
+  write_file(:installs, "player,date,campaign,country")
+  write_file(:plays, "player,date")
+  write_file(:purchases, "player,date,amount")
+  for day in first_day..=30 {
+    for country in ["US", "BR"] {
+      add_row(:installs, "{country}{day},{november(day)},A,{country}")
+      add_row(:plays, "{country}{day},{november(day)}")
+      add_row(:purchases, "{country}{day},{november(day)},5.00")
+    }
+  }
+
+  write_file(:costs, "campaign,country,date,end_date,cost")
+  add_row(:costs, "A,US,2026-11-01,2026-11-30,270.00")
+  add_row(:costs, "A,BR,2026-11-01,2026-11-30,30.00")
+}
+
+fn file_text(export: Export) -> Text { Fs.files["game/{export.name}.csv"].utf8_lossy() }
+
+fn replace_in(export: Export, before: Str, after: Str) {
+  write_file(export, file_text(export).replace(before, after))
+}
+
+// The rows get these cells in turn.
+fn add_column(export: Export, heading: Str, cells: [Str]) {
+  text = file_text(export)
+  lines = text.lines()
+  write_file(export, "{lines[0]},{heading}")
+  for at, line in lines[1..] { add_row(export, "{line},{cells[at % cells.size]}") }
+}
+
+// Runs the program, which has to exit with 1 and open no screen, and returns what it says.
+fn refusal() -> Text {
+  run_as_written()
+  Stdin.after(1s, "q")
+  expect main() == 1 and Stdout.out.is_empty()
+  Log.lines.join("\n")
+}
+
+test "a purchase in yen among dollars is refused, even if it wouldn't count" {
+  write_november()
+  add_column(:purchases, "currency", ["USD"])
+  purchase = each("US2,2026-11-02", "US2,2026-12-05", "stranger,2026-11-02")
+  replace_in(:purchases, "US2,2026-11-02,5.00,USD", "{purchase},750,JPY")
+  expect refusal()
+    == "cohorts: purchases.csv, line 4: the currency is JPY, but an earlier amount is in USD"
+}
+
+fn write_november_in_dollars() {
+  write_november()
+  add_column(:purchases, "currency", ["USD", " usd ", ""])
+  add_column(:costs, "currency", ["USD"])
+}
+
+test "one currency may be written in several ways, or left blank" {
+  write_november_in_dollars()
+  screen = screen_after("")
+  expect screen.contains("Total 60 60 100.0% 300.00 300.00 100.0% 0")
+  expect not screen.contains("warning")
+}
+
+test "costs in euros are refused beside purchases in dollars" {
+  write_november_in_dollars()
+  replace_in(:costs, "USD", "EUR")
+  expect refusal()
+    == "cohorts: costs.csv, line 2: the currency is EUR, but an earlier amount is in USD"
+}
