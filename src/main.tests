@@ -562,3 +562,45 @@ test "costs in euros are refused beside purchases in dollars" {
   expect refusal()
     == "cohorts: costs.csv, line 2: the currency is EUR, but an earlier amount is in USD"
 }
+
+table Mark      | cell: Str        | currency: Str? {
+  blank         | ""               | none
+  spaces        | " \u{a0}"        | none
+  dollars       | "USD"            | "USD"
+  loose_dollars | "\" usd\u{a0}\"" | "USD"
+  yen           | "Jpy"            | "JPY"
+  zloty         | "zł"             | "ZŁ"
+  capital_zloty | "ZŁ"             | "ZŁ"
+}
+
+// Only a purchase by A on a day of November counts.
+data MarkedRow { mark: Mark, is_stranger: Bool, month: Month, cents: i8 }
+type Month = Int where 10 <= it <= 12
+
+test "a folder loads just when its purchases and costs name one currency at most" (
+  purchases: List<MarkedRow>,
+  costs: List<MarkedRow>,
+) {
+  run_as_written()
+  write_file(:installs, "player,date,campaign,country,currency\nA,2026-11-01,A,US,GBP")
+  write_file(:plays, "player,date,currency\nA,2026-11-01,CHF")
+  var named = List<(Text, Text)>()
+  for (export, rows) in [(Export.purchases, purchases), (Export.costs, costs)] {
+    write_file(export, "{export.columns.join(",")}, Currency,currency_code")
+    for at, row in rows.first_items(4) {
+      name = if row.is_stranger { "B" } else { "A" }
+      cents = if export is :costs { Int(row.cents).abs() } else { row.cents }
+      add_row(export, "{name},2026-{row.month}-15,{cents}e-2,{row.mark.cell},code {at}")
+      if row.mark.currency is some(currency) {
+        named.push((currency, "{export.name}.csv, line {at + 2}"))
+      }
+    }
+  }
+
+  if named.first_where(((currency, _)) => currency != named[0].0) is some((other, place)) {
+    expect refusal()
+      == "cohorts: {place}: the currency is {other}, but an earlier amount is in {named[0].0}"
+  } else {
+    expect read_folder("game") succeeds
+  }
+}
