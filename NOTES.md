@@ -27,6 +27,8 @@
 12. With no fee, or a fee of 0, revenue is just what the players spent, less refunds.
 13. The fee is taken off once, wherever revenue is used, and is never rounded purchase by purchase.
 14. The fee never changes players, returns, payers, cost, who is too new, or the warnings.
+15. No figure is ever shown for a folder whose `currency` columns, in purchases.csv and costs.csv
+    together, name two currencies.
 
 ## Other rules
 

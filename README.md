@@ -116,6 +116,11 @@ currency, like `1234.50`. A row that can't be understood stops the program, with
 In a file with semicolons between its cells, so does an amount with exactly three digits after its
 point, such as `1.500`. Write it like `1500` or `1.50`.
 
+Nothing is converted. purchases.csv and costs.csv may each have a `currency` column, and a folder is
+refused if the two together name more than one currency. Blank cells, case and surrounding spaces are
+ignored. Every row counts, even one that's left out or after the last day. **No other heading is
+checked for currencies,** so yen under `currency_code` would be added to dollars.
+
 A cost that starts by the `--through` day and ends after it is cut in two. The first part has its days
 up to and including that day, and their proportion of the money, rounded down to a cent. The second
 has the rest, and is too new at every age. Each is then shared as a cost of its own.
@@ -141,8 +146,8 @@ key does what, which count goes in which column, and how figures, colors and cur
 - A player counts once per day however often they play, and as one payer from their first purchase
   above zero.
 
-Only tested: reading the files and the command line, including which day a timestamp falls on and
-which amounts are refused.
+Only tested: reading the files and the command line, including which day a timestamp falls on,
+which amounts are refused, and that a folder with two currencies is.
 
 **Costs**
 - A cost that runs past the last day is cut in two, as "The files" says, and any other is left whole.

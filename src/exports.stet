@@ -43,11 +43,22 @@ fn read_rows(edit history: History, export: Export, text: Str) {
 }
 
 fn add_row(edit history: History, export: Export, row: csv.Reader, separator: csv.Separator) {
+  if export is :purchases | :costs { read_currency(edit history, row) }
   match export {
     :installs => history.add_install(required_cell(row, "player"), read_origin(row))
     :plays => history.add_play(required_cell(row, "player"), day_cell(row, "date"))
     :purchases => history.add_purchase(required_cell(row, "player"), read_purchase(row, separator))
     :costs => history.add_cost(read_cost(row, separator))
+  }
+}
+
+fn read_currency(edit history: History, row: csv.Reader) {
+  currency = cell(row, "currency") else return
+  history.use_currency(unicode.upper(currency)) catch e {
+    fail BadRow {
+      line: row.line,
+      problem: "the currency is {e.other}, but an earlier amount is in {e.first}",
+    }
   }
 }
 

@@ -64,6 +64,7 @@ pub fn Cost.cut_after(self, day: Day) -> List<Cost> {
 }
 
 pub data TooMuchMoney {}
+pub data MixedCurrencies { first: Text, other: Text }
 
 pub table Oddity   | text: Str {
   repeated_install | "Repeated installs, left out"
@@ -78,7 +79,8 @@ pub type History {
   pub readonly days_with_play: Set<Day> = Set(),
   pub readonly days_with_purchases: Set<Day> = Set(),
   pub readonly oddities: Map<Oddity, Int> = Map(),
-  turnover: Int = 0,  // the cents in all the amounts, whatever their signs
+  currency: Text? = none,  // the first that a row named
+  turnover: Int = 0,       // the cents in all the amounts, whatever their signs
 }
   // Nobody does anything before they install, so no age is negative.
   claim every _, player in @players {
@@ -156,6 +158,17 @@ pub fn History.add_cost(edit self, take cost: Cost) {
 
   @add_turnover(cost.amount)
   @costs.push(cost)
+}
+
+// Amounts are added up without being converted, so they all have to be in one currency.
+pub fn History.use_currency(edit self, currency: Str) {
+  claim fails == (old @currency is some(first) and first != currency)
+  claim @currency == ((old @currency) else currency)
+
+  match @currency {
+    some(first) => if first != currency { fail MixedCurrencies { first, other: currency } }
+    none => @currency = currency
+  }
 }
 
 // While the turnover fits in an Int, no sum of some of the amounts can overflow.
