@@ -604,3 +604,29 @@ test "a folder loads just when its purchases and costs name one currency at most
     expect read_folder("game") succeeds
   }
 }
+
+test "a misnamed country or end_date in the costs is refused, with the name to use" {
+  write_november()
+  (column, heading) =
+    each(("country", "Country Code"), ("end_date", "End Date"), ("end_date", "endDate"))
+  replace_in(:costs, column, heading)
+  expect refusal()
+    == "cohorts: costs.csv, line 1: the column \"{heading}\" has to be named {column}"
+}
+
+test "such headings are ignored beside the right ones" {
+  write_november()
+  for heading in ["Country Name", "End Date"] { add_column(:costs, heading, ["x"]) }
+  screen = screen_after("g")
+  expect screen.contains(
+    "BR 30 30 100.0% 30.00 150.00 500.0% 0 US 30 30 100.0% 270.00 150.00 55.6%"
+  )
+  expect not screen.contains("warning")
+}
+
+test "a heading such as Geo is ignored" {
+  write_november()
+  replace_in(:costs, "country", "Geo")
+  expect screen_after("g")
+    .contains("BR 30 30 100.0% 150.00 150.00 100.0% 0 US 30 30 100.0% 150.00 150.00 100.0%")
+}
