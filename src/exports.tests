@@ -148,3 +148,51 @@ test "between semicolons, any three digits after the point get the same advice" 
 test "an exponent isn't taken for digits after the point" {
   expect amount_in(:costs, ";", each("1.5e3", "1.50e3", "1500.0")) == 1500
 }
+
+const non_letters: [Str] = ["", "", " ", "_", "-", ".", "2", "(", "\u{a0}", "–"]
+
+// Each choice in turn gives a letter its case, and what comes before it.
+fn disguised(letters: Str, choices: [u8; 8]) -> Text {
+  var heading = ""
+  for at, letter in letters.char_list() {
+    choice = choices[at % choices.size]
+    heading.add(non_letters[choice / 2 % non_letters.size])
+    heading.push_char(if choice % 2 == 1 { unicode.upper_char(letter) } else { letter })
+  }
+
+  heading
+}
+
+test "a cost never loses its country or end date to a heading that starts like that column's" (
+  choices: [u8; 8],
+) {
+  whole = [Cost { campaign: "A", country: "US", first_day: 0, last_day: 1, amount: 1 }]
+  for (column, letters, value, other_column, other_value) in [
+    ("country", "country", "US", "end_date", "1970-01-02"),
+    ("end_date", "enddate", "1970-01-02", "country", "US"),
+  ] {
+    (header, row) = ("\ncampaign,date,cost,{other_column}", "A,1970-01-01,1,{other_value}")
+    for ending in ["", "s", "code", "é"] {
+      heading = disguised(letters + ending, choices)
+      text = "{header},{heading}\n{row},{value}"
+      if unicode.trim(heading).lower_ascii() == column {
+        expect costs_in(text) == whole
+      } else {
+        expect costs_in(text) fails BadRow { line: 2, .. }
+        expect costs_in("{header},{heading}, {column.upper_ascii()}\n{row},x,{value}") == whole
+      }
+    }
+
+    // Any other heading is ignored.
+    for unlike in ["x{letters}", "é{letters}", Text(letters.first_bytes(6)), "geo"] {
+      expect costs_in("{header},{disguised(unlike, choices)}\n{row},{value}")
+        == costs_in("{header}\n{row}")
+    }
+  }
+}
+
+test "only the costs' headings are checked for a misnamed column" {
+  var history = History.new()
+  export = each(Export.installs, :plays, :purchases)
+  expect read(edit history, export, "{export.columns.join(",")},Country Code,End Date") succeeds
+}
