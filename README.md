@@ -102,14 +102,19 @@ there may be no warning.
 ## The files
 
 A folder holds four CSV files in UTF-8, as example/ does. They can't be links to files outside it.
-Each has a header, and other columns are ignored, so an `End Date` isn't read as `end_date`.
+Each has a header.
 
 | File | Columns | |
 |-|-|-|
 | installs.csv | player, date, campaign, country | A blank campaign is "(organic)", and a blank country "(unknown)". |
 | plays.csv | player, date | A row for each day or for each session. |
-| purchases.csv | player, date, amount | A refund is negative. |
-| costs.csv | campaign, date, cost, and optionally country and end_date | A cost is shared equally among that campaign's installs on those days, in that country or in all. |
+| purchases.csv | player, date, amount, and optionally currency | A refund is negative. |
+| costs.csv | campaign, date, cost, and optionally country, end_date and currency | A cost is shared equally among that campaign's installs on those days, in that country or in all. |
+
+If costs.csv has no `country` column, a heading that starts with `country` is refused, ignoring case
+and everything but letters. If it has no `end_date`, so is one that starts with `enddate`. That catches
+`Country Code` and `End Date`. **Other headings are ignored,** so with the countries under `Geo`, each
+cost is shared among all of them, with no warning.
 
 A date is like `2026-12-31`, or is a timestamp, which falls on its day in UTC. Amounts are in one
 currency, like `1234.50`. A row that can't be understood stops the program, with its file and line.
@@ -147,7 +152,7 @@ key does what, which count goes in which column, and how figures, colors and cur
   above zero.
 
 Only tested: reading the files and the command line, including which day a timestamp falls on,
-which amounts are refused, and that a folder with two currencies is.
+which headings and amounts are refused, and that a folder with two currencies is.
 
 **Costs**
 - A cost that runs past the last day is cut in two, as "The files" says, and any other is left whole.

@@ -6,12 +6,13 @@ import ./days { Day }
 import ./history { Cost, History, Origin, Purchase, TooMuchMoney, no_campaign, no_country }
 import ./money { Money }
 
-// The files, in the order that they have to be read, and the columns that each has to have.
-pub table Export | columns: [Str] {
-  installs       | ["player", "date", "campaign", "country"]
-  plays          | ["player", "date"]
-  purchases      | ["player", "date", "amount"]
-  costs          | ["campaign", "date", "cost"]
+// The files, in the order that they have to be read, and the columns that each has to have. It may
+// leave out its optional columns, but not misname them.
+pub table Export | columns: [Str]                            | optional_columns: [Str] {
+  installs       | ["player", "date", "campaign", "country"] | []
+  plays          | ["player", "date"]                        | []
+  purchases      | ["player", "date", "amount"]              | []
+  costs          | ["campaign", "date", "cost"]              | ["country", "end_date"]
 }
 
 pub data BadRow { line: Int, problem: Text }
@@ -28,10 +29,18 @@ pub fn read(edit history: History, export: Export, text: Str) fails BadRow {
 fn read_rows(edit history: History, export: Export, text: Str) {
   separator = csv.guess_separator(text)
   var row = csv.named_reader(text, separator)
+  headings = copy row.names
   row.rename_columns(name => unicode.trim(name).lower_ascii())
   for column in export.columns {
     if not row.names.any(name => name == column) {
       fail BadRow { line: row.line, problem: "there's no column named {column}" }
+    }
+  }
+
+  for column in export.optional_columns {
+    if row.names.any(name => name == column) { continue }
+    if headings.first_where(heading => starts_like(heading, column)) is some(heading) {
+      fail BadRow { line: row.line, problem: "the column \"{heading}\" has to be named {column}" }
     }
   }
 
@@ -40,6 +49,14 @@ fn read_rows(edit history: History, export: Export, text: Str) {
       fail BadRow { line: row.line, problem: "the amounts are too large to add up" }
     }
   }
+}
+
+fn starts_like(heading: Str, column: Str) -> Bool {
+  lowercase_letters(heading).starts_with(lowercase_letters(column))
+}
+
+fn lowercase_letters(text: Str) -> List<Char> {
+  unicode.lower(text).char_list().filter(char => unicode.is_letter(char))
 }
 
 fn add_row(edit history: History, export: Export, row: csv.Reader, separator: csv.Separator) {
