@@ -630,3 +630,35 @@ test "a heading such as Geo is ignored" {
   expect screen_after("g")
     .contains("BR 30 30 100.0% 150.00 150.00 100.0% 0 US 30 30 100.0% 150.00 150.00 100.0%")
 }
+
+fn write_late_november(costs: Str) {
+  write_november(first_day: 16)
+  write_file(:costs, "campaign,country,date,end_date,cost\n{costs}")
+}
+
+test "there's a warning if a cost starts before the installs do" {
+  write_late_november("A,,2026-11-01,2026-11-30,300.00")
+  (keys, shown) = each(
+    ("", "Total 30 30 100.0% 300.00 150.00 50.0% 0"),
+    ("w", "The installs start on 2026-11-16, partway through 1 cost row. Installs may be missing."),
+  )
+  screen = screen_after(keys)
+  expect screen.contains(shown) and screen.contains("1 warning (w)")
+}
+
+test "there's none if that cost is 0.00, or starts with the installs" {
+  write_late_november(each("A,,2026-11-01,2026-11-30,0.00", "A,,2026-11-16,2026-11-30,300.00"))
+  expect not screen_after("").contains("warning")
+}
+
+test "a cost that ends before the installs start only matches no install" {
+  write_late_november("A,,2026-11-01,2026-11-15,150.00\nA,,2026-11-16,2026-11-30,150.00")
+  screen = screen_after("w")
+  expect screen.contains("Cost that matches no install, and still counts: 150.00")
+  expect screen.contains("1 warning (w)")
+}
+
+test "the demo has no warnings" {
+  Env.arguments = ["--demo"]
+  expect not screen_after("").contains("warning")
+}
