@@ -170,3 +170,28 @@ test "there's a warning just when purchases start after the first install, and b
     }
   }
 }
+
+test "a warning counts the costs that run from before any install into the first, by the last day" (
+  installs: List<Install>,
+  bills: [Bill; 6],
+) {
+  // With many installs, the first would nearly always be on day 0.
+  few = installs.first_items(3)
+  history = history_of(few, bills)
+  count = bills.count(bill => {
+    not bill.is_free
+      and few.all(row => row.day > bill.day)
+      and few.any(row => row.day <= bill.day + bill.more_days)
+  })
+
+  for last_day in 0..=7 {
+    warnings =
+      Dataset.new(history, last_day).caveats.filter(line => line.starts_with("The installs start"))
+    if count > 0 and few.map(row => row.day).sorted() is [first, ..] and first <= last_day {
+      expect warnings is [line]
+        and line.contains("on {date_text(first)}, partway through {count} cost row")
+    } else {
+      expect warnings == []
+    }
+  }
+}
