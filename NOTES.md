@@ -61,6 +61,9 @@
   with the most, or the first by name in a tie.
 - A warning gives both dates if the earliest purchase row is after the earliest install, and by the
   last day. A refund, or a row that's left out, is a purchase row too.
+- A warning counts the cost rows above 0.00 that start before the earliest install and end on or
+  after it, and gives that install's date, if it's by the last day. That's the earliest of the whole
+  folder, even an "(organic)" one, and not of the cost's own campaign or country.
 - A player who installed after the data's last day is too new at every age.
 - So is the cost for days after it. One warning gives its sum, which is left out of the warning
   about cost that matches no install.

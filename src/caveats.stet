@@ -1,7 +1,7 @@
 // What the analyst should know about her data before she trusts the figures.
 import ./cohort { Cohort }
 import ./days { Day, date_text }
-import ./history { History, Oddity, no_campaign }
+import ./history { Cost, History, Oddity, no_campaign }
 import ./money { money_text }
 
 // `uncovered` has the positions of the cohorts whose players no cost row covers.
@@ -34,6 +34,7 @@ pub fn caveats(
   }
 
   if missing_costs(cohorts, uncovered, last_day) is some(line) { lines.push(line) }
+  if late_installs(history.costs, cohorts, last_day) is some(line) { lines.push(line) }
   if history.days_with_play.keys().max() is some(day) and day > last_day {
     lines.push("Plays go on to {date_text(day)}, but nothing after {date_text(last_day)} counts.")
   }
@@ -65,6 +66,15 @@ fn missing_costs(cohorts: [Cohort], uncovered: [Size], last_day: Day) -> Text? {
   most = try campaigns.min_by(campaign => (-campaign.value, campaign.key[..]))
   "No cost row covers {players.values().sum().with_noun("player", "players")}. "
     + "The campaign with the most is {most.key}. If they were free, add a cost of 0.00."
+}
+
+// If the installs' export starts partway through a cost, the players that it has carry all of it.
+fn late_installs(costs: [Cost], cohorts: [Cohort], last_day: Day) -> Text? {
+  first_install = try first_install_day(cohorts)
+  count = costs.count(cost => cost.amount > 0 and cost.first_day < first_install <= cost.last_day)
+  if count == 0 or first_install > last_day { return none }
+  "The installs start on {date_text(first_install)}, "
+    + "partway through {count.with_noun("cost row", "cost rows")}. Installs may be missing."
 }
 
 // An export that starts late makes the oldest players look worse than they are.

@@ -373,7 +373,7 @@ fn untidy() -> Dataset {
 
   for day in [3, 20] { history.add_play("b", day) }
   history.add_purchase("b", Purchase { day: 3, amount: 1 })
-  history.add_cost(Cost { campaign: "B", country: none, first_day: 0, last_day: 19, amount: 2 })
+  history.add_cost(Cost { campaign: "B", country: none, first_day: -1, last_day: 19, amount: 2 })
   Dataset.new(history, 9)
 }
 
@@ -388,14 +388,14 @@ test "the longest fee has room at 80 columns, and takes none from the rest of th
   expect screens[1].words()
     .list()
     .join(" ")
-    .starts_with("Day 365 after installing 11 warnings (w) Data through 1970-01-10")
+    .starts_with("Day 365 after installing 12 warnings (w) Data through 1970-01-10")
   expect screens[1].contains("─ after 12.25% fee")
   expect screens[1].replace(" after 12.25% fee", "─".repeat(17)) == screens[0]
 }
 
 test "Page Down reaches the warnings that don't fit" {
   var app = App.new(untidy(), 7), session = ui.Session.new((80, 24))
-  expect app.dataset.caveats.size == 11
+  expect app.dataset.caveats.size == 12
   for (keys, shown) in [("w", "Repeated installs"), ("\x1b[6~", "The purchases stop")] {
     session.send_keys(keys)
     expect render(edit session, edit app).text().contains(shown)
