@@ -401,3 +401,44 @@ test "Page Down reaches the warnings that don't fit" {
     expect render(edit session, edit app).text().contains(shown)
   }
 }
+
+// One player costs 100.00, spends 10.00 on day 1 and 200.00 on day 7, and is refunded that on
+// day 8. Returns the lines of their campaign's screen.
+fn opened_spike(last_age: Int, width: Int) -> List<Text> {
+  var history = History.new()
+  day = 20_454  // 2026-01-01
+  history.add_install("a", Origin { campaign: "A", country: "US", day })
+  history.add_cost(Cost {
+    campaign: "A",
+    country: none,
+    first_day: day,
+    last_day: day,
+    amount: 100,
+  })
+
+  for (age, amount) in [(1, Money(10)), (7, Money(200)), (8, Money(-200))] {
+    history.add_purchase("a", Purchase { day: day + age, amount })
+  }
+
+  var app = App.new(Dataset.new(history, day + last_age), 7), session = ui.Session.new((width, 24))
+  session.send_keys("{down}\r")
+  render(edit session, edit app).text().lines().map(line => Text(line))
+}
+
+test "a curve reaches its row's payback at the mark, though that lasted only a day" {
+  (last_age, width) = each((364, 80), (364, 40), (30, 80))
+  screen = opened_spike(last_age, width)
+  axis = screen.find_where(line => line.contains("└")) else panic("there's no axis")
+  mark = screen[axis + 1].cut_text("day 7").0.char_count() + 2
+  top = screen.first_where(line => line.contains("210.0% ┤")) else panic("there's no such row")
+  expect screen[axis].char_list()[mark] == '┬' and top.char_list()[mark] is '⠁'..='⣿'
+}
+
+test "the figures beneath a curve include the chosen age" {
+  (last_age, width, figures) = each(
+    (364, 80, "day 7: 210.0%  day 60: 10.0%  day 90: 10.0%  day 180: 10.0%  day 364: 10.0%"),
+    (364, 40, "day 7: 210.0%  day 364: 10.0%"),
+    (30, 80, "day 1: 10.0%  day 3: 10.0%  day 7: 210.0%  day 14: 10.0%  day 30: 10.0%"),
+  )
+  expect opened_spike(last_age, width).any(line => line.replace("│", "").trim() == figures)
+}
