@@ -29,6 +29,7 @@
 14. The fee never changes players, returns, payers, cost, who is too new, or the warnings.
 15. No figure is ever shown for a folder whose `currency` columns, in purchases.csv and costs.csv
     together, name two currencies.
+16. A drawn curve leaves out no day, on any screen that has room for it.
 
 ## Other rules
 
@@ -71,6 +72,9 @@
   rate.
 - A cost that bought nobody doesn't shorten a curve. If the row counts it, the whole curve does. A
   curve with no players ends at the chosen age.
+- The figures beneath a curve are for the chosen age, the usual ages and the curve's last. The
+  earliest but the chosen one make way until there are five at most and they fit, so a very narrow
+  screen has only the chosen age's.
 - A curve has paid back on the first day from which it stays at or above its cost.
 - A filter holds at every level, and applies to the total and to an opened row.
 - On a narrow screen, the table's Returned, Revenue and then Cost make way for the names.

@@ -19,6 +19,8 @@ are left out of both, along with their cost.
 
 Opening a row shows its payback curve, and lists the players who are too new. The curve follows the
 players that the row counts, to the chosen age and then as far as the youngest of them has got.
+Its line reaches every day's value in that day's column, and where days share a column, it covers
+their highest and lowest. The figures beneath it always include the chosen age.
 
 ## The grids
 

@@ -64,6 +64,9 @@ fn Plot.last_dot_column(self) -> Int { @columns * 2 - 1 }
 
 fn Plot.column_of(self, age: Int) -> Int { @left + age * @last_dot_column() / @last_age / 2 }
 
+// How many ages fall to the left of this column of dots.
+fn Plot.ages_before(self, x: Int) -> Int { (x * @last_age).ceil_div(@last_dot_column()) }
+
 fn Plot.dot_row(self, amount: F64) -> Int {
   last = @rows * 4 - 1
   depth = (@high - amount) / (@high - @low)
@@ -105,18 +108,28 @@ fn draw_line(edit frame: Frame, plot: Plot, curve: Curve, fee: Fee) {
   var cells = Map<(Int, Int), u8>(), previous = plot.dot_row(height(curve.revenue(0, fee)))
   last = if curve.last_age() == 0 { 0 } else { plot.last_dot_column() }
   for x in 0..=last {
-    y = plot.dot_row(amount_at(curve, fee, x, plot.last_dot_column()))
-    for dot in min(y, previous + 1)..=max(y, previous - 1) {
-      cells.get_or_insert((x / 2, dot / 4), 0) |= dot_bits[dot % 4][x % 2]
-    }
+    for amount in amounts_in(plot, curve, fee, x) {
+      y = plot.dot_row(amount)
+      for dot in min(y, previous + 1)..=max(y, previous - 1) {
+        cells.get_or_insert((x / 2, dot / 4), 0) |= dot_bits[dot % 4][x % 2]
+      }
 
-    previous = y
+      previous = y
+    }
   }
 
   for (column, row), bits in cells {
     char = Char.of(blank_braille + u32(bits)) else panic("every pattern of dots is a character")
     frame.put(plot.left + column, row, "{char}", styles.curve)
   }
+}
+
+// The heights that the line goes through in one column of dots: the lowest and highest of the ages
+// there, and then the last, from which it goes on.
+fn amounts_in(plot: Plot, curve: Curve, fee: Fee, x: Int) -> List<F64> {
+  spent = curve.spent.first_items(plot.ages_before(x + 1))[plot.ages_before(x)..]
+  if spent.is_empty() { return [amount_at(curve, fee, x, plot.last_dot_column())] }
+  [spent.min(), spent.max(), spent.last()].map(amount => height(fee.taken_off(amount else never)))
 }
 
 // The curve's height at `x / width` of the way along, on a straight line between two ages.

@@ -11,7 +11,7 @@ test "a curve crosses the line of its cost, and the chosen age is marked" {
     "200.0% ┤             ┊        ⢀⣀⠤⠔⠒⠉",
     "       │             ┊   ⣀⡠⠤⠒⠉⠁",
     "100.0% ┤╌╌╌╌╌╌╌╌╌╌╌⣀⡠⠤⠒⠊⠉╌╌╌╌╌╌╌╌╌╌╌",
-    "       │     ⢀⣀⠤⠒⠊⠉  ┊",
+    "       │     ⢀⡠⠤⠒⠊⠉  ┊",
     "  0.0% ┤⣀⠤⠔⠒⠉⠁       ┊",
     "       └┬─────┬──────┬──────┬──────┬",
     "        0     1    day 2    3      4",

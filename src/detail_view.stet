@@ -86,7 +86,8 @@ fn curve_title(curve: Curve, fee: Fee) -> Text {
   "Payback: on day {age}"
 }
 
-// The curve's exact values at its last few ages of note. The earliest make way if there's no room.
+// The curve's exact values at the chosen age, and at its last few others of note. The earliest of
+// those make way if there's no room.
 fn milestones(curve: Curve, fee: Fee, chosen_age: Age, width: Size) -> Text {
   var ages: List<Int> = [chosen_age, curve.last_age()]
   for age in usual_ages {
@@ -95,8 +96,10 @@ fn milestones(curve: Curve, fee: Fee, chosen_age: Age, width: Size) -> Text {
 
   ages.sort()
   ages.dedup()
-  var figures =
-    ages.last_items(5).map(age => "day {age}: {chart.level_text(curve, curve.revenue(age, fee))}")
-  while figures.size > 1 and figures.join("  ").char_count() > width { _ = figures.remove(0) }
-  figures.join("  ")
+  loop {
+    figures =
+      ages.map(age => "day {age}: {chart.level_text(curve, curve.revenue(age, fee))}").join("  ")
+    if ages.size == 1 or (ages.size <= 5 and figures.char_count() <= width) { return figures }
+    _ = ages.remove(if ages[0] == chosen_age { 1 } else { 0 })
+  }
 }

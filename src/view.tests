@@ -294,17 +294,20 @@ test "a long curve's last figure isn't cut off" {
   expect render(edit session, edit app).text().contains("day 200: 100.0%")
 }
 
-test "a curve's figures are whole, and end with its last, at any length and width" (
+test "a curve's figures are whole, and end with its last if that fits beside the chosen one" (
   more_days: u16,
   extra_width: u8,
 ) {
   last_age = 7 + Int(more_days)
   var app = App.new(Dataset { ..lopsided(), last_day: 4 + last_age }, 7)
-  var session = ui.Session.new((30 + Int(extra_width) % 70, 24))
+  width = 30 + Int(extra_width) % 70
+  var session = ui.Session.new((width, 24))
   session.send_keys("\r")
   figures =
     render(edit session, edit app).text().lines().filter(line => line.contains(": 1")).join("")
-  expect figures.ends_with("day {last_age}: 100.0% │") and not figures.contains("…")
+  has_room = "│ day 7: 100.0%  day {last_age}: 100.0% │".char_count() <= width
+  expect figures.ends_with("day {if has_room { last_age } else { 7 }}: 100.0% │")
+  expect figures.contains("day 7: 100.0%") and not figures.contains("…")
 }
 
 test "w shows the warnings" {
