@@ -1,5 +1,5 @@
-// Loads a large export into the built program, PROGRAM, types into it on a terminal of its own, and
-// checks what it draws.
+// Loads large exports into the built program, PROGRAM, types into it on a terminal of its own, and
+// checks what it draws, and how soon.
 import exec
 import io
 import net
@@ -31,6 +31,10 @@ fn write_export() {
     }
   }
 
+  save_files(installs, plays, purchases, costs)
+}
+
+fn save_files(installs: Str, plays: Str, purchases: Str, costs: Str) {
   io.make_folders("game")
   io.save("game/installs.csv", installs, durable: false)
   io.save("game/plays.csv", plays, durable: false)
@@ -48,7 +52,7 @@ fn wait_for(terminal: net.Conn, edit screen: tui.Pane, text: Str) {
 }
 
 // Each step has the keys to type, and what the screen should then show.
-fn run(fee_arguments: [Text], steps: [(Str, Str)]) {
+fn run(arguments: [Text], steps: [(Str, Str)]) {
   program = settings.program("PROGRAM") else panic("PROGRAM isn't set")
   options = exec.Start {
     input: :terminal,
@@ -58,7 +62,7 @@ fn run(fee_arguments: [Text], steps: [(Str, Str)]) {
     input_permit: exec.any_input(),
   }
 
-  command = exec.any_command(program.words() + ["game", "--through", "2025-04-17"] + fee_arguments)
+  command = exec.any_command(program.words() + ["game"] + arguments)
   :started(child) = exec.start(command, options) else panic("it didn't start")
   terminal = Exec.stream(child, :input) else panic("it has no terminal")
   var screen = tui.Pane.new(100, 24, 0)
@@ -74,10 +78,10 @@ fn run(fee_arguments: [Text], steps: [(Str, Str)]) {
   if not exec.wait_for_end(child) is :exited(0) { panic("it didn't end cleanly") }
 }
 
-fn main() {
+fn check_many_players() {
   write_export()
   run(
-    [],
+    ["--through", "2025-04-17"],
     [
       ("", "Total 1,000,000 500,000 50.0% 1,000,000.00 500,000.00 50.0% 0"),
       ("]", "Total 930,000 0 0.0% 930,000.00 1,023,000.00 110.0% 70,000"),
@@ -93,7 +97,7 @@ fn main() {
   )
 
   run(
-    ["--fee", "12.25"],
+    ["--through", "2025-04-17", "--fee", "12.25"],
     [
       ("", "Total 1,000,000 500,000 50.0% 1,000,000.00 438,750.00 43.9% 0"),
       ("]", "Total 930,000 0 0.0% 930,000.00 897,682.50 96.5% 70,000"),
@@ -102,4 +106,45 @@ fn main() {
       ("vvvs", "c00 18,600 1.00 0.00 0.00 0.44 0.44 0.97"),
     ],
   )
+}
+
+const whole_year = "2026-01-01,2026-12-31"
+
+// Campaign A gets one install on each day of 2026 in each of 200 countries. The costs go through
+// the countries once for each of `rows`, which has a date, an end date and a cost.
+fn write_year(rows: [Text]) {
+  var installs = "player,date,campaign,country\n", costs = "campaign,country,date,end_date,cost\n"
+  sources = List.filled_by(200, n => "A,k{n}")
+  first = time.Date.read("2026-01-01") else panic("that's a date")
+  for date in first.through(first.plus_days(364) else panic("that's a date")) {
+    for n, source in sources { installs.add("p{n} {date},{date},{source}\n") }
+  }
+
+  for row in rows {
+    for source in sources { costs.add("{source},{row}\n") }
+  }
+
+  save_files(installs, "player,date\n", "player,date,amount\n", costs)
+}
+
+// Returns how long the program took to show this total, and quit.
+fn load_year(total: Str, limit: Duration) -> Duration {
+  start = Clock.monotonic()
+  run(["--through", "2026-12-31"], [("", total)])
+  taken = Clock.monotonic() - start
+  if taken > limit {
+    panic("it took {taken} to show {total}, where the limit was {limit}")
+  }
+
+  taken
+}
+
+fn check_many_costs() {
+  write_year(List.filled(1000, "{whole_year},3.65"))
+  _ = load_year("Total 71,600 0 0.0% 716,000.00 0.00 0.0% 1,400", limit: 10s)
+}
+
+fn main() {
+  check_many_players()
+  check_many_costs()
 }
