@@ -3,6 +3,7 @@
 import exec
 import io
 import net
+import random
 import settings
 import tasks
 import time
@@ -108,13 +109,12 @@ fn check_many_players() {
   )
 }
 
-const whole_year = "2026-01-01,2026-12-31"
-
-// Campaign A gets one install on each day of 2026 in each of 200 countries. The costs go through
-// the countries once for each of `rows`, which has a date, an end date and a cost.
-fn write_year(rows: [Text]) {
+// Each of 200 countries gets one install on each day of 2026, and they're dealt out among the
+// campaigns. The costs go through the countries once for each of `rows`, which has a date, an end
+// date and a cost.
+fn write_year(rows: [Text], campaigns: Int = 1) {
   var installs = "player,date,campaign,country\n", costs = "campaign,country,date,end_date,cost\n"
-  sources = List.filled_by(200, n => "A,k{n}")
+  sources = List.filled_by(200, n => "c{n % campaigns},k{n}")
   first = time.Date.read("2026-01-01") else panic("that's a date")
   for date in first.through(first.plus_days(364) else panic("that's a date")) {
     for n, source in sources { installs.add("p{n} {date},{date},{source}\n") }
@@ -128,9 +128,9 @@ fn write_year(rows: [Text]) {
 }
 
 // Returns how long the program took to show this total, and quit.
-fn load_year(total: Str, limit: Duration) -> Duration {
+fn load_year(age: Int, total: Str, limit: Duration) -> Duration {
   start = Clock.monotonic()
-  run(["--through", "2026-12-31"], [("", total)])
+  run(["--through", "2026-12-31", "--age", "{age}"], [("", total)])
   taken = Clock.monotonic() - start
   if taken > limit {
     panic("it took {taken} to show {total}, where the limit was {limit}")
@@ -140,11 +140,30 @@ fn load_year(total: Str, limit: Duration) -> Duration {
 }
 
 fn check_many_costs() {
-  write_year(List.filled(1000, "{whole_year},3.65"))
-  _ = load_year("Total 71,600 0 0.0% 716,000.00 0.00 0.0% 1,400", limit: 10s)
+  write_year(List.filled(1000, "2026-01-01,2026-12-31,3.65"))
+  _ = load_year(7, "Total 71,600 0 0.0% 716,000.00 0.00 0.0% 1,400", limit: 10s)
+}
+
+// A cost's time should go by the cohorts that it paid for. So it should hardly matter whether each
+// country has a campaign to itself, or shares one with 199 others.
+fn check_drawn_costs(most_cents: Int) {
+  var rng = random.new(1), rows = List<Text>(), all_cents = 0
+  for _ in 0..1000 {
+    (first, last, cents) = (1 + rng.below(31), 1 + rng.below(31), rng.below(most_cents + 1))
+    rows.push("2026-01-{first.zero_pad(2)},2026-12-{last.zero_pad(2)},{cents}e-2")
+    all_cents += cents * 200
+  }
+
+  total = "Total 73,000 0 0.0% {(all_cents / 100).with_commas()}.00 0.00"
+  write_year(rows, campaigns: 200)
+  apart = load_year(0, total, limit: 30s)
+  write_year(rows)
+  _ = load_year(0, total, limit: apart * 4 + 3s)
 }
 
 fn main() {
   check_many_players()
+  check_drawn_costs(most_cents: 0)  // These aren't shared, but they still cover players.
+  check_drawn_costs(most_cents: 100_000)
   check_many_costs()
 }
