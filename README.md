@@ -136,6 +136,10 @@ Everything is held in memory. Two million players with ten million plays took 10
 load, and then under a second for any key in the table. With a million players, a key in a grid took
 0.1 seconds for 50 campaigns, and up to 0.8 for 50,000.
 
+A cost takes time for each day and country that it's shared among. 200,000 rows that each cover a year
+in one country loaded in 3 seconds, or 6 if they didn't divide evenly. A row with no country counts
+once for each, so with 200 countries, a thousand such rows take about as long.
+
 ## What's proved, and what's tested
 
 Players who share a campaign, a country and an install day form a cohort. Each part below says

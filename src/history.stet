@@ -31,8 +31,6 @@ pub spec fn Cost.paid_for(self, origin: Origin) -> Bool {
     and @first_day <= origin.day <= @last_day
 }
 
-pub fn Cost.is_for(self, country: Str) -> Bool { @country is none or @country == country }
-
 pub spec fn Cost.runs_past(self, day: Day) -> Bool { @first_day <= day < @last_day }
 
 // The whole cents that had been spent by the end of a day, at an even daily rate.

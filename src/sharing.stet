@@ -149,9 +149,11 @@ fn share_among_players(edit cohorts: [Cohort], costs: [Cost]) -> List<Cost> {
       or charged_through(day, cohorts) + ended_by(day, result) == ended_by(day, costs)
   }
 
+  by_country = positions_by_country(cohorts)
   var unmatched = List<Cost>(), arrears = List.filled(cohorts.size, 0)
   for done, cost in costs {
     invariant only_costs_differ(cohorts, old cohorts)
+    invariant is_index_of(by_country, cohorts)
     invariant every at, cohort in old cohorts {
       is_fair(cohorts[at].cost.units, cohort, old cohorts, costs[..done])
     }
@@ -174,7 +176,8 @@ fn share_among_players(edit cohorts: [Cohort], costs: [Cost]) -> List<Cost> {
     if cost.amount == 0 { continue }
 
     proof buys_the_same(cost, cohorts, old cohorts)
-    bought = bought_by(cost, cohorts)
+    bought = bought_by(cost, cohorts, by_country)
+    proof there_is_one_such_list(bought, cost, cohorts, cohorts.size)
     if bought.is_empty() {
       unmatched.push(cost)
     } else {
@@ -217,24 +220,85 @@ fn span_of(cost: Cost, sorted: [Cohort]) -> (Size, Size) {
   (start, end)
 }
 
+spec fn is_rising(positions: [Size]) -> Bool {
+  every i in 0..positions.size {
+    every j in 0..i { positions[j] < positions[i] }
+  }
+}
+
+// Each country has the positions of all its cohorts, in order, and no others.
+spec fn is_index_of(by_country: Map<Text, List<Size>>, cohorts: [Cohort]) -> Bool {
+  (every at, cohort in cohorts {
+    by_country.get(cohort.origin.country) is some(positions) and positions.has(at)
+  })
+    and every country, positions in by_country {
+      is_rising(positions)
+        and every at in positions { at < cohorts.size and cohorts[at].origin.country == country }
+    }
+}
+
+// This saves a cost for one country from searching every country's cohorts on each of its days.
+fn positions_by_country(cohorts: [Cohort]) -> Map<Text, List<Size>> {
+  claim is_index_of(result, cohorts)
+
+  var by_country = Map<Text, List<Size>>()
+  for at, cohort in cohorts {
+    invariant is_index_of(by_country, cohorts[..at])
+
+    by_country.get_or_insert(cohort.origin.country, []).push(at)
+  }
+
+  by_country
+}
+
+// These are the positions before `end` of just the cohorts that the cost paid for, in order.
+spec fn lists_paid_for(positions: [Size], cost: Cost, cohorts: [Cohort], end: Int) -> Bool {
+  require 0 <= end <= cohorts.size
+
+  is_rising(positions)
+    and (every at in positions { at < end and cost.paid_for(cohorts[at].origin) })
+    and every at in 0..end { positions.has(at) or not cost.paid_for(cohorts[at].origin) }
+}
+
 // Returns the positions of the cohorts that this cost paid for.
-fn bought_by(cost: Cost, sorted: [Cohort]) -> List<Size> {
-  proved require is_by_campaign_and_day(sorted)
-  claim result == positions_paid_for(cost, sorted, sorted.size)
+fn bought_by(cost: Cost, sorted: [Cohort], by_country: Map<Text, List<Size>>) -> List<Size> {
+  proved require is_by_campaign_and_day(sorted) and is_index_of(by_country, sorted)
+  claim lists_paid_for(result, cost, sorted, sorted.size)
 
   (start, end) = span_of(cost, sorted)
-  var positions = List<Size>()
-  for at in start..end {
-    invariant positions == positions_paid_for(cost, sorted, at)
-
-    if cost.is_for(sorted[at].origin.country) { positions.push(at) }
+  if cost.country is some(country) {
+    in_country = by_country.get(country) else return []
+    return between(in_country, start, end)
   }
 
-  prove every at in end..=sorted.size {
-    positions_paid_for(cost, sorted, at) == positions_paid_for(cost, sorted, end)
-  }
-
+  positions: List<Size> = List.filled_by(end - start, offset => start + offset)
+  prove every at in start..end { positions.has(at) } by { prove positions[at - start] == at }
   positions
+}
+
+fn between(positions: [Size], start: Size, end: Size) -> List<Size> {
+  proved require is_rising(positions) and start <= end
+  claim is_rising(result)
+  claim every at: Size { result.has(at) == (positions.has(at) and start <= at < end) }
+
+  prove positions.is_partitioned(at => at < start)
+  prove positions.is_partitioned(at => at < end)
+  positions[positions.partition_point(at => at < start)..positions.partition_point(at => at < end)]
+}
+
+proof fn there_is_one_such_list(positions: [Size], cost: Cost, cohorts: [Cohort], end: Int) {
+  require 0 <= end <= cohorts.size and lists_paid_for(positions, cost, cohorts, end)
+  claim positions == positions_paid_for(cost, cohorts, end)
+
+  if end > 0 {
+    if cost.paid_for(cohorts[end - 1].origin) {
+      prove positions.has(end - 1)
+      prove positions[positions.size - 1] == end - 1
+      there_is_one_such_list(positions[..positions.size - 1], cost, cohorts, end - 1)
+    } else {
+      there_is_one_such_list(positions, cost, cohorts, end - 1)
+    }
+  }
 }
 
 spec fn is_paid_for(cohort: Cohort, costs: [Cost]) -> Bool {
@@ -246,14 +310,24 @@ pub fn uncovered_by(costs: [Cost], sorted: [Cohort]) -> List<Size> {
   proved require is_by_campaign_and_day(sorted)
   claim result == range_list(0, sorted.size).filter(at => not is_paid_for(sorted[at], costs))
 
+  by_country = positions_by_country(sorted)
   var is_covered = List.filled(sorted.size, false)
   for done, cost in costs {
     invariant every at, cohort in sorted { is_covered[at] == is_paid_for(cohort, costs[..done]) }
 
-    (start, end) = span_of(cost, sorted)
-    for at in start..end {
-      // Costs can overlap a great deal, and it's the names that are slow to compare.
-      if not is_covered[at] and cost.is_for(sorted[at].origin.country) { is_covered[at] = true }
+    // A cost for all countries covers its whole span, which is much quicker to fill than to list.
+    if cost.country is none {
+      (start, end) = span_of(cost, sorted)
+      is_covered[start..end].fill(true)
+      continue
+    }
+
+    bought = bought_by(cost, sorted, by_country)
+    spec before = is_covered
+    for index, at in bought {
+      invariant every i in 0..sorted.size { is_covered[i] == (before[i] or bought[..index].has(i)) }
+
+      is_covered[at] = true
     }
   }
 
