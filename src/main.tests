@@ -662,3 +662,15 @@ test "the demo has no warnings" {
   Env.arguments = ["--demo"]
   expect not screen_after("").contains("warning")
 }
+
+test "if the exports stop before --through, the warnings advise an earlier one" {
+  write_november()
+  Env.arguments = ["game", "--through", "2026-12-01", "--age", "0"]
+  screen = screen_after("w")
+  expect screen.contains("2 warnings (w)")
+  for rows in ["plays", "purchases"] {
+    expect screen.contains(
+      "The {rows} stop after 2026-11-30. If their export does, use an earlier --through."
+    )
+  }
+}
