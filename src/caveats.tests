@@ -84,6 +84,9 @@ test "there's a warning just when a player's return could be judged by a day wit
   warnings = Dataset.new(history, last_day).caveats.join("\n")
   expect ["Nobody played", "The plays stop", "no plays"].any(words => warnings.contains(words))
     == is_incomplete
+
+  // She has already given a last day, and only an earlier one can leave the missing days out.
+  expect warnings.count("--through") == warnings.count("use an earlier --through")
 }
 
 const campaigns: [Str] = ["(organic)", "A", "B"]
