@@ -108,7 +108,7 @@ fn gaps_in_plays(days_with_play: Set<Day>, cohorts: [Cohort], last_day: Day) -> 
 
   if count == 0 { return none }
   "Nobody played on {count.with_noun("day", "days")}, most recently {latest_gap}. "
-    + "Rows may be missing. If later ones are misdated, use --through."
+    + "Rows may be missing. If later ones are misdated, use an earlier --through."
 }
 
 // An export that stops early makes the newest players look worse than they are.
@@ -116,5 +116,5 @@ fn early_end(rows: Str, days_with_rows: Set<Day>, last_day: Day) -> Text? {
   latest = days_with_rows.keys().filter(day => day <= last_day).max()
     else return "There are no {rows} through {date_text(last_day)}."
   if latest == last_day { return none }
-  "The {rows} stop after {date_text(latest)}. If their export does, use --through."
+  "The {rows} stop after {date_text(latest)}. If their export does, use an earlier --through."
 }

@@ -49,7 +49,7 @@ test "an export that stops early is reported, even if it has a date far in the f
   history.add_purchase("a", Purchase { day: 50_000, amount: 1 })
   expect Dataset.new(history, 6).caveats == [
     "Plays go on to 2106-11-24, but nothing after 1970-01-07 counts.",
-    "The purchases stop after 1970-01-06. If their export does, use --through.",
+    "The purchases stop after 1970-01-06. If their export does, use an earlier --through.",
   ]
 }
 
