@@ -1,19 +1,13 @@
 # Notes
 
-## Open questions about the spec
-
-- After a fee, revenue has fractions of a cent, and the ticket doesn't say where to round them. They
-  are kept until a figure is shown, so rule 4 holds of the exact amounts. But the Revenue that's
-  shown for the rows may not add up to the Total's, by less than a cent for each row and the Total.
-  Is that all right? Otherwise a row's revenue would have to depend on the rows beside it.
-
 ## Rules that must always hold
 
 1. A player who hasn't had time to reach a rate's age is in neither half of it, and nor is their
    share of the cost. That's the chosen age, or in a grid, the column's.
 2. What a player did after that age doesn't count, so old players have no head start.
 3. A player counts once per day, however often they play.
-4. A parent row's counts are the sums of its children's, and its rates come from those sums.
+4. A parent row's counts are the sums of its children's, and its rates come from those sums. This
+   holds of the exact amounts: revenue after a fee isn't rounded until it's shown.
 5. No player and no cent of cost is lost or counted twice. Each is either counted or too new, so the
    counted cost and the too-new cost add up to all of costs.csv.
 6. A payback curve follows the same players from end to end, and agrees with its row.
@@ -38,12 +32,13 @@
 - A player who installs again belongs to their earliest install, or to the first in the file of two
   on one day.
 - A purchase doesn't count as playing. Two identical rows are two purchases.
-- A refund counts on its own date.
+- A refund counts on its own date, even if its purchase was left out.
 - When a cost doesn't divide evenly, each day and country gets its share to within a cent, and the
   shares add up exactly.
 - Odd cents are carried from one cost to the next. They go to those that rounding has spared the
   most, over this row of costs.csv and those above it, and in a tie to the earlier day and then the
-  first country by name.
+  first country by name. What was spared is kept to about a 200-millionth of a cent for each cost, so
+  where costs are shared among more than 22 players, a tie or a near tie can go the other way.
 - A cost that bought nobody belongs to its last day, and to the country "(unknown)" if it names none.
   It counts once that day has reached the chosen age, even where that shows 0.0% with no players. If
   it's 0.00, it makes no row.

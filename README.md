@@ -118,15 +118,24 @@ and everything but letters. If it has no `end_date`, so is one that starts with 
 `Country Code` and `End Date`. **Other headings are ignored,** so with the countries under `Geo`, each
 cost is shared among all of them, with no warning.
 
-A date is like `2026-12-31`, or is a timestamp, which falls on its day in UTC. Amounts are in one
-currency, like `1234.50`. A row that can't be understood stops the program, with its file and line.
-In a file with semicolons between its cells, so does an amount with exactly three digits after its
-point, such as `1.500`. Write it like `1500` or `1.50`.
+A date is like `2026-12-31`, or is a timestamp, which falls on its day in UTC. The exception is a leap
+second, `23:59:60Z`, which falls on the next day. An `end_date` takes in its whole day, even if it's
+written as midnight.
+
+Amounts are in one currency, like `1234.50`. A row that can't be understood stops the program, with its
+file and line. In a file with semicolons between its cells, so does an amount with exactly three digits
+after its point, such as `1.500`. Write it like `1500` or `1.50`. Between tabs or commas, it's 1.50.
 
 Nothing is converted. purchases.csv and costs.csv may each have a `currency` column, and a folder is
 refused if the two together name more than one currency. Blank cells, case and surrounding spaces are
 ignored. Every row counts, even one that's left out or after the last day. **No other heading is
 checked for currencies,** so yen under `currency_code` would be added to dollars.
+
+**Repeated rows get no warning,** apart from repeated installs, so a purchase or a cost that's there
+twice counts twice. **Nor do days missing from the middle of the purchases.**
+
+If the installs start partway through a cost, the players that they have carry all of it, and there's
+a warning. That goes by the earliest install of any campaign, so there's none if only one starts late.
 
 A cost that starts by the `--through` day and ends after it is cut in two. The first part has its days
 up to and including that day, and their proportion of the money, rounded down to a cent. The second
@@ -134,7 +143,8 @@ has the rest, and is too new at every age. Each is then shared as a cost of its 
 
 Everything is held in memory. Two million players with ten million plays took 10 seconds and 2 GB to
 load, and then under a second for any key in the table. With a million players, a key in a grid took
-0.1 seconds for 50 campaigns, and up to 0.8 for 50,000.
+0.1 seconds for 50 campaigns, up to 0.8 for 50,000, and up to 1.2 where nearly every player had a
+campaign, country and day to themselves. With a `--through` thousands of years ahead, it can take 20.
 
 A cost takes time for each day and country that it's shared among. 200,000 rows that each cover a year
 in one country loaded in 3 seconds, or 6 if they didn't divide evenly. A row with no country counts
@@ -240,9 +250,10 @@ Only tested: that each screen uses the fee that you gave and names it, and that 
 warnings alone.
 
 **Tests.** A slow model works out the rows, grids, curves and lists from generated files, whose
-costs needn't divide evenly. It takes any fee off each purchase, exactly. Examples test the reading
-of files, the program on different days, and the warnings. Examples, random keys and a run of the
-built program on a million players test the screens.
+costs needn't divide evenly. It takes any fee off each purchase, exactly. Examples test the program
+on different days. Examples and generated cases test the reading of files, including their currencies
+and headings, the warnings, and that a drawn curve leaves out no day. Examples, random keys and a run
+of the built program on a million players test the screens. It's also timed on 200,000 long costs.
 
 **At run time.** The proofs say what an answer is, and not that the program can't stop before it has
 one. Amounts too large to add up are refused as they're read. Other arithmetic and indexes are
