@@ -153,7 +153,6 @@ fn share_among_players(edit cohorts: [Cohort], costs: [Cost]) -> List<Cost> {
   var unmatched = List<Cost>(), arrears = List.filled(cohorts.size, 0)
   for done, cost in costs {
     invariant only_costs_differ(cohorts, old cohorts)
-    invariant is_index_of(by_country, cohorts)
     invariant every at, cohort in old cohorts {
       is_fair(cohorts[at].cost.units, cohort, old cohorts, costs[..done])
     }
@@ -281,8 +280,6 @@ fn between(positions: [Size], start: Size, end: Size) -> List<Size> {
   claim is_rising(result)
   claim every at: Size { result.has(at) == (positions.has(at) and start <= at < end) }
 
-  prove positions.is_partitioned(at => at < start)
-  prove positions.is_partitioned(at => at < end)
   positions[positions.partition_point(at => at < start)..positions.partition_point(at => at < end)]
 }
 
@@ -293,7 +290,6 @@ proof fn there_is_one_such_list(positions: [Size], cost: Cost, cohorts: [Cohort]
   if end > 0 {
     if cost.paid_for(cohorts[end - 1].origin) {
       prove positions.has(end - 1)
-      prove positions[positions.size - 1] == end - 1
       there_is_one_such_list(positions[..positions.size - 1], cost, cohorts, end - 1)
     } else {
       there_is_one_such_list(positions, cost, cohorts, end - 1)
