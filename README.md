@@ -135,7 +135,8 @@ checked for currencies,** so yen under `currency_code` would be added to dollars
 twice counts twice. **Nor do days missing from the middle of the purchases.**
 
 If the installs start partway through a cost, the players that they have carry all of it, and there's
-a warning. That goes by the earliest install of any campaign, so there's none if only one starts late.
+a warning. That goes by the earliest install of any campaign, so there's none if just one
+campaign starts late.
 
 A cost that starts by the `--through` day and ends after it is cut in two. The first part has its days
 up to and including that day, and their proportion of the money, rounded down to a cent. The second
@@ -144,11 +145,11 @@ has the rest, and is too new at every age. Each is then shared as a cost of its 
 Everything is held in memory. Two million players with ten million plays took 10 seconds and 2 GB to
 load, and then under a second for any key in the table. With a million players, a key in a grid took
 0.1 seconds for 50 campaigns, up to 0.8 for 50,000, and up to 1.2 where nearly every player had a
-campaign, country and day to themselves. With a `--through` thousands of years ahead, it can take 20.
+campaign, country and day to themselves. With a `--through` thousands of years ahead, one took 19 seconds.
 
 A cost takes time for each day and country that it's shared among. 200,000 rows that each cover a year
-in one country loaded in 3 seconds, or 6 if they didn't divide evenly. A row with no country counts
-once for each, so with 200 countries, a thousand such rows take about as long.
+in one country loaded in 3 seconds, or 6 if they didn't divide evenly. A row with no country is shared
+among them all, so with 200 countries, a thousand such rows take about as long.
 
 ## What's proved, and what's tested
 
