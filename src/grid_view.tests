@@ -3,11 +3,7 @@ import ./demo
 import ./exports
 import ./history { Cost, History, Origin, Purchase }
 import ./money { Money }
-import ./view
-
-const down = "\x1b[B"
-const right = "\x1b[C"
-const left = "\x1b[D"
+import ./screens { Screen, down, green_words, left, page_down, right, styled_words }
 
 const july_installs = """
   player,campaign,date,country
@@ -65,33 +61,15 @@ fn july(more_installs: Str = "", more_costs: Str = "") -> Dataset {
   Dataset.new(history, 20_635)  // through 2026-07-01
 }
 
-type Screen { app: App, session: ui.Session }
-
-fn Screen.new(take dataset: Dataset, width: Int = 80, age: Age = 7) -> Screen {
-  Screen { app: App.new(dataset, age), session: ui.Session.new((width, 24)) }
-}
-
-fn Screen.frame_after(edit self, keys: Str) -> tui.Frame {
-  @session.send_keys(keys, uses_alt: false)
-  @session.render((edit provider) => with ui.View = edit provider { view.show(edit @app) })
-}
-
-// Types the keys, and returns the lines with single spaces between words.
-fn Screen.after(edit self, keys: Str) -> List<Text> {
-  @frame_after(keys).text().lines().map(line => line.words().list().join(" "))
-}
-
 fn july_after(keys: Str, width: Int = 80) -> List<Text> {
   var screen = Screen(july(), width)
   screen.after(keys)
 }
 
-// Returns the words in the rows below the total that have such a style.
-fn styled_after(keys: Str, is_wanted: fn(Style) -> Bool) -> Text {
+// Returns the rows below the total, with their styles.
+fn july_rows(keys: Str) -> List<List<tui.Run>> {
   var screen = Screen(july())
-  runs =
-    screen.frame_after(keys).runs()[6..9].flat_map(line => line.filter(run => is_wanted(run.style)))
-  runs.map(run => run.text).join(" ").words().list().join(" ")
+  screen.frame_after(keys).runs()[6..9]
 }
 
 test "v shows payback at each usual age that a player has reached" {
@@ -119,9 +97,9 @@ test "the chosen age has a column, even if it's unusual or nobody has reached it
 }
 
 test "the chosen age is bold, and only a payback of 100% or more is green" {
-  expect styled_after("v", style => style.bold) == "– 25.0%* 0.0%"
-  expect styled_after("v", style => style.color is :green) == "150.0%* 150.0%* 120.0% 120.0%"
-  expect styled_after(each("vv", "vvv", "vvvv"), style => style.color is :green) == ""
+  expect styled_words(july_rows("v"), style => style.bold) == "– 25.0%* 0.0%"
+  expect green_words(july_rows("v")) == "150.0%* 150.0%* 120.0% 120.0%"
+  expect green_words(july_rows(each("vv", "vvv", "vvvv"))) == ""
 }
 
 test "v goes on to return, payers and revenue per player, and back to the table" {
@@ -144,7 +122,7 @@ test "a grid can be descended, regrouped, opened and filtered" {
   expect weeks[7] == "2026-06-22 2 15.00 3.4% 3.4% 3.4% 0.0%*"
   expect screen.after("\r") == july_after("{down}{down}{right}g{down}{down}\r")
   expect screen.after("v\r") == weeks
-  expect ui.highlighted_text(screen.frame_after("")).starts_with("2026-06-22")
+  expect ui.highlighted_text(screen.frame()).starts_with("2026-06-22")
   expect screen.after("{left}f{down}{down}o\r")[4] == "Campaign Players CPI 0 1 3 [7] 14"
 }
 
@@ -158,7 +136,7 @@ test "changing view keeps the level, grouping, filter, age and selected row" {
   expect table_lines[5].starts_with("2026-06-22")
   for _ in 0..5 {
     expect screen.after("v")[..2] == table_lines[..2]
-    expect ui.highlighted_text(screen.frame_after("")).starts_with("2026-06-22")
+    expect ui.highlighted_text(screen.frame()).starts_with("2026-06-22")
   }
 
   expect screen.after("") == table_lines
@@ -300,7 +278,7 @@ fn many_campaigns(cents: i32) -> Dataset {
 }
 
 test "no figure is cut short at any width" (cents: i32, choices: List<u8>, width: u8) {
-  keys = ["v", "m", "s", "]", "[", "\x1b[6~"]
+  keys = ["v", "m", "s", "]", "[", page_down]
   var screen = Screen(many_campaigns(cents), width: 1 + width % 120)
   _ = screen.after("v")
   for choice in choices.first_items(6) {

@@ -5,6 +5,7 @@ import system { FakeDisk, FakeEnv, FakeLog, FakeStdin, FakeStdout }
 import unix { FakeTerminal }
 import extra/tui
 import ./helpers
+import ./screens { down, green_words, single_spaced }
 
 fn disk_with_example() -> FakeDisk {
   var disk = FakeDisk.new()
@@ -77,15 +78,11 @@ test "the options choose the age and the last day" {
   expect main() == 0 and last_screen().contains("Day 3 ") and last_screen().contains("2026-12-09")
 }
 
-// Runs the program at this time, and returns its first screen with single spaces between words.
+// Returns the first screen of a run at this time.
 fn screen_at(now: Str) -> Text {
-  run_as_written()
-  Stdin.after(1s, "q")
   with Clock = FakeClock { ms: (time.parse(now) else panic("that's a time")).ms() } {
-    expect main() == 0
+    screen_after("")
   }
-
-  last_screen().words().list().join(" ")
 }
 
 test "the figures are the same whatever day it's run" {
@@ -182,7 +179,7 @@ fn screen_after(keys: Str) -> Text {
   if not keys.is_empty() { Stdin.after(1s, keys) }
   Stdin.after(2s, "q")
   expect main() == 0
-  last_screen().replace("│", " ").words().list().join(" ")
+  single_spaced(last_screen().replace("│", " "))
 }
 
 const june_total = "Total 8 8 100.0% 80.00 80.00 100.0% 7"
@@ -350,13 +347,6 @@ fn write_shop(fee: Str?) {
   write_file(:costs, shop_costs)
 }
 
-fn green_words() -> Text {
-  runs = last_frame().runs().flat_map(line => line.filter(run => run.style.color is :green))
-  runs.map(run => run.text).join(" ").words().list().join(" ")
-}
-
-const down = "\x1b[B"
-
 test "a fee comes off the table's revenue and payback, and the heading says so" {
   write_shop("30")
   screen = screen_after("")
@@ -369,7 +359,7 @@ test "a fee comes off the table's revenue and payback, and the heading says so" 
     expect screen.contains(shown)
   }
 
-  expect green_words() == ""
+  expect green_words(last_frame().runs()) == ""
 }
 
 test "an opened row pays back later after a fee" {
@@ -406,7 +396,9 @@ test "a fee comes off the Payback grid, however it counts" {
     ("vm", "84.0% not yet (organic)", "112.0% 112.0%"),
   )
   screen = screen_after(keys)
-  expect screen.contains("after 30% fee") and screen.contains(shown) and green_words() == green
+  expect screen.contains("after 30% fee")
+    and screen.contains(shown)
+    and green_words(last_frame().runs()) == green
 }
 
 test "with no fee, the same total pays back on day 10" {
@@ -422,7 +414,9 @@ test "a fee may have decimals" {
     ("vvvv", "A 3 10.00 3.50 3.50 8.17 10.50* 14.00* 14.00*", ""),
   )
   screen = screen_after(keys)
-  expect screen.contains("after 12.5% fee") and screen.contains(shown) and green_words() == green
+  expect screen.contains("after 12.5% fee")
+    and screen.contains(shown)
+    and green_words(last_frame().runs()) == green
 }
 
 test "a fee of 100 leaves no revenue" {
@@ -449,7 +443,7 @@ test "a thousand purchases of 0.99 leave 693.00, in one cohort or in a thousand"
 
   if each(true, false) {
     expect screen_after("").contains("A {players.with_commas()} 0 0.0% 693.00 693.00 100.0% 0")
-    expect green_words() == "100.0% 100.0%"
+    expect green_words(last_frame().runs()) == "100.0% 100.0%"
   } else {
     expect screen_after("{down}\r").contains("Payback: on day 0")
   }

@@ -1,43 +1,30 @@
-import extra/tui { Style }
+import extra/tui { Run }
 import ./dataset { Dataset }
 import ./fee { no_fee }
 import ./grid
 import ./helpers
 import ./history { Cost, History, Origin, Purchase }
 import ./money { Money }
+import ./screens { Screen, down, green_words, left, page_down, right, single_spaced, styled_words }
 import ./tally
-
-const down = "\x1b[B"
-const right = "\x1b[C"
-const left = "\x1b[D"
 
 // The keys that select the campaign Video, and then those that go on to select its row for the US.
 const to_video = "{down}{down}{down}"
 const to_video_us = "{to_video}{right}{down}{down}"
 
-fn render(edit session: ui.Session, edit app: App) -> tui.Frame {
-  session.render((edit provider) => with ui.View = edit provider { show(edit app) })
+fn example_after(keys: Str, width: Int = 80) -> List<Text> {
+  var screen = Screen(helpers.example(), width)
+  screen.after(keys)
 }
 
-fn frame_after(keys: Str, width: Int = 80) -> tui.Frame {
-  var app = App.new(helpers.example(), 7), session = ui.Session.new((width, 24))
-  session.send_keys(keys, uses_alt: false)
-  render(edit session, edit app)
-}
-
-// Returns the lines on the screen after these keys are typed, with single spaces between words.
-fn screen_after(keys: Str, width: Int = 80) -> List<Text> {
-  frame_after(keys, width).text().lines().map(line => line.words().list().join(" "))
-}
-
-// Returns the words in the total and the rows below it that have such a style.
-fn styled_after(keys: Str, is_wanted: fn(Style) -> Bool) -> Text {
-  runs = frame_after(keys).runs()[4..23].flat_map(line => line.filter(run => is_wanted(run.style)))
-  runs.map(run => run.text).join(" ").words().list().join(" ")
+// Returns the total and the rows below it, with their styles.
+fn example_rows(keys: Str) -> List<List<Run>> {
+  var screen = Screen(helpers.example())
+  screen.frame_after(keys).runs()[4..23]
 }
 
 test "each campaign has a row, below their total" {
-  expect screen_after("")[..8] == [
+  expect example_after("")[..8] == [
     "Day 7 after installing 3 warnings (w) Data through 2026-12-15",
     "All",
     "─".repeat(80),
@@ -50,8 +37,8 @@ test "each campaign has a row, below their total" {
 }
 
 test "only a payback of 100% or more is green" {
-  expect styled_after("", style => style.color is :green) == "199.6%"
-  expect styled_after("]]", style => style.color is :green) == ""
+  expect green_words(example_rows("")) == "199.6%"
+  expect green_words(example_rows("]]")) == ""
 }
 
 test "payback turns green on the very cent that covers the cost" {
@@ -63,31 +50,31 @@ test "payback turns green on the very cent that covers the cost" {
 }
 
 test "only a row in which nothing counts yet is dimmed" {
-  expect styled_after("gg", style => style.dim) == "2026-12-14 0 0 – 0.00 0.00 – 1"
+  expect styled_words(example_rows("gg"), style => style.dim) == "2026-12-14 0 0 – 0.00 0.00 – 1"
 
   bought_nobody = Row { label: "A", tally: tally.Tally { cost: 5 } }
   expect not styles.cell_style(bought_nobody, :cost, no_fee, is_total: false).dim
 }
 
 test "a younger age counts more players, and one that nobody has reached has no rate" {
-  expect screen_after("[[").has("Total 8 5 62.5% 21.00 9.97 47.5% 0")
-  expect screen_after("]]").has("Total 0 0 – 0.00 0.00 – 8")
+  expect example_after("[[").has("Total 8 5 62.5% 21.00 9.97 47.5% 0")
+  expect example_after("]]").has("Total 0 0 – 0.00 0.00 – 8")
 }
 
 test "the age moves by a day, or to the next usual one, and stops at the ends" {
   for (keys, age) in [("+=", 9), ("-", 6), ("+]", 14), ("+[", 7), ("[[[[-", 0), ("]]]]]]]", 365)] {
-    expect screen_after(keys)[0].starts_with("Day {age} ")
+    expect example_after(keys)[0].starts_with("Day {age} ")
   }
 }
 
 test "descending goes from a campaign to its countries, and then to their weeks" {
-  expect screen_after("{to_video}{right}")[4..7] == [
+  expect example_after("{to_video}{right}")[4..7] == [
     "Total 4 3 75.0% 12.00 7.97 66.4% 1",
     "DE 1 1 100.0% 2.00 0.99 49.5% 0",
     "US 3 2 66.7% 10.00 6.98 69.8% 1",
   ]
 
-  weeks = screen_after("{to_video_us}{right}")
+  weeks = example_after("{to_video_us}{right}")
   expect weeks[1] == "All › Video › US"
   expect weeks[4..7] == [
     "Total 3 2 66.7% 10.00 6.98 69.8% 1",
@@ -97,49 +84,49 @@ test "descending goes from a campaign to its countries, and then to their weeks"
 }
 
 test "going back, or changing the age, keeps the same row selected" {
-  expect screen_after("{to_video_us}{right}{left}{right}")[1] == "All › Video › US"
-  expect screen_after("{to_video_us}]{right}")[1] == "All › Video › US"
-  expect screen_after("{to_video}{right}{left}{left}") == screen_after("")
+  expect example_after("{to_video_us}{right}{left}{right}")[1] == "All › Video › US"
+  expect example_after("{to_video_us}]{right}")[1] == "All › Video › US"
+  expect example_after("{to_video}{right}{left}{left}") == example_after("")
 }
 
 test "the players can be divided by week first" {
-  expect screen_after("gg")[3].starts_with("Week")
-  expect screen_after("gg").has("2026-12-14 0 0 – 0.00 0.00 – 1")
+  expect example_after("gg")[3].starts_with("Week")
+  expect example_after("gg").has("2026-12-14 0 0 – 0.00 0.00 – 1")
 
-  campaigns = screen_after("gg{down}{right}")
+  campaigns = example_after("gg{down}{right}")
   expect campaigns[1] == "All › week of 2026-11-30" and campaigns[3].starts_with("Campaign")
-  expect screen_after("gg{down}{right}gg") == campaigns
+  expect example_after("gg{down}{right}gg") == campaigns
 }
 
 test "opening a row shows its counts and its payback curve" {
-  screen = screen_after("{to_video}\r")
+  screen = example_after("{to_video}\r")
   expect screen[1] == "All › Video"
   expect screen[3] == "3 of 4 returned (75.0%) 7.97 of 12.00 recovered (66.4%)"
   expect screen[4].contains("Payback: not yet, by day 7")
   expect screen.has("│ day 0: 0.0% day 1: 41.5% day 3: 16.6% day 7: 66.4% │")
-  expect screen_after("{to_video}\r{left}") == screen_after(to_video)
+  expect example_after("{to_video}\r{left}") == example_after(to_video)
 }
 
 test "the last level opens, and its curve goes as far as all of its players have" {
-  screen = screen_after("{to_video_us}{right}{down}{right}")
+  screen = example_after("{to_video_us}{right}{down}{right}")
   expect screen[1] == "All › Video › US › week of 2026-11-30"
   expect screen[4].contains("Payback: on day 7")
     and screen.any(line => line.contains("day 14: 282.8%"))
 }
 
 test "an opened row follows the age" {
-  expect screen_after("\r[[")[3] == "5 of 8 returned (62.5%) 9.97 of 21.00 recovered (47.5%)"
-  expect screen_after("\r]]")[3] == "Nobody here has reached day 30, so there's no curve yet."
+  expect example_after("\r[[")[3] == "5 of 8 returned (62.5%) 9.97 of 21.00 recovered (47.5%)"
+  expect example_after("\r]]")[3] == "Nobody here has reached day 30, so there's no curve yet."
 }
 
 test "a row that cost nothing has a curve of its revenue" {
-  screen = screen_after("{down}\r")
+  screen = example_after("{down}\r")
   expect screen[4].contains("no cost to pay back")
     and screen.any(line => line.contains("day 7: 0.99"))
 }
 
 test "an opened row lists the players who are too new, and the cost that's left out with them" {
-  screen = screen_after("\r")
+  screen = example_after("\r")
   at = screen.find_where(line => line.contains("Too new")) else panic("there's no list")
   expect screen[at].contains("Too new to count: 2 players, and 6.50 of cost")
   expect screen[at + 1..at + 5] == [
@@ -149,35 +136,35 @@ test "an opened row lists the players who are too new, and the cost that's left 
     "│ │",
   ]
 
-  expect screen_after("{to_video}\r")
+  expect example_after("{to_video}\r")
       .count(line => line.contains("2026-12-1") and line.starts_with("│"))
     == 1
-  expect screen_after("\r[[").has("Too new to count: 0 players, and 0.00 of cost")
+  expect example_after("\r[[").has("Too new to count: 0 players, and 0.00 of cost")
 }
 
 test "the players who will count soonest are listed first, whatever their campaigns" {
-  rows = screen_after("]]\r").filter(line => line.starts_with("│") and line.contains("2026"))
+  rows = example_after("]]\r").filter(line => line.starts_with("│") and line.contains("2026"))
   expect rows.filter_map(line => line.words().get(1)).join(" ") == "ann bo flo cy hal di ed gus"
 }
 
 test "a hidden campaign is left out of the total, and out of what's opened" {
-  screen = screen_after("f \r")
+  screen = example_after("f \r")
   expect screen[1] == "All Hiding 1 campaign"
   expect screen[4..6]
     == ["Total 5 3 60.0% 14.50 12.96 89.4% 2", "Search 1 0 0.0% 2.50 4.99 199.6% 1"]
-  expect screen_after("f \r\r").any(line => line.contains("day 7: 89.4%"))
+  expect example_after("f \r\r").any(line => line.contains("day 7: 89.4%"))
 }
 
 test "a filter on countries holds at every level" {
   only_us = "f{right}{down}o\r"
-  expect screen_after(only_us)[4] == "Total 4 2 50.0% 12.50 11.97 95.8% 1"
-  expect screen_after("{only_us}{down}{down}{right}")[4..7]
+  expect example_after(only_us)[4] == "Total 4 2 50.0% 12.50 11.97 95.8% 1"
+  expect example_after("{only_us}{down}{down}{right}")[4..7]
     == ["Total 3 2 66.7% 10.00 6.98 69.8% 1", "US 3 2 66.7% 10.00 6.98 69.8% 1", ""]
 }
 
 test "a filter holds after going back up, and after regrouping" {
   only_us = "f{right}{down}o\r"
-  expect screen_after(only_us + each("{down}{right}{left}", "ggg")) == screen_after(only_us)
+  expect example_after(only_us + each("{down}{right}{left}", "ggg")) == example_after(only_us)
 }
 
 test "showing only one campaign also hides one that has a cost and no players" {
@@ -191,55 +178,55 @@ test "showing only one campaign also hides one that has a cost and no players" {
 }
 
 test "filters combine, and may leave nobody" {
-  screen = screen_after("fo{right}{right}{down}o\r")
+  screen = example_after("fo{right}{right}{down}o\r")
   expect screen[1] == "All Hiding 2 campaigns, 2 weeks"
   expect screen[4..6] == ["Total 0 0 – 0.00 0.00 – 0", ""]
 }
 
 test "a filter can be undone" {
-  expect screen_after(each("f  \r", "foa\r", "fo{right}o\rc")) == screen_after("")
+  expect example_after(each("f  \r", "foa\r", "fo{right}o\rc")) == example_after("")
 }
 
 test "a in the filter clears only its own tab" {
   one_in_each_tab = "f {right} {right} "
-  expect screen_after("{one_in_each_tab}a\r")[1] == "All Hiding 1 campaign, 1 country"
-  expect screen_after("{one_in_each_tab}{left}a\r")[1] == "All Hiding 1 campaign, 1 week"
-  expect screen_after("{one_in_each_tab}{left}{left}a\r")[1] == "All Hiding 1 country, 1 week"
+  expect example_after("{one_in_each_tab}a\r")[1] == "All Hiding 1 campaign, 1 country"
+  expect example_after("{one_in_each_tab}{left}a\r")[1] == "All Hiding 1 campaign, 1 week"
+  expect example_after("{one_in_each_tab}{left}{left}a\r")[1] == "All Hiding 1 country, 1 week"
 }
 
 test "o in the filter shows a label that was hidden" {
-  expect screen_after("f o\r") == screen_after("fo\r")
+  expect example_after("f o\r") == example_after("fo\r")
 }
 
 test "clearing the filter stays at the same level" {
-  expect screen_after("{to_video}{right}f \rc") == screen_after("{to_video}{right}")
+  expect example_after("{to_video}{right}f \rc") == example_after("{to_video}{right}")
 }
 
 test "the filter shows what's ticked" {
-  screen = screen_after("f{down} ").join("\n")
+  screen = example_after("f{down} ").join("\n")
   expect screen.contains("[x] (organic)") and screen.contains("[ ] Search")
 }
 
 test "sorting puts the largest first, and a row with no rate last" {
-  screen = screen_after("ssssss")
+  screen = example_after("ssssss")
   expect screen[3] == "Campaign Players Returned Return Cost Revenue ↓Payback Too new"
   expect screen[4..8].map(line => Text(line.cut(' ').0))
     == ["Total", "Search", "Video", "(organic)"]
-  expect screen_after("ssssssss") == screen_after("")
+  expect example_after("ssssssss") == example_after("")
 }
 
 test "Return sorts by the rate, and Returned by the count" {
-  expect screen_after("ss")[5].starts_with("Video 4 3 75.0%")
-  expect screen_after("sss")[5].starts_with("(organic) 1 1 100.0%")
+  expect example_after("ss")[5].starts_with("Video 4 3 75.0%")
+  expect example_after("sss")[5].starts_with("(organic) 1 1 100.0%")
 }
 
 test "sorting keeps the same row selected" {
-  expect screen_after("{to_video}s\r")[1] == "All › Video"
+  expect example_after("{to_video}s\r")[1] == "All › Video"
 }
 
 test "a narrow screen keeps the names, the rates and the column that it's sorted by" {
-  expect screen_after("", width: 50)[3] == "Campaign Players Return Payback Too new"
-  expect screen_after("ssss", width: 56)[3] == "Campaign Players Return ↓Cost Payback Too new"
+  expect example_after("", width: 50)[3] == "Campaign Players Return Payback Too new"
+  expect example_after("ssss", width: 56)[3] == "Campaign Players Return ↓Cost Payback Too new"
 }
 
 // A player in each of two countries of each of two campaigns. One of them costs and spends
@@ -261,13 +248,10 @@ fn lopsided() -> Dataset {
 }
 
 test "a week can still be read after descending from large amounts" {
-  var app = App.new(lopsided(), 7), session = ui.Session.new((80, 24))
-  for _ in 0..2 {
-    _ = render(edit session, edit app)
-    session.send_keys("{down}{right}")
-  }
-
-  expect render(edit session, edit app).text().lines()[5].starts_with("1970-01-05 ")
+  var screen = Screen(lopsided())
+  _ = screen.frame()
+  _ = screen.after("{down}{right}")
+  expect screen.frame_after("{down}{right}").text().lines()[5].starts_with("1970-01-05 ")
 }
 
 test "a table looks the same however it was reached, and nothing in it is cut off" (
@@ -275,23 +259,21 @@ test "a table looks the same however it was reached, and nothing in it is cut of
   extra_width: u8,
 ) {
   keys = [down, right, left, "s", "g", "]", "["]
-  size = (70 + Int(extra_width) % 20, 24)
-  var app = App.new(lopsided(), 7), session = ui.Session.new(size)
+  width = 70 + Int(extra_width) % 20
+  var screen = Screen(lopsided(), width)
   for choice in choices.first_items(20) {
-    session.send_keys(keys[choice % keys.size])
-    rows = render(edit session, edit app).text().lines()[3..7].join("\n")
-    if app.opened is not none { continue }
+    rows = screen.frame_after(keys[choice % keys.size]).text().lines()[3..7].join("\n")
+    if screen.app.opened is not none { continue }
 
-    var fresh = ui.Session.new(size)
-    expect rows == render(edit fresh, edit app).text().lines()[3..7].join("\n")
+    var fresh = Screen { app: screen.app, session: ui.Session.new((width, 24)) }
+    expect rows == fresh.frame().text().lines()[3..7].join("\n")
     expect not rows.contains("…")
   }
 }
 
 test "a long curve's last figure isn't cut off" {
-  var app = App.new(lopsided(), 7), session = ui.Session.new((80, 24))
-  session.send_keys("\r")
-  expect render(edit session, edit app).text().contains("day 200: 100.0%")
+  var screen = Screen(lopsided())
+  expect screen.frame_after("\r").text().contains("day 200: 100.0%")
 }
 
 test "a curve's figures are whole, and end with its last if that fits beside the chosen one" (
@@ -299,40 +281,36 @@ test "a curve's figures are whole, and end with its last if that fits beside the
   extra_width: u8,
 ) {
   last_age = 7 + Int(more_days)
-  var app = App.new(Dataset { ..lopsided(), last_day: 4 + last_age }, 7)
   width = 30 + Int(extra_width) % 70
-  var session = ui.Session.new((width, 24))
-  session.send_keys("\r")
-  figures =
-    render(edit session, edit app).text().lines().filter(line => line.contains(": 1")).join("")
+  var screen = Screen(Dataset { ..lopsided(), last_day: 4 + last_age }, width)
+  figures = screen.frame_after("\r").text().lines().filter(line => line.contains(": 1")).join("")
   has_room = "│ day 7: 100.0%  day {last_age}: 100.0% │".char_count() <= width
   expect figures.ends_with("day {if has_room { last_age } else { 7 }}: 100.0% │")
   expect figures.contains("day 7: 100.0%") and not figures.contains("…")
 }
 
 test "w shows the warnings" {
-  expect screen_after("w").any(line => line.contains("The purchases stop after 2026-12-11."))
-  expect screen_after("w").any(line => line.contains("The purchases start on 2026-12-02,"))
-  expect screen_after("w\r") == screen_after("")
+  expect example_after("w").any(line => line.contains("The purchases stop after 2026-12-11."))
+  expect example_after("w").any(line => line.contains("The purchases start on 2026-12-02,"))
+  expect example_after("w\r") == example_after("")
 }
 
 test "? explains the columns and the keys" {
-  expect screen_after("?").any(line => line.contains("Payback is revenue over cost."))
-  expect screen_after("??") == screen_after("")
+  expect example_after("?").any(line => line.contains("Payback is revenue over cost."))
+  expect example_after("??") == example_after("")
 }
 
 test "all of the help can be read at 80 by 24" {
-  first_page = screen_after("?").join("\n")
-  pages = first_page + screen_after("?\x1b[6~").join("\n")
+  first_page = example_after("?").join("\n")
+  pages = first_page + example_after("?{page_down}").join("\n")
   expect first_page.contains("Page Down") and pages.contains("Enter close")
-  for line in help.lines() { expect pages.contains(line.words().list().join(" ")) }
+  for line in help.lines() { expect pages.contains(single_spaced(line)) }
 }
 
 test "q quits from every screen" {
-  var app = App.new(helpers.example(), 7), session = ui.Session.new((80, 24))
-  session.send_keys(each("q", "\rq", "fq", "wq", "?q", "vq"), uses_alt: false)
-  _ = render(edit session, edit app)
-  expect session.has_quit()
+  var screen = Screen(helpers.example())
+  _ = screen.after(each("q", "\rq", "fq", "wq", "?q", "vq"))
+  expect screen.session.has_quit()
 }
 
 test "no keys or clicks, at any size, break the screen or leave it out of date" (
@@ -341,9 +319,10 @@ test "no keys or clicks, at any size, break the screen or leave it out of date" 
   height: u8,
   fee: Fee,
 ) {
-  var app = App.new(helpers.example(), 7, fee), session = ui.Session.new((Int(width), Int(height)))
+  var screen = Screen(helpers.example(), width, height, fee: fee)
   for choice in choices.first_items(60) {
-    _ = render(edit session, edit app)
+    _ = screen.frame()
+    app = screen.app
     fresh = report.Report.new(app.dataset.cohorts, app.scope, app.dimension, app.cutoff)
     expect app.report.total == fresh.total
       and app.report.rows.sorted_by(row => row.label) == fresh.rows
@@ -362,8 +341,8 @@ test "no keys or clicks, at any size, break the screen or leave it out of date" 
       expect detail.too_new.size == detail.tally.new_players
     }
 
-    events = session.active_events().filter(event => event is not :key(:char('q'), _))
-    session.send_event(events[choice % events.size])
+    events = screen.session.active_events().filter(event => event is not :key(:char('q'), _))
+    screen.session.send_event(events[choice % events.size])
   }
 }
 
@@ -382,26 +361,22 @@ fn untidy() -> Dataset {
 
 test "the longest fee has room at 80 columns, and takes none from the rest of the heading" {
   keys = each("", "v", "\r", "f{right}{right} \r{down}\r")
-  screens = [no_fee, Fee { percent: 12.25 }].map(fee => {
-    var app = App.new(untidy(), 365, fee), session = ui.Session.new((80, 24))
-    session.send_keys(keys, uses_alt: false)
-    render(edit session, edit app).text()
+  shown = [no_fee, Fee { percent: 12.25 }].map(fee => {
+    var screen = Screen(untidy(), age: 365, fee: fee)
+    screen.frame_after(keys).text()
   })
 
-  expect screens[1].words()
-    .list()
-    .join(" ")
+  expect single_spaced(shown[1])
     .starts_with("Day 365 after installing 12 warnings (w) Data through 1970-01-10")
-  expect screens[1].contains("─ after 12.25% fee")
-  expect screens[1].replace(" after 12.25% fee", "─".repeat(17)) == screens[0]
+  expect shown[1].contains("─ after 12.25% fee")
+  expect shown[1].replace(" after 12.25% fee", "─".repeat(17)) == shown[0]
 }
 
 test "Page Down reaches the warnings that don't fit" {
-  var app = App.new(untidy(), 7), session = ui.Session.new((80, 24))
-  expect app.dataset.caveats.size == 12
-  for (keys, shown) in [("w", "Repeated installs"), ("\x1b[6~", "The purchases stop")] {
-    session.send_keys(keys)
-    expect render(edit session, edit app).text().contains(shown)
+  var screen = Screen(untidy())
+  expect screen.app.dataset.caveats.size == 12
+  for (keys, shown) in [("w", "Repeated installs"), (page_down, "The purchases stop")] {
+    expect screen.frame_after(keys).text().contains(shown)
   }
 }
 
@@ -423,9 +398,8 @@ fn opened_spike(last_age: Int, width: Int) -> List<Text> {
     history.add_purchase("a", Purchase { day: day + age, amount })
   }
 
-  var app = App.new(Dataset.new(history, day + last_age), 7), session = ui.Session.new((width, 24))
-  session.send_keys("{down}\r")
-  render(edit session, edit app).text().lines().map(line => Text(line))
+  var screen = Screen(Dataset.new(history, day + last_age), width)
+  screen.frame_after("{down}\r").text().lines().map(line => Text(line))
 }
 
 test "a curve reaches its row's payback at the mark, though that lasted only a day" {
