@@ -1,23 +1,18 @@
 // These tests run the real main on a fake terminal. Time is simulated, so waiting takes no time.
 import clock { FakeClock }
 import sockets { FakeSignals }
-import system { FakeDisk, FakeEnv, FakeLog, FakeStdin, FakeStdout }
+import system { FakeEnv, FakeLog, FakeStdin, FakeStdout }
 import unix { FakeTerminal }
 import extra/tui
-import ./helpers
+import ./folders {
+  add_column, add_row, june, path_of, replace_in, write_file, write_june,
+  write_june_with_costs_to_the_4th, write_june_with_one_cost, write_late_november, write_november,
+  write_november_in_dollars, write_shop,
+}
 import ./screens { down, green_words, single_spaced }
 
-fn disk_with_example() -> FakeDisk {
-  var disk = FakeDisk.new()
-  for export in Export.all {
-    disk.files["game/{export.name}.csv"] = copy helpers.example_file(export)
-  }
-
-  disk
-}
-
 with Env = FakeEnv { vars: Map(), arguments: ["game", "--through", "2026-12-15"] },
-  Fs, Disk = disk_with_example(),
+  Fs, Disk = folders.disk_with_example(),
   Log = FakeLog.new(),
   Signals = FakeSignals.new(),
   Stdin = FakeStdin { input: [], stays_open: true },
@@ -60,15 +55,13 @@ test "it says so if there's no terminal" {
 }
 
 test "a file that's missing is named" {
-  run_as_written()
-  _ = Fs.files.swap_remove("game/installs.csv")
-  expect main() == 1 and Log.lines == [`cohorts: "game/installs.csv": no such file or folder`]
+  _ = Fs.files.swap_remove(path_of(:installs))
+  expect refusal() == `cohorts: "game/installs.csv": no such file or folder`
 }
 
 test "a bad row is named by its file and line" {
-  run_as_written()
-  Fs.files["game/installs.csv"] = copy "player,date,campaign,country\n,2026-12-01,X,US".bytes
-  expect main() == 1 and Log.lines == ["cohorts: installs.csv, line 2: player is blank"]
+  write_file(:installs, "player,date,campaign,country\n,2026-12-01,X,US")
+  expect refusal() == "cohorts: installs.csv, line 2: player is blank"
 }
 
 test "the options choose the age and the last day" {
@@ -100,10 +93,10 @@ test "the figures are the same whatever day it's run" {
 }
 
 test "the last day isn't moved by a play in the future, or by a later row of another file" {
-  Fs.files["game/plays.csv"].extend("ann,2099-01-01\n")
-  Fs.files["game/installs.csv"].extend("ivy,2026-12-20,Video,US\n")
-  Fs.files["game/purchases.csv"].extend("ann,2026-12-21,1.00\n")
-  Fs.files["game/costs.csv"].extend("Video,US,2026-12-20,2026-12-22,1.00\n")
+  add_row(:plays, "ann,2099-01-01")
+  add_row(:installs, "ivy,2026-12-20,Video,US")
+  add_row(:purchases, "ann,2026-12-21,1.00")
+  add_row(:costs, "Video,US,2026-12-20,2026-12-22,1.00")
   screen = screen_at("2027-01-01T12:00:00Z")
   expect screen.contains("Data through 2026-12-15")
   expect screen.contains("Total 6 4 66.7% 14.50 13.95 96.2% 3")
@@ -111,8 +104,8 @@ test "the last day isn't moved by a play in the future, or by a later row of ano
 
 test "there's a warning if --through follows a phone's wrong clock" {
   Env.arguments = ["game", "--through", "2027-01-05"]
-  Fs.files["game/plays.csv"].extend("ann,2027-01-05\n")
-  Fs.files["game/purchases.csv"].extend("ann,2026-12-01,0.99\nann,2027-01-05,0.99\n")
+  add_row(:plays, "ann,2027-01-05")
+  add_row(:purchases, "ann,2026-12-01,0.99\nann,2027-01-05,0.99")
   expect screen_at("2027-01-08T12:00:00Z").contains("1 warning (w) Data through 2027-01-05")
 }
 
@@ -149,28 +142,6 @@ test "it needs a folder or the demo, and not both" {
   run_as_written()
   Env.arguments = if each(true, false) { [] } else { ["game", "--demo"] }
   expect main() == 2 and Log.lines.any(line => line.contains("either a FOLDER or --demo"))
-}
-
-fn june(day: Int) -> Text { "2026-06-{day.zero_pad(2)}" }
-
-fn write_file(export: Export, text: Str) { Fs.files["game/{export.name}.csv"] = copy text.bytes }
-
-fn add_row(export: Export, row: Str) { Fs.files["game/{export.name}.csv"].extend("\n{row}") }
-
-// On each of 1 to 15 June, one player costs 10.00 and spends 10.00. They all play daily to the
-// 15th.
-fn write_june() {
-  Env.arguments = ["game", "--through", "2026-06-15"]
-  write_file(:installs, "player,date,campaign,country")
-  write_file(:plays, "player,date")
-  write_file(:purchases, "player,date,amount")
-  write_file(:costs, "campaign,date,cost")
-  for day in 1..=15 {
-    add_row(:installs, "p{day},{june(day)},V,US")
-    for later in day..=15 { add_row(:plays, "p{day},{june(later)}") }
-    add_row(:purchases, "p{day},{june(day)},10.00")
-    add_row(:costs, "V,{june(day)},10.00")
-  }
 }
 
 // Runs the program, types these keys, and returns the screen's words with single spaces between.
@@ -211,11 +182,6 @@ test "a misdated play makes nobody old enough" {
   expect screen.contains(shown) and screen.contains("1 warning (w)")
 }
 
-fn write_june_with_one_cost(last_day: Int, amount: Str) {
-  write_june()
-  write_file(:costs, "campaign,date,end_date,cost\nV,2026-06-01,{june(last_day)},{amount}")
-}
-
 test "a month's cost counts only for the days so far, with or without later installs" {
   write_june_with_one_cost(30, "300.00")
   (last_install, too_new) = each((15, 7), (20, 12))
@@ -242,13 +208,6 @@ test "a cost that ends on the last day isn't cut" {
   Env.arguments.push("--age=0")
   screen = screen_after("")
   expect screen.contains("Total 15 15 100.0% 300.01 150.00") and not screen.contains("warning")
-}
-
-fn write_june_with_costs_to_the_4th() {
-  write_june()
-  add_row(:installs, "walk-in,{june(15)},,US")
-  write_file(:costs, "campaign,date,end_date,cost")
-  for day in 1..=4 { add_row(:costs, "V,{june(day)},,10.00") }
 }
 
 test "there's a warning if the costs stop early" {
@@ -281,14 +240,10 @@ test "there's a warning if the purchases start late" {
 }
 
 test "1.500 is refused in a file with semicolons" {
-  run_as_written()
   write_june()
   write_file(:costs, "campaign;date;end_date;cost\nV;2026-06-01;2026-06-15;1.500")
-  Stdin.after(1s, "q")
-  expect main() == 1
-  expect Log.lines == [
-    "cohorts: costs.csv, line 2: the point in cost could mark thousands, so write it like 1500 or 1.50",
-  ]
+  expect refusal()
+    == "cohorts: costs.csv, line 2: the point in cost could mark thousands, so write it like 1500 or 1.50"
 }
 
 test "1500 is read between semicolons, and 1.500 between commas" {
@@ -298,53 +253,6 @@ test "1500 is read between semicolons, and 1.500 between commas" {
   costs = "campaign;date;end_date;cost\nV;2026-06-01;2026-06-15;{amount}"
   write_file(:costs, costs.replace(";", separator))
   expect screen_after("").contains("Total 15 15 100.0% {cost} 150.00")
-}
-
-const shop_installs = """
-  player,campaign,date,country
-  a1,A,2026-06-01,US
-  a2,A,2026-06-01,US
-  a3,A,2026-06-28,US
-  b1,B,2026-06-15,US
-  o1,,2026-06-01,US
-  """
-
-const shop_plays = """
-  player,date
-  a1,2026-06-01
-  a1,2026-06-08
-  a2,2026-06-01
-  a3,2026-06-28
-  b1,2026-06-15
-  o1,2026-06-01
-  """
-
-const shop_purchases = """
-  player,date,amount
-  a1,2026-06-01,8.00
-  a1,2026-06-03,16.00
-  a1,2026-06-11,8.00
-  a3,2026-06-28,4.00
-  b1,2026-06-16,12.00
-  b1,2026-06-20,-12.00
-  o1,2026-06-04,4.00
-  """
-
-const shop_costs = """
-  campaign,date,cost
-  A,2026-06-01,20.00
-  A,2026-06-28,10.00
-  B,2026-06-15,10.00
-  """
-
-fn write_shop(fee: Str?) {
-  Env.vars["TERM"] = "xterm-256color"  // Otherwise nothing is green.
-  Env.arguments = ["game", "--through", "2026-07-01"]
-  if fee is some(percent) { Env.arguments.append(["--fee", percent]) }
-  write_file(:installs, shop_installs)
-  write_file(:plays, shop_plays)
-  write_file(:purchases, shop_purchases)
-  write_file(:costs, shop_costs)
 }
 
 test "a fee comes off the table's revenue and payback, and the heading says so" {
@@ -484,42 +392,6 @@ test "--help and the help both say which exports the fee is for" {
   expect explanation.contains("for exports that don't already have it taken off")
 }
 
-fn november(day: Int) -> Text { "2026-11-{day.zero_pad(2)}" }
-
-// On each day, a player installs from A in US and then one in BR. Each plays and spends 5.00 that
-// day.
-fn write_november(first_day: Int = 1) {
-  Env.arguments = ["game", "--through", "2026-11-30", "--age", "0"]
-  write_file(:installs, "player,date,campaign,country")
-  write_file(:plays, "player,date")
-  write_file(:purchases, "player,date,amount")
-  for day in first_day..=30 {
-    for country in ["US", "BR"] {
-      add_row(:installs, "{country}{day},{november(day)},A,{country}")
-      add_row(:plays, "{country}{day},{november(day)}")
-      add_row(:purchases, "{country}{day},{november(day)},5.00")
-    }
-  }
-
-  write_file(:costs, "campaign,country,date,end_date,cost")
-  add_row(:costs, "A,US,2026-11-01,2026-11-30,270.00")
-  add_row(:costs, "A,BR,2026-11-01,2026-11-30,30.00")
-}
-
-fn file_text(export: Export) -> Text { Fs.files["game/{export.name}.csv"].utf8_lossy() }
-
-fn replace_in(export: Export, before: Str, after: Str) {
-  write_file(export, file_text(export).replace(before, after))
-}
-
-// The rows get these cells in turn.
-fn add_column(export: Export, heading: Str, cells: [Str]) {
-  text = file_text(export)
-  lines = text.lines()
-  write_file(export, "{lines[0]},{heading}")
-  for at, line in lines[1..] { add_row(export, "{line},{cells[at % cells.size]}") }
-}
-
 // Runs the program, which has to exit with 1 and open no screen, and returns what it says.
 fn refusal() -> Text {
   run_as_written()
@@ -535,12 +407,6 @@ test "a purchase in yen among dollars is refused, even if it wouldn't count" {
   replace_in(:purchases, "US2,2026-11-02,5.00,USD", "{purchase},750,JPY")
   expect refusal()
     == "cohorts: purchases.csv, line 4: the currency is JPY, but an earlier amount is in USD"
-}
-
-fn write_november_in_dollars() {
-  write_november()
-  add_column(:purchases, "currency", ["USD", " usd ", ""])
-  add_column(:costs, "currency", ["USD"])
 }
 
 test "one currency may be written in several ways, or left blank" {
@@ -623,11 +489,6 @@ test "a heading such as Geo is ignored" {
   replace_in(:costs, "country", "Geo")
   expect screen_after("g")
     .contains("BR 30 30 100.0% 150.00 150.00 100.0% 0 US 30 30 100.0% 150.00 150.00 100.0%")
-}
-
-fn write_late_november(costs: Str) {
-  write_november(first_day: 16)
-  write_file(:costs, "campaign,country,date,end_date,cost\n{costs}")
 }
 
 test "there's a warning if a cost starts before the installs do" {
