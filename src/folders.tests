@@ -54,6 +54,8 @@ pub fn write_june() {
   }
 }
 
+pub const june_total = "Total 8 8 100.0% 80.00 80.00 100.0% 7"
+
 pub fn write_june_with_one_cost(last_day: Int, amount: Str) {
   write_june()
   write_file(:costs, "campaign,date,end_date,cost\nV,2026-06-01,{june(last_day)},{amount}")

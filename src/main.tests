@@ -1,11 +1,12 @@
 // These tests run the real main on a fake terminal. Time is simulated, so waiting takes no time.
+// Each starts with the files of example/, and folders.tests has others. They are grouped by topic.
 import clock { FakeClock }
 import sockets { FakeSignals }
 import system { FakeEnv, FakeLog, FakeStdin, FakeStdout }
 import unix { FakeTerminal }
 import extra/tui
 import ./folders {
-  add_column, add_row, june, path_of, replace_in, write_file, write_june,
+  add_column, add_row, june, june_total, path_of, replace_in, write_file, write_june,
   write_june_with_costs_to_the_4th, write_june_with_one_cost, write_late_november, write_november,
   write_november_in_dollars, write_shop,
 }
@@ -19,6 +20,30 @@ with Env = FakeEnv { vars: Map(), arguments: ["game", "--through", "2026-12-15"]
   Stdout, Console = FakeStdout.new(),
   Terminal = FakeTerminal.new()
 
+// Runs the program, types these keys, and returns the screen's words with single spaces between.
+fn screen_after(keys: Str) -> Text {
+  run_as_written()
+  if not keys.is_empty() { Stdin.after(1s, keys) }
+  Stdin.after(2s, "q")
+  expect main() == 0
+  single_spaced(last_screen().replace("│", " "))
+}
+
+// Returns the first screen of a run at this time.
+fn screen_at(now: Str) -> Text {
+  with Clock = FakeClock { ms: (time.parse(now) else panic("that's a time")).ms() } {
+    screen_after("")
+  }
+}
+
+// Runs the program, which has to exit with 1 and open no screen, and returns what it says.
+fn refusal() -> Text {
+  run_as_written()
+  Stdin.after(1s, "q")
+  expect main() == 1 and Stdout.out.is_empty()
+  Log.lines.join("\n")
+}
+
 // What a terminal showed just before the program left its full screen.
 fn last_screen() -> Text { last_frame().text() }
 
@@ -27,6 +52,8 @@ fn last_frame() -> tui.Frame {
   _ = pane.push(Stdout.out.cut_bytes("\x1b[?1049l").0)
   pane.frame(0)
 }
+
+// ---- The terminal ----
 
 test "q quits, and the terminal is put back" {
   // If the q were lost, the program would rightly keep running.
@@ -54,6 +81,53 @@ test "it says so if there's no terminal" {
   expect main() == 1 and Log.lines.any(line => line.contains("can't use the terminal"))
 }
 
+// ---- The command line, and the demo ----
+
+test "the options choose the age and the last day" {
+  Env.arguments = ["game", "--age", "3", "--through", "2026-12-09"]
+  screen = screen_after("")
+  expect screen.contains("Day 3 ") and screen.contains("2026-12-09")
+}
+
+test "a negative age is refused" {
+  run_as_written()
+  Env.arguments = ["game", "--age=-1"]
+  expect main() == 2
+}
+
+test "it needs a folder or the demo, and not both" {
+  run_as_written()
+  Env.arguments = if each(true, false) { [] } else { ["game", "--demo"] }
+  expect main() == 2 and Log.lines.any(line => line.contains("either a FOLDER or --demo"))
+}
+
+test "a folder is refused without --through, whatever its plays suggest" {
+  run_as_written()
+  write_june()
+  if each(true, false) { add_row(:plays, "p1,2026-11-01") }
+  Env.arguments = ["game"]
+  Stdin.after(1s, "q")
+  with Clock = FakeClock { ms: 1_800_000_000_000 } { expect main() == 2 }  // in January 2027
+  expect Stdout.out.is_empty()
+  expect Log.lines.any(
+    line => line.contains("--through DATE, the last day that the exports cover in full")
+  )
+}
+
+test "the demo needs no files" {
+  Env.arguments = ["--demo"]
+  Fs.files.clear()
+  screen = screen_after("")
+  for shown in ["Dragon video", "2026-12-31", "44,061", "67.2%"] { expect screen.contains(shown) }
+}
+
+test "the demo can end earlier" {
+  Env.arguments = ["--demo", "--through", "2026-11-30"]
+  expect screen_at("2027-01-01T12:00:00Z").contains("Data through 2026-11-30")
+}
+
+// ---- Files that are read, and files that are refused ----
+
 test "a file that's missing is named" {
   _ = Fs.files.swap_remove(path_of(:installs))
   expect refusal() == `cohorts: "game/installs.csv": no such file or folder`
@@ -64,19 +138,116 @@ test "a bad row is named by its file and line" {
   expect refusal() == "cohorts: installs.csv, line 2: player is blank"
 }
 
-test "the options choose the age and the last day" {
-  run_as_written()
-  Env.arguments = ["game", "--age", "3", "--through", "2026-12-09"]
-  Stdin.after(1s, "q")
-  expect main() == 0 and last_screen().contains("Day 3 ") and last_screen().contains("2026-12-09")
+test "1.500 is refused in a file with semicolons" {
+  write_june()
+  write_file(:costs, "campaign;date;end_date;cost\nV;2026-06-01;2026-06-15;1.500")
+  expect refusal()
+    == "cohorts: costs.csv, line 2: the point in cost could mark thousands, so write it like 1500 or 1.50"
 }
 
-// Returns the first screen of a run at this time.
-fn screen_at(now: Str) -> Text {
-  with Clock = FakeClock { ms: (time.parse(now) else panic("that's a time")).ms() } {
-    screen_after("")
+test "1500 is read between semicolons, and 1.500 between commas" {
+  write_june()
+  Env.arguments.push("--age=0")
+  (separator, amount, cost) = each((";", "1500", "1,500.00"), (",", "1.500", "1.50"))
+  costs = "campaign;date;end_date;cost\nV;2026-06-01;2026-06-15;{amount}"
+  write_file(:costs, costs.replace(";", separator))
+  expect screen_after("").contains("Total 15 15 100.0% {cost} 150.00")
+}
+
+test "a misnamed country or end_date in the costs is refused, with the name to use" {
+  write_november()
+  (column, heading) =
+    each(("country", "Country Code"), ("end_date", "End Date"), ("end_date", "endDate"))
+  replace_in(:costs, column, heading)
+  expect refusal()
+    == "cohorts: costs.csv, line 1: the column \"{heading}\" has to be named {column}"
+}
+
+test "such headings are ignored beside the right ones" {
+  write_november()
+  for heading in ["Country Name", "End Date"] { add_column(:costs, heading, ["x"]) }
+  screen = screen_after("g")
+  expect screen.contains(
+    "BR 30 30 100.0% 30.00 150.00 500.0% 0 US 30 30 100.0% 270.00 150.00 55.6%"
+  )
+  expect not screen.contains("warning")
+}
+
+test "a heading such as Geo is ignored" {
+  write_november()
+  replace_in(:costs, "country", "Geo")
+  expect screen_after("g")
+    .contains("BR 30 30 100.0% 150.00 150.00 100.0% 0 US 30 30 100.0% 150.00 150.00 100.0%")
+}
+
+// ---- Currencies ----
+
+test "a purchase in yen among dollars is refused, even if it wouldn't count" {
+  write_november()
+  add_column(:purchases, "currency", ["USD"])
+  purchase = each("US2,2026-11-02", "US2,2026-12-05", "stranger,2026-11-02")
+  replace_in(:purchases, "US2,2026-11-02,5.00,USD", "{purchase},750,JPY")
+  expect refusal()
+    == "cohorts: purchases.csv, line 4: the currency is JPY, but an earlier amount is in USD"
+}
+
+test "one currency may be written in several ways, or left blank" {
+  write_november_in_dollars()
+  screen = screen_after("")
+  expect screen.contains("Total 60 60 100.0% 300.00 300.00 100.0% 0")
+  expect not screen.contains("warning")
+}
+
+test "costs in euros are refused beside purchases in dollars" {
+  write_november_in_dollars()
+  replace_in(:costs, "USD", "EUR")
+  expect refusal()
+    == "cohorts: costs.csv, line 2: the currency is EUR, but an earlier amount is in USD"
+}
+
+table Mark      | cell: Str        | currency: Str? {
+  blank         | ""               | none
+  spaces        | " \u{a0}"        | none
+  dollars       | "USD"            | "USD"
+  loose_dollars | "\" usd\u{a0}\"" | "USD"
+  yen           | "Jpy"            | "JPY"
+  zloty         | "zł"             | "ZŁ"
+  capital_zloty | "ZŁ"             | "ZŁ"
+}
+
+// Only a purchase by A on a day of November counts.
+data MarkedRow { mark: Mark, is_stranger: Bool, month: Month, cents: i8 }
+type Month = Int where 10 <= it <= 12
+
+test "a folder loads just when its purchases and costs name one currency at most" (
+  purchases: List<MarkedRow>,
+  costs: List<MarkedRow>,
+) {
+  run_as_written()
+  write_file(:installs, "player,date,campaign,country,currency\nA,2026-11-01,A,US,GBP")
+  write_file(:plays, "player,date,currency\nA,2026-11-01,CHF")
+  var named = List<(Text, Text)>()
+  for (export, rows) in [(Export.purchases, purchases), (Export.costs, costs)] {
+    write_file(export, "{export.columns.join(",")}, Currency,currency_code")
+    for at, row in rows.first_items(4) {
+      name = if row.is_stranger { "B" } else { "A" }
+      cents = if export is :costs { Int(row.cents).abs() } else { row.cents }
+      add_row(export, "{name},2026-{row.month}-15,{cents}e-2,{row.mark.cell},code {at}")
+      if row.mark.currency is some(currency) {
+        named.push((currency, "{export.name}.csv, line {at + 2}"))
+      }
+    }
+  }
+
+  if named.first_where(((currency, _)) => currency != named[0].0) is some((other, place)) {
+    expect refusal()
+      == "cohorts: {place}: the currency is {other}, but an earlier amount is in {named[0].0}"
+  } else {
+    expect read_folder("game") succeeds
   }
 }
+
+// ---- The last day ----
 
 test "the figures are the same whatever day it's run" {
   screen = screen_at(
@@ -102,76 +273,10 @@ test "the last day isn't moved by a play in the future, or by a later row of ano
   expect screen.contains("Total 6 4 66.7% 14.50 13.95 96.2% 3")
 }
 
-test "there's a warning if --through follows a phone's wrong clock" {
-  Env.arguments = ["game", "--through", "2027-01-05"]
-  add_row(:plays, "ann,2027-01-05")
-  add_row(:purchases, "ann,2026-12-01,0.99\nann,2027-01-05,0.99")
-  expect screen_at("2027-01-08T12:00:00Z").contains("1 warning (w) Data through 2027-01-05")
-}
-
 test "--through is believed, even if it's today or after the last play" {
   through = each("2026-12-15", "2026-12-20")
   Env.arguments = ["game", "--through", through]
   expect screen_at("2026-12-15T12:00:00Z").contains("Data through {through}")
-}
-
-test "a negative age is refused" {
-  run_as_written()
-  Env.arguments = ["game", "--age=-1"]
-  expect main() == 2
-}
-
-test "the demo needs no files" {
-  run_as_written()
-  Env.arguments = ["--demo"]
-  Fs.files.clear()
-  Stdin.after(1s, "q")
-  expect main() == 0
-    and last_screen().contains("Dragon video")
-    and last_screen().contains("2026-12-31")
-    and last_screen().contains("44,061")
-    and last_screen().contains("67.2%")
-}
-
-test "the demo can end earlier" {
-  Env.arguments = ["--demo", "--through", "2026-11-30"]
-  expect screen_at("2027-01-01T12:00:00Z").contains("Data through 2026-11-30")
-}
-
-test "it needs a folder or the demo, and not both" {
-  run_as_written()
-  Env.arguments = if each(true, false) { [] } else { ["game", "--demo"] }
-  expect main() == 2 and Log.lines.any(line => line.contains("either a FOLDER or --demo"))
-}
-
-// Runs the program, types these keys, and returns the screen's words with single spaces between.
-fn screen_after(keys: Str) -> Text {
-  run_as_written()
-  if not keys.is_empty() { Stdin.after(1s, keys) }
-  Stdin.after(2s, "q")
-  expect main() == 0
-  single_spaced(last_screen().replace("│", " "))
-}
-
-const june_total = "Total 8 8 100.0% 80.00 80.00 100.0% 7"
-
-test "exports that line up have no warnings" {
-  write_june()
-  screen = screen_after("")
-  expect screen.contains(june_total) and not screen.contains("warning")
-}
-
-test "a folder is refused without --through, whatever its plays suggest" {
-  run_as_written()
-  write_june()
-  if each(true, false) { add_row(:plays, "p1,2026-11-01") }
-  Env.arguments = ["game"]
-  Stdin.after(1s, "q")
-  with Clock = FakeClock { ms: 1_800_000_000_000 } { expect main() == 2 }  // in January 2027
-  expect Stdout.out.is_empty()
-  expect Log.lines.any(
-    line => line.contains("--through DATE, the last day that the exports cover in full")
-  )
 }
 
 test "a misdated play makes nobody old enough" {
@@ -210,6 +315,19 @@ test "a cost that ends on the last day isn't cut" {
   expect screen.contains("Total 15 15 100.0% 300.01 150.00") and not screen.contains("warning")
 }
 
+// ---- Warnings ----
+
+test "exports that line up have no warnings" {
+  write_june()
+  screen = screen_after("")
+  expect screen.contains(june_total) and not screen.contains("warning")
+}
+
+test "the demo has no warnings" {
+  Env.arguments = ["--demo"]
+  expect not screen_after("").contains("warning")
+}
+
 test "there's a warning if the costs stop early" {
   write_june_with_costs_to_the_4th()
   (keys, shown) = each(
@@ -227,6 +345,35 @@ test "a cost of 0.00 says that its players were free" {
   expect screen.contains("200.0%") and not screen.contains("warning")
 }
 
+test "there's a warning if a cost starts before the installs do" {
+  write_late_november("A,,2026-11-01,2026-11-30,300.00")
+  (keys, shown) = each(
+    ("", "Total 30 30 100.0% 300.00 150.00 50.0% 0"),
+    ("w", "The installs start on 2026-11-16, partway through 1 cost row. Installs may be missing."),
+  )
+  screen = screen_after(keys)
+  expect screen.contains(shown) and screen.contains("1 warning (w)")
+}
+
+test "there's none if that cost is 0.00, or starts with the installs" {
+  write_late_november(each("A,,2026-11-01,2026-11-30,0.00", "A,,2026-11-16,2026-11-30,300.00"))
+  expect not screen_after("").contains("warning")
+}
+
+test "a cost that ends before the installs start only matches no install" {
+  write_late_november("A,,2026-11-01,2026-11-15,150.00\nA,,2026-11-16,2026-11-30,150.00")
+  screen = screen_after("w")
+  expect screen.contains("Cost that matches no install, and still counts: 150.00")
+  expect screen.contains("1 warning (w)")
+}
+
+test "there's a warning if --through follows a phone's wrong clock" {
+  Env.arguments = ["game", "--through", "2027-01-05"]
+  add_row(:plays, "ann,2027-01-05")
+  add_row(:purchases, "ann,2026-12-01,0.99\nann,2027-01-05,0.99")
+  expect screen_at("2027-01-08T12:00:00Z").contains("1 warning (w) Data through 2027-01-05")
+}
+
 test "there's a warning if the purchases start late" {
   write_june()
   write_file(:purchases, "player,date,amount")
@@ -239,21 +386,19 @@ test "there's a warning if the purchases start late" {
   expect screen.contains(shown) and screen.contains("1 warning (w)")
 }
 
-test "1.500 is refused in a file with semicolons" {
-  write_june()
-  write_file(:costs, "campaign;date;end_date;cost\nV;2026-06-01;2026-06-15;1.500")
-  expect refusal()
-    == "cohorts: costs.csv, line 2: the point in cost could mark thousands, so write it like 1500 or 1.50"
+test "if the exports stop before --through, the warnings advise an earlier one" {
+  write_november()
+  Env.arguments = ["game", "--through", "2026-12-01", "--age", "0"]
+  screen = screen_after("w")
+  expect screen.contains("2 warnings (w)")
+  for rows in ["plays", "purchases"] {
+    expect screen.contains(
+      "The {rows} stop after 2026-11-30. If their export does, use an earlier --through."
+    )
+  }
 }
 
-test "1500 is read between semicolons, and 1.500 between commas" {
-  write_june()
-  Env.arguments.push("--age=0")
-  (separator, amount, cost) = each((";", "1500", "1,500.00"), (",", "1.500", "1.50"))
-  costs = "campaign;date;end_date;cost\nV;2026-06-01;2026-06-15;{amount}"
-  write_file(:costs, costs.replace(";", separator))
-  expect screen_after("").contains("Total 15 15 100.0% {cost} 150.00")
-}
+// ---- The fee ----
 
 test "a fee comes off the table's revenue and payback, and the heading says so" {
   write_shop("30")
@@ -390,142 +535,4 @@ test "--help and the help both say which exports the fee is for" {
 
   expect explanation.contains("--fee PERCENT")
   expect explanation.contains("for exports that don't already have it taken off")
-}
-
-// Runs the program, which has to exit with 1 and open no screen, and returns what it says.
-fn refusal() -> Text {
-  run_as_written()
-  Stdin.after(1s, "q")
-  expect main() == 1 and Stdout.out.is_empty()
-  Log.lines.join("\n")
-}
-
-test "a purchase in yen among dollars is refused, even if it wouldn't count" {
-  write_november()
-  add_column(:purchases, "currency", ["USD"])
-  purchase = each("US2,2026-11-02", "US2,2026-12-05", "stranger,2026-11-02")
-  replace_in(:purchases, "US2,2026-11-02,5.00,USD", "{purchase},750,JPY")
-  expect refusal()
-    == "cohorts: purchases.csv, line 4: the currency is JPY, but an earlier amount is in USD"
-}
-
-test "one currency may be written in several ways, or left blank" {
-  write_november_in_dollars()
-  screen = screen_after("")
-  expect screen.contains("Total 60 60 100.0% 300.00 300.00 100.0% 0")
-  expect not screen.contains("warning")
-}
-
-test "costs in euros are refused beside purchases in dollars" {
-  write_november_in_dollars()
-  replace_in(:costs, "USD", "EUR")
-  expect refusal()
-    == "cohorts: costs.csv, line 2: the currency is EUR, but an earlier amount is in USD"
-}
-
-table Mark      | cell: Str        | currency: Str? {
-  blank         | ""               | none
-  spaces        | " \u{a0}"        | none
-  dollars       | "USD"            | "USD"
-  loose_dollars | "\" usd\u{a0}\"" | "USD"
-  yen           | "Jpy"            | "JPY"
-  zloty         | "zł"             | "ZŁ"
-  capital_zloty | "ZŁ"             | "ZŁ"
-}
-
-// Only a purchase by A on a day of November counts.
-data MarkedRow { mark: Mark, is_stranger: Bool, month: Month, cents: i8 }
-type Month = Int where 10 <= it <= 12
-
-test "a folder loads just when its purchases and costs name one currency at most" (
-  purchases: List<MarkedRow>,
-  costs: List<MarkedRow>,
-) {
-  run_as_written()
-  write_file(:installs, "player,date,campaign,country,currency\nA,2026-11-01,A,US,GBP")
-  write_file(:plays, "player,date,currency\nA,2026-11-01,CHF")
-  var named = List<(Text, Text)>()
-  for (export, rows) in [(Export.purchases, purchases), (Export.costs, costs)] {
-    write_file(export, "{export.columns.join(",")}, Currency,currency_code")
-    for at, row in rows.first_items(4) {
-      name = if row.is_stranger { "B" } else { "A" }
-      cents = if export is :costs { Int(row.cents).abs() } else { row.cents }
-      add_row(export, "{name},2026-{row.month}-15,{cents}e-2,{row.mark.cell},code {at}")
-      if row.mark.currency is some(currency) {
-        named.push((currency, "{export.name}.csv, line {at + 2}"))
-      }
-    }
-  }
-
-  if named.first_where(((currency, _)) => currency != named[0].0) is some((other, place)) {
-    expect refusal()
-      == "cohorts: {place}: the currency is {other}, but an earlier amount is in {named[0].0}"
-  } else {
-    expect read_folder("game") succeeds
-  }
-}
-
-test "a misnamed country or end_date in the costs is refused, with the name to use" {
-  write_november()
-  (column, heading) =
-    each(("country", "Country Code"), ("end_date", "End Date"), ("end_date", "endDate"))
-  replace_in(:costs, column, heading)
-  expect refusal()
-    == "cohorts: costs.csv, line 1: the column \"{heading}\" has to be named {column}"
-}
-
-test "such headings are ignored beside the right ones" {
-  write_november()
-  for heading in ["Country Name", "End Date"] { add_column(:costs, heading, ["x"]) }
-  screen = screen_after("g")
-  expect screen.contains(
-    "BR 30 30 100.0% 30.00 150.00 500.0% 0 US 30 30 100.0% 270.00 150.00 55.6%"
-  )
-  expect not screen.contains("warning")
-}
-
-test "a heading such as Geo is ignored" {
-  write_november()
-  replace_in(:costs, "country", "Geo")
-  expect screen_after("g")
-    .contains("BR 30 30 100.0% 150.00 150.00 100.0% 0 US 30 30 100.0% 150.00 150.00 100.0%")
-}
-
-test "there's a warning if a cost starts before the installs do" {
-  write_late_november("A,,2026-11-01,2026-11-30,300.00")
-  (keys, shown) = each(
-    ("", "Total 30 30 100.0% 300.00 150.00 50.0% 0"),
-    ("w", "The installs start on 2026-11-16, partway through 1 cost row. Installs may be missing."),
-  )
-  screen = screen_after(keys)
-  expect screen.contains(shown) and screen.contains("1 warning (w)")
-}
-
-test "there's none if that cost is 0.00, or starts with the installs" {
-  write_late_november(each("A,,2026-11-01,2026-11-30,0.00", "A,,2026-11-16,2026-11-30,300.00"))
-  expect not screen_after("").contains("warning")
-}
-
-test "a cost that ends before the installs start only matches no install" {
-  write_late_november("A,,2026-11-01,2026-11-15,150.00\nA,,2026-11-16,2026-11-30,150.00")
-  screen = screen_after("w")
-  expect screen.contains("Cost that matches no install, and still counts: 150.00")
-  expect screen.contains("1 warning (w)")
-}
-
-test "the demo has no warnings" {
-  Env.arguments = ["--demo"]
-  expect not screen_after("").contains("warning")
-}
-
-test "if the exports stop before --through, the warnings advise an earlier one" {
-  write_november()
-  Env.arguments = ["game", "--through", "2026-12-01", "--age", "0"]
-  screen = screen_after("w")
-  expect screen.contains("2 warnings (w)")
-  for rows in ["plays", "purchases"] {
-    expect screen.contains(
-      "The {rows} stop after 2026-11-30. If their export does, use an earlier --through."
-    )
-  }
 }
