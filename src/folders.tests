@@ -36,6 +36,11 @@ pub fn disk_with_example() -> FakeDisk {
   disk
 }
 
+pub fn write_small() {
+  Env.arguments = ["game", "--through", "2026-06-08"]
+  for export in Export.all { write_file(export, helpers.small_file(export)) }
+}
+
 pub fn june(day: Int) -> Text { "2026-06-{day.zero_pad(2)}" }
 
 // On each of 1 to 15 June, one player costs 10.00 and spends 10.00. They all play daily to the

@@ -1,6 +1,7 @@
 import ./dataset { Dataset }
 import ./demo
 import ./exports
+import ./helpers
 import ./history { Cost, History, Origin, Purchase }
 import ./money { Money }
 import ./screens { Screen, down, green_words, left, page_down, right, styled_words }
@@ -151,6 +152,13 @@ test "an install after the last day earns no star, and a cost that bought nobody
   expect lines[8..10] == ["B 1 10.00 0.0% 120.0% 120.0% 0.0% 0.0%", "C 0 – 0.0% 0.0% 0.0% 0.0%"]
 }
 
+test "a star goes by players, and never by cost" {
+  var screen = Screen(helpers.small())
+  expect screen.after("")[0] == "Day 7 after installing 3 warnings (w) Data through 2026-06-08"
+  expect screen.after("v").has("A 1 20.00 25.0% 50.0% 50.0% 50.0%")
+  expect screen.after("vvv").has("(organic) 2 0.00 1.00 2.00* 2.00* 2.00*")
+}
+
 test "with no players, a grid has just the chosen age" {
   var screen = Screen(july_with_strays())
   expect screen.after("vf{down}{down}{down}o\r")[4..7]
@@ -186,6 +194,12 @@ test "the way of counting is nothing to the table or an opened row" {
   expect july_after("vmvvvv") == july_after("")
   expect july_after("vm\r") == july_after("\r")
   expect july_after(each("mv", "v\rm\r")) == july_after("v")
+}
+
+test "m keeps the selected row" {
+  var screen = Screen(helpers.small())
+  expect screen.after("v{down}{down}m\r")[1] == "All › A"
+  expect screen.after("\rm\r")[1] == "All › A"
 }
 
 test "with the same players, a cost that bought nobody counts at every age of the total's curve" {

@@ -8,7 +8,7 @@ import extra/tui
 import ./folders {
   add_column, add_row, june, june_total, path_of, replace_in, write_file, write_june,
   write_june_with_costs_to_the_4th, write_june_with_one_cost, write_late_november, write_november,
-  write_november_in_dollars, write_shop,
+  write_november_in_dollars, write_shop, write_small,
 }
 import ./screens { down, green_words, single_spaced }
 
@@ -205,6 +205,15 @@ test "costs in euros are refused beside purchases in dollars" {
     == "cohorts: costs.csv, line 2: the currency is EUR, but an earlier amount is in USD"
 }
 
+test "currency_code is ignored even with no currency column, and a repeated purchase counts twice" {
+  write_small()
+  add_column(:purchases, "currency_code", ["USD", "JPY"])
+  add_row(:purchases, "a1,2026-06-01,5.00,USD")
+  screen = screen_after("")
+  expect screen.contains("Total 2 0 0.0% 10.00 12.00 120.0% 1")
+    and screen.contains(" 3 warnings (w)")
+}
+
 table Mark      | cell: Str        | currency: Str? {
   blank         | ""               | none
   spaces        | " \u{a0}"        | none
@@ -313,6 +322,22 @@ test "a cost that ends on the last day isn't cut" {
   Env.arguments.push("--age=0")
   screen = screen_after("")
   expect screen.contains("Total 15 15 100.0% 300.01 150.00") and not screen.contains("warning")
+}
+
+test "a leap second falls on the next day, and an end_date at midnight takes in its whole day" {
+  Env.arguments = ["game", "--through", "2016-12-31", "--age", "0"]
+  write_file(:installs, "player,date,campaign,country")
+  add_row(:installs, "a,2016-12-31T23:59:59Z,A,US")
+  add_row(:installs, "b,2016-12-31T23:59:60Z,A,US")
+  write_file(:plays, "player,date")
+  write_file(:purchases, "player,date,amount")
+  write_file(:costs, "campaign,date,end_date,cost\nA,2016-12-31,2017-01-01T00:00:00Z,10.00")
+  (keys, shown) = each(
+    ("", "Total 1 0 0.0% 5.00 0.00 0.0% 1"),
+    ("\r", "Too new to count: 1 player, and 5.00 of cost"),
+    ("\r", "Installed Counts from b A US 2017-01-01"),
+  )
+  expect screen_after(keys).contains(shown)
 }
 
 // ---- Warnings ----

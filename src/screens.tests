@@ -11,6 +11,8 @@ pub const down = "\x1b[B"
 pub const right = "\x1b[C"
 pub const left = "\x1b[D"
 pub const page_down = "\x1b[6~"
+pub const escape = "\x1b"
+pub const backspace = "\x7f"
 
 // The program once it has loaded, with no terminal. It keeps its state from one key to the next.
 pub data Screen { app: App, session: ui.Session }

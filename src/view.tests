@@ -5,7 +5,9 @@ import ./grid
 import ./helpers
 import ./history { Cost, History, Origin, Purchase }
 import ./money { Money }
-import ./screens { Screen, down, green_words, left, page_down, right, single_spaced, styled_words }
+import ./screens {
+  Screen, backspace, down, escape, green_words, left, page_down, right, single_spaced, styled_words,
+}
 import ./tally
 
 // The keys that select the campaign Video, and then those that go on to select its row for the US.
@@ -87,6 +89,30 @@ test "going back, or changing the age, keeps the same row selected" {
   expect example_after("{to_video_us}{right}{left}{right}")[1] == "All › Video › US"
   expect example_after("{to_video_us}]{right}")[1] == "All › Video › US"
   expect example_after("{to_video}{right}{left}{left}") == example_after("")
+}
+
+test "Escape and Backspace go back from a level or an opened row, with that row still selected" {
+  var screen = Screen(helpers.small())
+  campaigns = screen.after("{down}{down}")
+  expect screen.after(each(right, "\r"))[1] == "All › A"
+  expect screen.after(each(escape, backspace)) == campaigns
+  expect ui.highlighted_text(screen.frame()).starts_with("A ")
+}
+
+test "a campaign named Total isn't taken for the total" {
+  var screen = Screen(helpers.small(campaign: "Total"))
+  in_table = screen.after("")
+  expect in_table[4] == "Total 2 0 0.0% 10.00 7.00 70.0% 1"
+  expect in_table[6..8] == ["Total 1 0 0.0% 10.00 5.00 50.0% 0", ""]
+
+  in_grid = screen.after("v")
+  expect in_grid[5] == "Total 3 6.67 35.0% 70.0%* 70.0%* 70.0%*"
+  expect in_grid[7..9] == ["Total 1 20.00 25.0% 50.0% 50.0% 50.0%", ""]
+
+  total = screen.after(right)
+  expect total[1] == "All" and total[3].contains(" 7.00 of 10.00 recovered")
+  campaign = screen.after("{left}{down}{down}\r")
+  expect campaign[1] == "All › Total" and campaign[3].contains(" 5.00 of 10.00 recovered")
 }
 
 test "the players can be divided by week first" {
@@ -307,6 +333,14 @@ test "all of the help can be read at 80 by 24" {
   for line in help.lines() { expect pages.contains(single_spaced(line)) }
 }
 
+test "Escape closes each dialog, and f closes the filter" {
+  (opens, closes) = each(("w", escape), ("?", escape), ("f", escape), ("f", "f"))
+  var screen = Screen(helpers.small())
+  campaigns = screen.after("")
+  expect screen.after(opens) != campaigns
+  expect screen.after(closes) == campaigns
+}
+
 test "q quits from every screen" {
   var screen = Screen(helpers.example())
   _ = screen.after(each("q", "\rq", "fq", "wq", "?q", "vq"))
@@ -349,14 +383,44 @@ test "no keys or clicks, at any size, break the screen or leave it out of date" 
 // It has every kind of warning.
 fn untidy() -> Dataset {
   var history = History.new()
+  day = 20_605  // 2026-06-01
   for _ in 0..2 {
-    history.add_install("a", Origin { campaign: "A", country: "US", day: 0 })
+    history.add_install("a", Origin { campaign: "A", country: "US", day })
   }
 
-  for day in [3, 20] { history.add_play("b", day) }
-  history.add_purchase("b", Purchase { day: 3, amount: 1 })
-  history.add_cost(Cost { campaign: "B", country: none, first_day: -1, last_day: 19, amount: 2 })
-  Dataset.new(history, 9)
+  for later in [3, 20] { history.add_play("b", day + later) }
+  history.add_purchase("b", Purchase { day: day + 3, amount: 1 })
+  history.add_cost(Cost {
+    campaign: "B",
+    country: none,
+    first_day: day - 1,
+    last_day: day + 19,
+    amount: 21,
+  })
+
+  Dataset.new(history, day + 9)
+}
+
+test "the warnings keep their order" {
+  var screen = Screen(untidy(), height: 50)
+  var rest = screen.after("w").join("\n")
+  expect rest.contains("12 warnings (w)")
+  for start in [
+    "Repeated installs, left out: 1",
+    "Plays with no install on or before their day, left out: 2",
+    "Purchases with no install on or before their day, left out: 1",
+    "Cost that matches no install, and still counts: 11.00",
+    "Cost for days after 2026-06-10, which isn't counted yet: 10.00",
+    "No cost row covers 1 player.",
+    "The installs start on 2026-06-01, partway through 1 cost row.",
+    "Plays go on to 2026-06-21,",
+    "Nobody played on 2 days,",
+    "The plays stop after 2026-06-04.",
+    "The purchases start on 2026-06-04,",
+    "The purchases stop after 2026-06-04.",
+  ] {
+    rest = rest.cut_text("│ {start} ").1 else panic("this is missing or out of order: {start}")
+  }
 }
 
 test "the longest fee has room at 80 columns, and takes none from the rest of the heading" {
@@ -367,7 +431,7 @@ test "the longest fee has room at 80 columns, and takes none from the rest of th
   })
 
   expect single_spaced(shown[1])
-    .starts_with("Day 365 after installing 12 warnings (w) Data through 1970-01-10")
+    .starts_with("Day 365 after installing 12 warnings (w) Data through 2026-06-10")
   expect shown[1].contains("─ after 12.25% fee")
   expect shown[1].replace(" after 12.25% fee", "─".repeat(17)) == shown[0]
 }
@@ -382,7 +446,7 @@ test "Page Down reaches the warnings that don't fit" {
 
 // One player costs 100.00, spends 10.00 on day 1 and 200.00 on day 7, and is refunded that on
 // day 8. Returns the lines of their campaign's screen.
-fn opened_spike(last_age: Int, width: Int) -> List<Text> {
+fn opened_spike(last_age: Int, width: Int, fee: Fee = no_fee) -> List<Text> {
   var history = History.new()
   day = 20_454  // 2026-01-01
   history.add_install("a", Origin { campaign: "A", country: "US", day })
@@ -398,17 +462,29 @@ fn opened_spike(last_age: Int, width: Int) -> List<Text> {
     history.add_purchase("a", Purchase { day: day + age, amount })
   }
 
-  var screen = Screen(Dataset.new(history, day + last_age), width)
+  var screen = Screen(Dataset.new(history, day + last_age), width, fee: fee)
   screen.frame_after("{down}\r").text().lines().map(line => Text(line))
+}
+
+// Whether the curve has a dot in this line of the screen, above the mark for day 7.
+fn has_dot_at_mark(screen: [Text], line: Str) -> Bool {
+  axis = screen.find_where(each => each.contains("└")) else panic("there's no axis")
+  mark = screen[axis + 1].cut_text("day 7").0.char_count() + 2
+  screen[axis].char_list()[mark] == '┬' and line.char_list()[mark] is '⠁'..='⣿'
 }
 
 test "a curve reaches its row's payback at the mark, though that lasted only a day" {
   (last_age, width) = each((364, 80), (364, 40), (30, 80))
   screen = opened_spike(last_age, width)
-  axis = screen.find_where(line => line.contains("└")) else panic("there's no axis")
-  mark = screen[axis + 1].cut_text("day 7").0.char_count() + 2
   top = screen.first_where(line => line.contains("210.0% ┤")) else panic("there's no such row")
-  expect screen[axis].char_list()[mark] == '┬' and top.char_list()[mark] is '⠁'..='⣿'
+  expect has_dot_at_mark(screen, top)
+}
+
+test "an opened row's curve is drawn after the fee" {
+  screen = opened_spike(30, 80, Fee { percent: 30 })
+  (title, top) = (screen[4], screen[5])
+  expect title.contains("Payback") and top.contains("147.0% ┤") and has_dot_at_mark(screen, top)
+  expect not screen.any(line => line.contains("210.0%"))
 }
 
 test "the figures beneath a curve include the chosen age" {
