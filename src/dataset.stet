@@ -1,11 +1,13 @@
 // A history, gathered into cohorts that each carry their share of the costs.
 import ./caveats
 import ./cohort { Cohort, Dimension }
+import ./cohort_index { CohortIndex, is_by_campaign_and_day }
+import ./coverage { uncovered_by }
 import ./days { Day }
 import ./history { Cost, History, Origin, Player, has_paid_through, spent_through }
 import ./sharing {
-  charged_through, charged_to, ended_by, has_fair_cost, has_unmatched_cost, is_by_campaign_and_day,
-  share_costs, spent_on, total_cost, total_players, uncovered_by,
+  charged_through, charged_to, ended_by, has_fair_cost, has_unmatched_cost, share_costs, spent_on,
+  total_cost, total_players,
 }
 
 pub data Dataset { cohorts: List<Cohort>, last_day: Day, caveats: List<Text> }
@@ -37,8 +39,9 @@ pub fn Dataset.new(history: History, last_day: Day) -> Dataset {
   }
 
   var cohorts = gather_players(history)
-  uncovered = uncovered_by(history.costs, cohorts)
-  share_costs(edit cohorts, cut_costs(history.costs, last_day))
+  index = CohortIndex.new(cohorts)
+  uncovered = uncovered_by(history.costs, cohorts, index)
+  share_costs(edit cohorts, index, cut_costs(history.costs, last_day))
   Dataset { caveats: caveats.caveats(history, cohorts, uncovered, last_day), cohorts, last_day }
 }
 

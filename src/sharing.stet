@@ -1,5 +1,6 @@
 // Shares each cost among the cohorts that it paid for.
 import ./cohort { Cohort }
+import ./cohort_index { CohortIndex, positions_paid_for, there_is_one_such_list }
 import ./days { Day }
 import ./history { Cost, Origin, no_country }
 import ./rounding
@@ -62,20 +63,14 @@ spec fn stands_for(cohort: Cohort, cost: Cost) -> Bool {
     and cohort.origin.day == cost.last_day
 }
 
-pub spec fn is_by_campaign_and_day(cohorts: [Cohort]) -> Bool {
-  cohorts.sorted(
-    (a, b) => (a.origin.campaign[..], a.origin.day) < (b.origin.campaign[..], b.origin.day)
-  )
-}
-
 spec fn only_costs_differ(a: [Cohort], b: [Cohort]) -> Bool {
   a.size == b.size and every at in 0..a.size { a[at].only_cost_differs(b[at]) }
 }
 
 // Each cost is shared equally among the players that it bought. One that bought nobody was still
 // spent, so it gets a cohort with no players, after the sorted ones.
-pub fn share_costs(edit cohorts: List<Cohort>, costs: [Cost]) {
-  proved require is_by_campaign_and_day(cohorts)
+pub fn share_costs(edit cohorts: List<Cohort>, index: CohortIndex, costs: [Cost]) {
+  proved require index.is_of(cohorts)
   proved require every cohort in cohorts { cohort.players.size > 0 and cohort.cost == 0 }
 
   claim total_players(cohorts) == total_players(old cohorts)
@@ -94,7 +89,7 @@ pub fn share_costs(edit cohorts: List<Cohort>, costs: [Cost]) {
     }
   }
 
-  unmatched = share_among_players(edit cohorts, costs)
+  unmatched = share_among_players(edit cohorts, index, costs)
   spec charged = cohorts
   empty = empty_cohorts(unmatched)
   cohorts.extend(empty)
@@ -128,8 +123,8 @@ proof fn stays_fair(
 }
 
 // Returns the costs that bought nobody.
-fn share_among_players(edit cohorts: [Cohort], costs: [Cost]) -> List<Cost> {
-  proved require is_by_campaign_and_day(cohorts)
+fn share_among_players(edit cohorts: [Cohort], index: CohortIndex, costs: [Cost]) -> List<Cost> {
+  proved require index.is_of(cohorts)
   proved require every cohort in cohorts { cohort.players.size > 0 and cohort.cost == 0 }
 
   claim only_costs_differ(cohorts, old cohorts)
@@ -149,7 +144,6 @@ fn share_among_players(edit cohorts: [Cohort], costs: [Cost]) -> List<Cost> {
       or charged_through(day, cohorts) + ended_by(day, result) == ended_by(day, costs)
   }
 
-  by_country = positions_by_country(cohorts)
   var unmatched = List<Cost>(), arrears = List.filled(cohorts.size, 0)
   for done, cost in costs {
     invariant only_costs_differ(cohorts, old cohorts)
@@ -175,7 +169,7 @@ fn share_among_players(edit cohorts: [Cohort], costs: [Cost]) -> List<Cost> {
     if cost.amount == 0 { continue }
 
     proof buys_the_same(cost, cohorts, old cohorts)
-    bought = bought_by(cost, cohorts, by_country)
+    bought = index.bought_by(cost, cohorts)
     proof there_is_one_such_list(bought, cost, cohorts, cohorts.size)
     if bought.is_empty() {
       unmatched.push(cost)
@@ -190,151 +184,6 @@ fn share_among_players(edit cohorts: [Cohort], costs: [Cost]) -> List<Cost> {
 proof fn buys_the_same(cost: Cost, a: [Cohort], b: [Cohort]) {
   require only_costs_differ(a, b)
   claim players_bought(cost, a) == players_bought(cost, b)
-}
-
-spec fn positions_paid_for(cost: Cost, cohorts: [Cohort], end: Int) -> [Int] {
-  require 0 <= end <= cohorts.size
-
-  range_list(0, end).filter(at => cost.paid_for(cohorts[at].origin))
-}
-
-// Returns where the cohorts of this cost's campaign and days start and end.
-fn span_of(cost: Cost, sorted: [Cohort]) -> (Size, Size) {
-  proved require is_by_campaign_and_day(sorted)
-  claim result.0 <= result.1 <= sorted.size
-  claim every at, cohort in sorted {
-    (result.0 <= at < result.1)
-      == (cohort.origin.campaign == cost.campaign
-        and cost.first_day <= cohort.origin.day <= cost.last_day)
-  }
-
-  first = (cost.campaign[..], cost.first_day)
-  last = (cost.campaign[..], cost.last_day)
-  start = sorted.partition_point(cohort => (cohort.origin.campaign[..], cohort.origin.day) < first)
-  end = sorted.partition_point(cohort => (cohort.origin.campaign[..], cohort.origin.day) <= last)
-
-  // Since the cohorts are sorted, the two searches find just this campaign's on these days.
-  prove sorted.is_partitioned(cohort => (cohort.origin.campaign[..], cohort.origin.day) < first)
-  prove sorted.is_partitioned(cohort => (cohort.origin.campaign[..], cohort.origin.day) <= last)
-  (start, end)
-}
-
-spec fn is_rising(positions: [Size]) -> Bool {
-  every i in 0..positions.size {
-    every j in 0..i { positions[j] < positions[i] }
-  }
-}
-
-// Each country has the positions of all its cohorts, in order, and no others.
-spec fn is_index_of(by_country: Map<Text, List<Size>>, cohorts: [Cohort]) -> Bool {
-  (every at, cohort in cohorts {
-    by_country.get(cohort.origin.country) is some(positions) and positions.has(at)
-  })
-    and every country, positions in by_country {
-      is_rising(positions)
-        and every at in positions { at < cohorts.size and cohorts[at].origin.country == country }
-    }
-}
-
-// This saves a cost for one country from searching every country's cohorts on each of its days.
-fn positions_by_country(cohorts: [Cohort]) -> Map<Text, List<Size>> {
-  claim is_index_of(result, cohorts)
-
-  var by_country = Map<Text, List<Size>>()
-  for at, cohort in cohorts {
-    invariant is_index_of(by_country, cohorts[..at])
-
-    by_country.get_or_insert(cohort.origin.country, []).push(at)
-  }
-
-  by_country
-}
-
-// These are the positions before `end` of just the cohorts that the cost paid for, in order.
-spec fn lists_paid_for(positions: [Size], cost: Cost, cohorts: [Cohort], end: Int) -> Bool {
-  require 0 <= end <= cohorts.size
-
-  is_rising(positions)
-    and (every at in positions { at < end and cost.paid_for(cohorts[at].origin) })
-    and every at in 0..end { positions.has(at) or not cost.paid_for(cohorts[at].origin) }
-}
-
-// Returns the positions of the cohorts that this cost paid for.
-fn bought_by(cost: Cost, sorted: [Cohort], by_country: Map<Text, List<Size>>) -> List<Size> {
-  proved require is_by_campaign_and_day(sorted) and is_index_of(by_country, sorted)
-  claim lists_paid_for(result, cost, sorted, sorted.size)
-
-  (start, end) = span_of(cost, sorted)
-  if cost.country is some(country) {
-    in_country = by_country.get(country) else return []
-    return between(in_country, start, end)
-  }
-
-  positions: List<Size> = List.filled_by(end - start, offset => start + offset)
-  prove every at in start..end { positions.has(at) } by { prove positions[at - start] == at }
-  positions
-}
-
-fn between(positions: [Size], start: Size, end: Size) -> List<Size> {
-  proved require is_rising(positions) and start <= end
-  claim is_rising(result)
-  claim every at: Size { result.has(at) == (positions.has(at) and start <= at < end) }
-
-  positions[positions.partition_point(at => at < start)..positions.partition_point(at => at < end)]
-}
-
-proof fn there_is_one_such_list(positions: [Size], cost: Cost, cohorts: [Cohort], end: Int) {
-  require 0 <= end <= cohorts.size and lists_paid_for(positions, cost, cohorts, end)
-  claim positions == positions_paid_for(cost, cohorts, end)
-
-  if end > 0 {
-    if cost.paid_for(cohorts[end - 1].origin) {
-      prove positions.has(end - 1)
-      there_is_one_such_list(positions[..positions.size - 1], cost, cohorts, end - 1)
-    } else {
-      there_is_one_such_list(positions, cost, cohorts, end - 1)
-    }
-  }
-}
-
-spec fn is_paid_for(cohort: Cohort, costs: [Cost]) -> Bool {
-  costs.any(cost => cost.paid_for(cohort.origin))
-}
-
-// Returns the positions of the cohorts that no cost paid for, not even one of 0.00.
-pub fn uncovered_by(costs: [Cost], sorted: [Cohort]) -> List<Size> {
-  proved require is_by_campaign_and_day(sorted)
-  claim result == range_list(0, sorted.size).filter(at => not is_paid_for(sorted[at], costs))
-
-  by_country = positions_by_country(sorted)
-  var is_covered = List.filled(sorted.size, false)
-  for done, cost in costs {
-    invariant every at, cohort in sorted { is_covered[at] == is_paid_for(cohort, costs[..done]) }
-
-    // A cost for all countries covers its whole span, which is much quicker to fill than to list.
-    if cost.country is none {
-      (start, end) = span_of(cost, sorted)
-      is_covered[start..end].fill(true)
-      continue
-    }
-
-    bought = bought_by(cost, sorted, by_country)
-    spec before = is_covered
-    for index, at in bought {
-      invariant every i in 0..sorted.size { is_covered[i] == (before[i] or bought[..index].has(i)) }
-
-      is_covered[at] = true
-    }
-  }
-
-  var positions = List<Size>()
-  for at in 0..sorted.size {
-    invariant positions == range_list(0, at).filter(i => not is_paid_for(sorted[i], costs))
-
-    if not is_covered[at] { positions.push(at) }
-  }
-
-  positions
 }
 
 // Each cohort's arrears are carried from cost to cost, or the same ones would get every odd cent.
