@@ -2,7 +2,7 @@
 import extra/tui { Frame, Style }
 import ./columns { rate_text }
 import ./curve { Curve }
-import ./fee { Fee, Revenue, parts_per_cent }
+import ./fee { Fee, Revenue, parts_in_a_cent }
 import ./money { Money, money_text }
 import ./styles
 import ./tally
@@ -11,7 +11,7 @@ import ./tally
 const dot_bits: [[u8; 2]; 4] = [[0x01, 0x08], [0x02, 0x10], [0x04, 0x20], [0x40, 0x80]]
 const blank_braille = 0x2800
 
-// The cells inside the axes, and the ages and amounts that they span.
+// The cells inside the axes, and the ages and heights that they span.
 type Plot { left: Int, columns: Int, rows: Int, last_age: Int, low: F64, high: F64 }
 
 // Draws nothing if there's no room.
@@ -58,7 +58,7 @@ pub fn level_text(curve: Curve, level: Revenue) -> Text {
   }
 }
 
-fn height(revenue: Revenue) -> F64 { F64(revenue.parts) / F64(100 * parts_per_cent) }
+fn height(revenue: Revenue) -> F64 { F64(revenue.parts) / F64(100 * parts_in_a_cent) }
 
 fn Plot.last_dot_column(self) -> Int { @columns * 2 - 1 }
 
@@ -67,9 +67,9 @@ fn Plot.column_of(self, age: Int) -> Int { @left + age * @last_dot_column() / @l
 // How many ages fall to the left of this column of dots.
 fn Plot.ages_before(self, x: Int) -> Int { (x * @last_age).ceil_div(@last_dot_column()) }
 
-fn Plot.dot_row(self, amount: F64) -> Int {
+fn Plot.dot_row(self, dot_height: F64) -> Int {
   last = @rows * 4 - 1
-  depth = (@high - amount) / (@high - @low)
+  depth = (@high - dot_height) / (@high - @low)
   (depth * F64(last)).round().to_int_clamped(0, last)
 }
 
@@ -108,8 +108,8 @@ fn draw_line(edit frame: Frame, plot: Plot, curve: Curve, fee: Fee) {
   var cells = Map<(Int, Int), u8>(), previous = plot.dot_row(height(curve.revenue(0, fee)))
   last = if curve.last_age() == 0 { 0 } else { plot.last_dot_column() }
   for x in 0..=last {
-    for amount in amounts_in(plot, curve, fee, x) {
-      y = plot.dot_row(amount)
+    for dot_height in heights_in(plot, curve, fee, x) {
+      y = plot.dot_row(dot_height)
       for dot in min(y, previous + 1)..=max(y, previous - 1) {
         cells.get_or_insert((x / 2, dot / 4), 0) |= dot_bits[dot % 4][x % 2]
       }
@@ -126,14 +126,14 @@ fn draw_line(edit frame: Frame, plot: Plot, curve: Curve, fee: Fee) {
 
 // The heights that the line goes through in one column of dots: the lowest and highest of the ages
 // there, and then the last, from which it goes on.
-fn amounts_in(plot: Plot, curve: Curve, fee: Fee, x: Int) -> List<F64> {
+fn heights_in(plot: Plot, curve: Curve, fee: Fee, x: Int) -> List<F64> {
   spent = curve.spent.first_items(plot.ages_before(x + 1))[plot.ages_before(x)..]
-  if spent.is_empty() { return [amount_at(curve, fee, x, plot.last_dot_column())] }
+  if spent.is_empty() { return [height_at(curve, fee, x, plot.last_dot_column())] }
   [spent.min(), spent.max(), spent.last()].map(amount => height(fee.taken_off(amount else never)))
 }
 
 // The curve's height at `x / width` of the way along, on a straight line between two ages.
-fn amount_at(curve: Curve, fee: Fee, x: Int, width: Int) -> F64 {
+fn height_at(curve: Curve, fee: Fee, x: Int, width: Int) -> F64 {
   position = x * curve.last_age()
   before = height(curve.revenue(position / width, fee))
   after = height(curve.revenue(position.ceil_div(width), fee))

@@ -3,7 +3,7 @@
 import ./days { Age, Cutoff, Day }
 import ./history { Origin, Purchase, has_paid_through, spent_through }
 import ./money { Money }
-import ./tally { Measure, Tally }
+import ./tally { Field, Tally }
 
 pub table Dimension | title: Str | plural: Str {
   campaign          | "Campaign" | "campaigns"
@@ -34,17 +34,17 @@ pub spec fn Cohort.payers_through(self, day: Int) -> Int {
 pub spec fn Cohort.spent_by(self, age: Int) -> Int { spent_through(@purchases, @origin.day + age) }
 
 // What the cohort adds to a row, in the words of the spec.
-pub spec fn Cohort.contribution(self, cutoff: Cutoff, measure: Measure) -> Int {
+pub spec fn Cohort.contribution(self, cutoff: Cutoff, field: Field) -> Int {
   is_too_new = cutoff.last_day - @origin.day < cutoff.age
-  match measure {
+  match field {
     :new_players => if is_too_new { @players.size } else { 0 }
     :new_cost => if is_too_new { @cost.units } else { 0 }
-    else => if is_too_new { 0 } else { @amount_at(cutoff.age, measure) }
+    else => if is_too_new { 0 } else { @amount_at(cutoff.age, field) }
   }
 }
 
-pub spec fn Cohort.amount_at(self, age: Int, measure: Measure) -> Int {
-  match measure {
+pub spec fn Cohort.amount_at(self, age: Int, field: Field) -> Int {
+  match field {
     :new_players | :new_cost => 0
     :players => @players.size
     :returned => @players_on(@origin.day + age)
@@ -104,7 +104,7 @@ fn first_day_paid(purchases: [Purchase]) -> Day? {
 pub fn Cohort.add_cost(edit self, share: Money) { @cost += share }
 
 pub fn Cohort.tally(self, cutoff: Cutoff) -> Tally {
-  claim every measure: Measure { result.amount(measure) == @contribution(cutoff, measure) }
+  claim every field: Field { result.amount(field) == @contribution(cutoff, field) }
 
   // Nobody is lost, and no share of the players is above 100%.
   claim result.players + result.new_players == @players.size
@@ -121,7 +121,7 @@ pub fn Cohort.tally(self, cutoff: Cutoff) -> Tally {
 
 // What the cohort counts at an age, whether or not it has got there.
 pub fn Cohort.tally_at(self, age: Age) -> Tally {
-  claim every measure: Measure { result.amount(measure) == @amount_at(age, measure) }
+  claim every field: Field { result.amount(field) == @amount_at(age, field) }
   claim 0 <= result.returned <= result.players and 0 <= result.payers <= result.players
 
   day_reached = @origin.day + age

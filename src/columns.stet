@@ -11,7 +11,7 @@ pub table Column     | title: Str {
   return_rate        | "Return"
   cost               | "Cost"
   revenue            | "Revenue"
-  recovery_rate      | "Payback"
+  payback_rate       | "Payback"
   new_players        | "Too new"
   payer_rate         | "Payers"
   revenue_per_player | "Revenue per player"
@@ -22,7 +22,7 @@ pub table Column     | title: Str {
 pub const table_columns: List<Column> = Column.all.first_items(Int(Column.new_players) + 1)
 
 // Each of these has a grid, which shows it at several ages.
-pub const grid_measures: [Column] = [:recovery_rate, :return_rate, :payer_rate, :revenue_per_player]
+pub const grid_measures: [Column] = [:payback_rate, :return_rate, :payer_rate, :revenue_per_player]
 
 pub const min_name_width = 15
 
@@ -32,7 +32,7 @@ pub const no_figure = "–"
 pub fn Column.cell(self, row: Row, fee: Fee) -> Text {
   // A rate comes from the counts in its own row.
   claim if self is :return_rate { result == rate_text(row.tally.return_rate()) }
-  claim if self is :recovery_rate { result == rate_text(row.tally.recovery_rate(fee)) }
+  claim if self is :payback_rate { result == rate_text(row.tally.payback_rate(fee)) }
   claim if self is :payer_rate { result == rate_text(row.tally.payer_rate()) }
 
   // Revenue is never shown before the fee.
@@ -47,7 +47,7 @@ pub fn Column.cell(self, row: Row, fee: Fee) -> Text {
     :return_rate => rate_text(tally.return_rate())
     :cost => money_text(tally.cost)
     :revenue => money_text(tally.rounded_revenue(fee))
-    :recovery_rate => rate_text(tally.recovery_rate(fee))
+    :payback_rate => rate_text(tally.payback_rate(fee))
     :new_players => tally.new_players.with_commas()
     :payer_rate => rate_text(tally.payer_rate())
     :revenue_per_player => average_text(tally.revenue_per_player(fee))
@@ -56,7 +56,7 @@ pub fn Column.cell(self, row: Row, fee: Fee) -> Text {
 }
 
 pub proof fn fee_changes_only_revenue(column: Column, row: Row, fee: Fee, other: Fee) {
-  require column is not (:revenue | :recovery_rate | :revenue_per_player)
+  require column is not (:revenue | :payback_rate | :revenue_per_player)
   claim column.cell(row, fee) == column.cell(row, other)
 }
 
@@ -87,7 +87,7 @@ pub spec fn Column.puts_above(self, a: Row, b: Row, fee: Fee) -> Bool {
     :return_rate => rate_lead(a.tally.return_rate(), b.tally.return_rate())
     :cost => a.tally.cost.units - b.tally.cost.units
     :revenue => a.tally.rounded_revenue(fee).units - b.tally.rounded_revenue(fee).units
-    :recovery_rate => rate_lead(a.tally.recovery_rate(fee), b.tally.recovery_rate(fee))
+    :payback_rate => rate_lead(a.tally.payback_rate(fee), b.tally.payback_rate(fee))
     :new_players => a.tally.new_players - b.tally.new_players
     :payer_rate => rate_lead(a.tally.payer_rate(), b.tally.payer_rate())
     :revenue_per_player =>
@@ -125,7 +125,7 @@ pub fn Column.figure(self, tally: Tally, fee: Fee) -> i128? {
     :return_rate => tally.return_rate()?.tenths
     :cost => tally.cost.units
     :revenue => tally.rounded_revenue(fee).units
-    :recovery_rate => tally.recovery_rate(fee)?.tenths
+    :payback_rate => tally.payback_rate(fee)?.tenths
     :new_players => tally.new_players
     :payer_rate => tally.payer_rate()?.tenths
     :revenue_per_player => tally.revenue_per_player(fee)?.units

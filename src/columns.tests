@@ -24,7 +24,7 @@ test order_by {
   :return_rate        => "cbad"
   :cost               => "acbd"
   :revenue            => "cbda"
-  :recovery_rate      => "bcad"
+  :payback_rate       => "bcad"
   :new_players        => "dabc"
   :payer_rate         => "acbd"
   :revenue_per_player => "cbad"
@@ -40,7 +40,7 @@ test "no figure is wider than its column" (rows: List<Row>, fee: Fee) {
 
 test "a zero has room below a row with no figure" {
   rows = [Row { label: "a", tally: Tally {} }, Row { label: "b", tally: Tally { cost: 1 } }]
-  expect Column.recovery_rate.widest_figure(rows, no_fee) == "0.0%".size
+  expect Column.payback_rate.widest_figure(rows, no_fee) == "0.0%".size
 }
 
 fn per_player(spent: Money, players: Int) -> Text {
@@ -59,7 +59,7 @@ test per_player {
 // Returns Revenue, Payback and Revenue per player, for two players and a fee of 30%.
 fn after_fee(spent: Money, cost: Money) -> Text {
   row = Row { label: "a", tally: Tally { players: 2, cost, spent } }
-  [Column.revenue, :recovery_rate, :revenue_per_player]
+  [Column.revenue, :payback_rate, :revenue_per_player]
     .map(column => column.cell(row, Fee { percent: 30 }))
     .join(" ")
 }
@@ -75,6 +75,6 @@ test after_fee {
 
 test "a fee that leaves rows with the same figure leaves them in order of name" {
   var sorted: List<Row> = sample_rows
-  each(Column.revenue, :recovery_rate, :revenue_per_player).sort(edit sorted, Fee { percent: 100 })
+  each(Column.revenue, :payback_rate, :revenue_per_player).sort(edit sorted, Fee { percent: 100 })
   expect sorted.map(row => row.label).join("") == "abcd"
 }

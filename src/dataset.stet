@@ -4,7 +4,7 @@ import ./cohort { Cohort, Dimension }
 import ./cohort_index { CohortIndex, is_by_campaign_and_day }
 import ./coverage { uncovered_by }
 import ./days { Day }
-import ./history { Cost, History, Origin, Player, has_paid_through, spent_through }
+import ./history { Cost, History, Origin, Player, has_paid_through }
 import ./sharing {
   charged_through, charged_to, ended_by, has_fair_cost, has_unmatched_cost, share_costs, spent_on,
   total_cost, total_players,

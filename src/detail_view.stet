@@ -77,7 +77,7 @@ fn player_cell(cohort: Cohort, player: Size, column: Size, cutoff: Cutoff) -> Te
 fn summary(tally: Tally, fee: Fee) -> Text {
   returned = "{tally.returned.with_commas()} of {tally.players.with_commas()} returned"
   recovered = "{money_text(tally.rounded_revenue(fee))} of {money_text(tally.cost)} recovered"
-  "{returned} ({rate_text(tally.return_rate())})    {recovered} ({rate_text(tally.recovery_rate(fee))})"
+  "{returned} ({rate_text(tally.return_rate())})    {recovered} ({rate_text(tally.payback_rate(fee))})"
 }
 
 fn curve_title(curve: Curve, fee: Fee) -> Text {

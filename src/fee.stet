@@ -25,7 +25,7 @@ pub Fee is FromText {
 }
 
 // A fee is in hundredths of a percent, so it leaves a whole number of these parts of a cent.
-pub const parts_per_cent = 10_000
+pub const parts_in_a_cent = 10_000
 
 // Any Money fits, with room to work out a rate.
 pub type Parts = i128 where -(1 << 77) <= it <= 1 << 77
@@ -34,22 +34,24 @@ pub type Parts = i128 where -(1 << 77) <= it <= 1 << 77
 pub type Revenue { pub readonly parts: Parts }
 
 pub fn Fee.taken_off(self, spent: Money) -> Revenue {
-  claim result.parts == spent.units * parts_per_cent - spent.units * @percent.units
+  claim result.parts == spent.units * parts_in_a_cent - spent.units * @percent.units
   claim never panics
 
   // A fee never adds to what was paid, nor takes more than all of it. The same goes for a refund.
-  claim min(spent.units, 0) * parts_per_cent <= result.parts <= max(spent.units, 0) * parts_per_cent
+  claim min(spent.units, 0) * parts_in_a_cent
+    <= result.parts
+    <= max(spent.units, 0) * parts_in_a_cent
 
-  Revenue { parts: i128(spent.units) * (parts_per_cent - @percent.units) }
+  Revenue { parts: i128(spent.units) * (parts_in_a_cent - @percent.units) }
 }
 
 // The revenue that just pays a cost back.
 pub fn Revenue.equal_to(cost: Money) -> Revenue {
-  Revenue { parts: i128(cost.units) * parts_per_cent }
+  Revenue { parts: i128(cost.units) * parts_in_a_cent }
 }
 
 pub fn Revenue.covers(self, cost: Money) -> Bool {
-  claim result == (@parts >= cost.units * parts_per_cent)
+  claim result == (@parts >= cost.units * parts_in_a_cent)
 
   @parts >= Revenue.equal_to(cost).parts
 }
@@ -64,14 +66,14 @@ pub fn Revenue.per(self, players: Int) -> Money {
   require players > 0
   claim is_nearest_cent(result, @parts, players)
 
-  divisor = i128(players) * parts_per_cent
+  divisor = i128(players) * parts_in_a_cent
   size = (@parts.abs() * 2 + divisor) / (divisor * 2)
   Money.units(Int(if @parts < 0 { -size } else { size }))
 }
 
 // Of two cents that are as near to each player's share, it's the farther from zero.
 pub spec fn is_nearest_cent(amount: Money, parts: Int, players: Int) -> Bool {
-  whole = players * parts_per_cent
+  whole = players * parts_in_a_cent
   excess = 2 * (amount.units * whole - parts)
   if parts >= 0 { -whole < excess <= whole } else { -whole <= excess < whole }
 }

@@ -5,7 +5,7 @@ import ./days { Age, Cutoff, usual_ages }
 import ./fee { Fee }
 import ./report { sum_in_scope, sum_with_label }
 import ./scope { Group, Scope }
-import ./tally { Measure, Tally }
+import ./tally { Field, Tally }
 
 // A cell counts either all who have reached its own age, or those who have reached the chosen one.
 pub table Counting | title: Str {
@@ -94,17 +94,11 @@ spec fn with_label(cohorts: [Cohort], dimension: Dimension, label: Str) -> [Coho
 }
 
 // What a cohort adds to its row's cell at an age.
-spec fn Counting.contribution(
-  self,
-  cohort: Cohort,
-  chosen: Cutoff,
-  age: Age,
-  measure: Measure,
-) -> Int {
+spec fn Counting.contribution(self, cohort: Cohort, chosen: Cutoff, age: Age, field: Field) -> Int {
   match self {
-    :all_old_enough => cohort.contribution(Cutoff { ..chosen, age }, measure)
+    :all_old_enough => cohort.contribution(Cutoff { ..chosen, age }, field)
     :same_players if chosen.last_day - cohort.origin.day < chosen.age => 0
-    :same_players => cohort.amount_at(age, measure)
+    :same_players => cohort.amount_at(age, field)
   }
 }
 
@@ -115,9 +109,8 @@ spec fn is_sum_of(
   cutoff: Cutoff,
   counting: Counting,
 ) -> Bool {
-  every measure: Measure {
-    tally.amount(measure)
-      == members.sum(cohort => counting.contribution(cohort, cutoff, age, measure))
+  every field: Field {
+    tally.amount(field) == members.sum(cohort => counting.contribution(cohort, cutoff, age, field))
   }
 }
 
@@ -175,14 +168,14 @@ pub proof fn cells_are_the_tables(
   label: Str,
   chosen: Cutoff,
   age: Age,
-  measure: Measure,
+  field: Field,
 ) {
   claim in_scope(cohorts, scope)
-      .sum(cohort => Counting.all_old_enough.contribution(cohort, chosen, age, measure))
-    == sum_in_scope(cohorts, scope, Cutoff { ..chosen, age }, measure)
+      .sum(cohort => Counting.all_old_enough.contribution(cohort, chosen, age, field))
+    == sum_in_scope(cohorts, scope, Cutoff { ..chosen, age }, field)
   claim with_label(in_scope(cohorts, scope), dimension, label)
-      .sum(cohort => Counting.all_old_enough.contribution(cohort, chosen, age, measure))
-    == sum_with_label(cohorts, scope, dimension, label, Cutoff { ..chosen, age }, measure)
+      .sum(cohort => Counting.all_old_enough.contribution(cohort, chosen, age, field))
+    == sum_with_label(cohorts, scope, dimension, label, Cutoff { ..chosen, age }, field)
 }
 
 // Opening a row draws its curve from the same cohorts that the grid does.
@@ -237,8 +230,8 @@ fn ages_to_show(members: [read Cohort], cutoff: Cutoff) -> List<Age> {
 }
 
 fn Counting.tally(self, cohort: Cohort, chosen: Cutoff, age: Age) -> Tally {
-  claim every measure: Measure {
-    result.amount(measure) == @contribution(cohort, chosen, age, measure)
+  claim every field: Field {
+    result.amount(field) == @contribution(cohort, chosen, age, field)
   }
 
   match self {
@@ -308,23 +301,23 @@ spec fn adds_up_to(
   counting: Counting,
 ) -> Bool {
   every at, age in ages {
-    every measure: Measure {
-      total_at(by_label, at, measure)
-        == members.sum(cohort => counting.contribution(cohort, cutoff, age, measure))
+    every field: Field {
+      total_at(by_label, at, field)
+        == members.sum(cohort => counting.contribution(cohort, cutoff, age, field))
     }
   }
 }
 
-spec fn total_at(by_label: Map<Text, List<Tally>>, at: Int, measure: Measure) -> Int {
-  by_label.values().sum(sums => (sums.get(at) else Tally {}).amount(measure))
+spec fn total_at(by_label: Map<Text, List<Tally>>, at: Int, field: Field) -> Int {
+  by_label.values().sum(sums => (sums.get(at) else Tally {}).amount(field))
 }
 
 fn add_cohort(edit sums: [Tally], cohort: Cohort, ages: [Age], cutoff: Cutoff, counting: Counting) {
   require sums.size == ages.size
   claim every at, age in ages {
-    every measure: Measure {
-      sums[at].amount(measure)
-        == (old sums)[at].amount(measure) + counting.contribution(cohort, cutoff, age, measure)
+    every field: Field {
+      sums[at].amount(field)
+        == (old sums)[at].amount(field) + counting.contribution(cohort, cutoff, age, field)
     }
   }
 
@@ -334,7 +327,7 @@ fn add_cohort(edit sums: [Tally], cohort: Cohort, ages: [Age], cutoff: Cutoff, c
 }
 
 fn add_up(by_label: Map<Text, List<Tally>>, at: Size) -> Tally {
-  claim every measure: Measure { result.amount(measure) == total_at(by_label, at, measure) }
+  claim every field: Field { result.amount(field) == total_at(by_label, at, field) }
 
   var total = Tally {}
   for _, sums in by_label { total = total.plus(sums[at]) }

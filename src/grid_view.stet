@@ -118,7 +118,7 @@ fn all_columns(app: App, counts: Grid, measure: Column) -> List<GridColumn> {
   ]
   for at, age in counts.ages { found.push(age_column(app, rows, measure, at, age)) }
 
-  if app.view.counting is :same_players and measure is :recovery_rate {
+  if app.view.counting is :same_players and measure is :payback_rate {
     found.push(paid_back_column(rows))
   }
 

@@ -2,27 +2,26 @@
 import ./cohort { Cohort, Dimension }
 import ./days { Cutoff }
 import ./scope { Scope }
-import ./tally { Measure, Tally }
+import ./tally { Field, Tally }
 
 pub data Row { label: Text, tally: Tally }
 pub data Report { total: Tally, rows: List<Row> }
 
 pub fn Report.new(cohorts: [Cohort], scope: Scope, dimension: Dimension, cutoff: Cutoff) -> Report {
   // The parent is the sum of its children.
-  claim every measure: Measure {
-    result.total.amount(measure) == result.rows.sum(row => row.tally.amount(measure))
+  claim every field: Field {
+    result.total.amount(field) == result.rows.sum(row => row.tally.amount(field))
   }
 
   // It has each cohort in the scope once, however they're divided.
-  claim every measure: Measure {
-    result.total.amount(measure) == sum_in_scope(cohorts, scope, cutoff, measure)
+  claim every field: Field {
+    result.total.amount(field) == sum_in_scope(cohorts, scope, cutoff, field)
   }
 
   // Each row has just the cohorts with its label.
   claim every row in result.rows {
-    every measure: Measure {
-      row.tally.amount(measure)
-        == sum_with_label(cohorts, scope, dimension, row.label, cutoff, measure)
+    every field: Field {
+      row.tally.amount(field) == sum_with_label(cohorts, scope, dimension, row.label, cutoff, field)
     }
   }
 
@@ -40,12 +39,8 @@ pub fn Report.new(cohorts: [Cohort], scope: Scope, dimension: Dimension, cutoff:
   Report { total: add_up(rows), rows }
 }
 
-pub spec fn sum_in_scope(cohorts: [Cohort], scope: Scope, cutoff: Cutoff, measure: Measure) -> Int {
-  cohorts.sum(cohort => if scope.includes(cohort) {
-    cohort.contribution(cutoff, measure)
-  } else {
-    0
-  })
+pub spec fn sum_in_scope(cohorts: [Cohort], scope: Scope, cutoff: Cutoff, field: Field) -> Int {
+  cohorts.sum(cohort => if scope.includes(cohort) { cohort.contribution(cutoff, field) } else { 0 })
 }
 
 spec fn has_label(cohorts: [Cohort], scope: Scope, dimension: Dimension, label: Str) -> Bool {
@@ -58,10 +53,10 @@ pub spec fn sum_with_label(
   dimension: Dimension,
   label: Str,
   cutoff: Cutoff,
-  measure: Measure,
+  field: Field,
 ) -> Int {
   cohorts.sum(cohort => if scope.includes(cohort) and cohort.label(dimension) == label {
-    cohort.contribution(cutoff, measure)
+    cohort.contribution(cutoff, field)
   } else {
     0
   })
@@ -73,14 +68,13 @@ fn tally_by_label(
   dimension: Dimension,
   cutoff: Cutoff,
 ) -> Map<Text, Tally> {
-  claim every measure: Measure {
-    result.values().sum(tally => tally.amount(measure))
-      == sum_in_scope(cohorts, scope, cutoff, measure)
+  claim every field: Field {
+    result.values().sum(tally => tally.amount(field)) == sum_in_scope(cohorts, scope, cutoff, field)
   }
 
-  claim every label: Text, measure: Measure {
-    (result.get(label) else Tally {}).amount(measure)
-      == sum_with_label(cohorts, scope, dimension, label, cutoff, measure)
+  claim every label: Text, field: Field {
+    (result.get(label) else Tally {}).amount(field)
+      == sum_with_label(cohorts, scope, dimension, label, cutoff, field)
   }
 
   claim every cohort in cohorts {
@@ -91,14 +85,14 @@ fn tally_by_label(
 
   var tallies = Map<Text, Tally>()
   for at, cohort in cohorts {
-    invariant every measure: Measure {
-      tallies.values().sum(tally => tally.amount(measure))
-        == sum_in_scope(cohorts[..at], scope, cutoff, measure)
+    invariant every field: Field {
+      tallies.values().sum(tally => tally.amount(field))
+        == sum_in_scope(cohorts[..at], scope, cutoff, field)
     }
 
-    invariant every label: Text, measure: Measure {
-      (tallies.get(label) else Tally {}).amount(measure)
-        == sum_with_label(cohorts[..at], scope, dimension, label, cutoff, measure)
+    invariant every label: Text, field: Field {
+      (tallies.get(label) else Tally {}).amount(field)
+        == sum_with_label(cohorts[..at], scope, dimension, label, cutoff, field)
     }
 
     if not scope.includes(cohort) { continue }
@@ -110,8 +104,8 @@ fn tally_by_label(
 }
 
 fn add_up(rows: [Row]) -> Tally {
-  claim every measure: Measure {
-    result.amount(measure) == rows.sum(row => row.tally.amount(measure))
+  claim every field: Field {
+    result.amount(field) == rows.sum(row => row.tally.amount(field))
   }
 
   var total = Tally {}

@@ -251,9 +251,9 @@ test "whatever rests on revenue agrees with the model, at any fee" (
       == if players == 0 { none } else { revenue.div_to_places(players, 2, :half_up) }
 
     tenths = revenue.units.mul_div(1000, cost.units, :half_up)
-    expect row.tally.recovery_rate(fee)?.tenths
+    expect row.tally.payback_rate(fee)?.tenths
       == tenths.map(nearest => i128(if revenue < cost { min(nearest, 999) } else { nearest }))
-    expect (styles.cell_style(row, :recovery_rate, fee, is_total: false).color is :green)
+    expect (styles.cell_style(row, :payback_rate, fee, is_total: false).color is :green)
       == (0 < cost <= revenue)
   }
 }

@@ -1,12 +1,13 @@
 // Splits amounts into whole cents, so that the rounding of one makes up for that of the last.
 import ./money { Money }
 
-// Every number up to 22 divides this, so that small fractions that are equal do tie.
-const parts_per_cent = 232_792_560
+// Arrears are fractions of a cent, with this as their denominator. Every number up to 22 divides
+// it, so that small fractions that are equal do tie.
+const one_cent_of_arrears = 232_792_560
 
 // Each share is its exact part of the amount, rounded down or up. `arrears` has what rounding has
-// spared each payer so far, in parts of a cent. The odd cents go to those who were spared the most,
-// and in a tie to the earlier.
+// spared each payer so far. The odd cents go to those who were spared the most, and in a tie to the
+// earlier.
 pub fn split(amount: Money, weights: [Int], edit arrears: [Int]) -> List<Money> {
   require amount >= 0 and weights.sum() > 0 and weights.all(weight => weight >= 0)
   require arrears.size == weights.size
@@ -28,7 +29,7 @@ pub fn split(amount: Money, weights: [Int], edit arrears: [Int]) -> List<Money> 
     scaled = i128(amount.units) * weight
     shares.push(Money.units(Int(scaled / whole)))
     if scaled % whole > 0 {
-      arrears[at] += Int(scaled % whole * parts_per_cent / whole)
+      arrears[at] += Int(scaled % whole * one_cent_of_arrears / whole)
       uneven.push(at)
     }
   }
@@ -43,7 +44,7 @@ pub fn split(amount: Money, weights: [Int], edit arrears: [Int]) -> List<Money> 
 
     at = uneven[done]
     shares[at] += 0.01
-    arrears[at] -= parts_per_cent
+    arrears[at] -= one_cent_of_arrears
   }
 
   shares
@@ -57,6 +58,6 @@ test "equal payers take turns at the odd cent" {
 }
 
 test "a share that needs no rounding is exact, whatever the arrears" {
-  var arrears = [parts_per_cent, 0, -parts_per_cent]
+  var arrears = [one_cent_of_arrears, 0, -one_cent_of_arrears]
   expect split(0.02, [2, 1, 1], edit arrears) == [0.01, 0.01, 0]
 }

@@ -11,8 +11,8 @@ pub const warning = Style { color: :yellow }
 pub fn cell_style(row: Row, column: Column, fee: Fee, is_total: Bool) -> Style {
   // The color agrees with the figure that it's on.
   claim (result.color is :green)
-    == (column is :recovery_rate
-      and row.tally.recovery_rate(fee) is some(rate)
+    == (column is :payback_rate
+      and row.tally.payback_rate(fee) is some(rate)
       and rate.tenths >= 1000)
 
   // A row that's still losing money, once the store has had its share, is never green.
@@ -21,9 +21,8 @@ pub fn cell_style(row: Row, column: Column, fee: Fee, is_total: Bool) -> Style {
       >= row.tally.spent.units * fee.percent.units
   }
 
-  is_paid_back = column is :recovery_rate
-    and row.tally.cost > 0
-    and row.tally.revenue(fee).covers(row.tally.cost)
+  is_paid_back =
+    column is :payback_rate and row.tally.cost > 0 and row.tally.revenue(fee).covers(row.tally.cost)
   is_too_new = row.tally.counts_nothing()
   Style { color: if is_paid_back { :green } else { :usual }, bold: is_total, dim: is_too_new }
 }

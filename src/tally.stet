@@ -1,22 +1,26 @@
 // The counts behind a row. A tally holds no rate, so rates can't be added or averaged by mistake.
-import ./fee { Fee, Parts, Revenue, is_nearest_cent, no_fee, parts_per_cent }
+import ./fee { Fee, Parts, Revenue, is_nearest_cent, no_fee, parts_in_a_cent }
 import ./money { Money }
 
+// A tally is for one age, which is the chosen one in the table and its column's in a grid.
 pub data Tally {
-  players: Int = 0,  // who have reached the chosen age
+  // These are of the players who are counted.
+  players: Int = 0,
   returned: Int = 0,
   payers: Int = 0,
   cost: Money = 0,
-  spent: Money = 0,      // by the players, less refunds, and before any fee
-  new_players: Int = 0,  // who haven't
+  spent: Money = 0,  // less refunds, and before any fee
+
+  // These are of the players who are too new to count at that age.
+  new_players: Int = 0,
   new_cost: Money = 0,
 }
 
 // These let one claim speak of all of a tally's fields. Money is counted in cents.
-pub type Measure = players | returned | payers | cost | spent | new_players | new_cost
+pub type Field = players | returned | payers | cost | spent | new_players | new_cost
 
-pub spec fn Tally.amount(self, measure: Measure) -> Int {
-  match measure {
+pub spec fn Tally.amount(self, field: Field) -> Int {
+  match field {
     :players => @players
     :returned => @returned
     :payers => @payers
@@ -28,9 +32,7 @@ pub spec fn Tally.amount(self, measure: Measure) -> Int {
 }
 
 pub fn Tally.plus(self, other: Tally) -> Tally {
-  claim every measure: Measure {
-    result.amount(measure) == @amount(measure) + other.amount(measure)
-  }
+  claim every field: Field { result.amount(field) == @amount(field) + other.amount(field) }
 
   Tally {
     players: @players + other.players,
@@ -69,7 +71,7 @@ pub fn Tally.rounded_revenue(self, fee: Fee) -> Money {
       and result.units == @cost.units - 1
       and is_nearest_cent(@cost, @revenue(fee).parts, 1))
   claim if @cost > 0 { (result >= @cost) == @revenue(fee).covers(@cost) }
-  claim (result.units * parts_per_cent - @revenue(fee).parts).abs() < parts_per_cent
+  claim (result.units * parts_in_a_cent - @revenue(fee).parts).abs() < parts_in_a_cent
 
   revenue = @revenue(fee)
   nearest = revenue.rounded()
@@ -80,8 +82,8 @@ pub fn Tally.rounded_revenue(self, fee: Fee) -> Money {
   }
 }
 
-pub fn Tally.recovery_rate(self, fee: Fee) -> Rate? {
-  claim is_rate_of(result, @revenue(fee).parts, @cost.units * parts_per_cent)
+pub fn Tally.payback_rate(self, fee: Fee) -> Rate? {
+  claim is_rate_of(result, @revenue(fee).parts, @cost.units * parts_in_a_cent)
 
   // A row that's short by any amount never reads as paid back, and one that has paid back always
   // does.
@@ -112,7 +114,7 @@ pub fn Tally.revenue_per_player(self, fee: Fee) -> Money? {
 // With no fee, each figure is that of what the players spent.
 pub proof fn no_fee_takes_nothing(tally: Tally) {
   claim tally.rounded_revenue(no_fee) == tally.spent
-  claim is_rate_of(tally.recovery_rate(no_fee), tally.spent.units, tally.cost.units)
+  claim is_rate_of(tally.payback_rate(no_fee), tally.spent.units, tally.cost.units)
   claim is_average_of(tally.revenue_per_player(no_fee), tally.spent, tally.players)
   claim tally.revenue(no_fee).covers(tally.cost) == (tally.spent >= tally.cost)
 }

@@ -46,7 +46,7 @@ test "only a payback of 100% or more is green" {
 test "payback turns green on the very cent that covers the cost" {
   for (spent, is_green) in [(Money(999.99), false), (Money(1000), true)] {
     row = Row { label: "A", tally: tally.Tally { players: 1, cost: 1000, spent } }
-    expect (styles.cell_style(row, :recovery_rate, no_fee, is_total: false).color is :green)
+    expect (styles.cell_style(row, :payback_rate, no_fee, is_total: false).color is :green)
       == is_green
   }
 }
