@@ -216,7 +216,8 @@ pub fn App.switch_grid_order(edit self) {
 }
 
 pub fn App.sort_by_next_column(edit self) {
-  @order = table_columns[(Int(@order) + 1) % table_columns.size]
+  at = table_columns.find(@order) else panic("the table is sorted by one of its columns")
+  @order = table_columns[(at + 1) % table_columns.size]
   @refresh(@selected_label())
 }
 

@@ -18,13 +18,20 @@ pub table Column     | title: Str {
   cost_per_player    | "CPI"
 }
 
-// The rest are only in the grids.
-pub const table_columns: List<Column> = Column.all.first_items(Int(Column.new_players) + 1)
+// The table shows these, and `s` goes through them, in this order.
+pub const table_columns: [Column] = [
+  :label,
+  :players,
+  :returned,
+  :return_rate,
+  :cost,
+  :revenue,
+  :payback_rate,
+  :new_players,
+]
 
 // Each of these has a grid, which shows it at several ages.
 pub const grid_measures: [Column] = [:payback_rate, :return_rate, :payer_rate, :revenue_per_player]
-
-pub const min_name_width = 15
 
 // What's shown when there's nothing to divide by.
 pub const no_figure = "–"

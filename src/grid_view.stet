@@ -2,15 +2,13 @@
 import extra/term_ui as ui
 import extra/tui { Style }
 import ./app { App }
-import ./columns { Column, min_name_width, no_figure }
+import ./columns { Column, no_figure }
 import ./days { Age }
 import ./fee { Fee }
 import ./grid { Counting, Grid, GridRow }
 import ./report { Row }
-import ./styles
+import ./styles { min_name_width, total_label }
 import ./tally { Tally }
-
-const total_label = "Total"
 
 type Content =
   | label

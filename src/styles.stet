@@ -1,3 +1,4 @@
+// The look that the screens share.
 import extra/tui { Style }
 import ./columns { Column }
 import ./fee { Fee }
@@ -7,6 +8,9 @@ pub const heading = Style { color: :cyan, bold: true }
 pub const muted = Style { dim: true }
 pub const curve = Style { color: :green, bold: true }
 pub const warning = Style { color: :yellow }
+
+pub const total_label = "Total"
+pub const min_name_width = 15
 
 pub fn cell_style(row: Row, column: Column, fee: Fee, is_total: Bool) -> Style {
   // The color agrees with the figure that it's on.

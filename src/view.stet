@@ -1,15 +1,14 @@
-// What the screen shows, and what each key does.
+// What surrounds every screen: the heading, the keys, the warnings and the help.
 import extra/term_ui as ui
 import ./app { App }
-import ./columns { Column, min_name_width, table_columns }
 import ./days
 import ./detail_view
 import ./fee { Fee }
 import ./filter_view
 import ./grid_view
-import ./report { Row }
 import ./scope { Scope }
 import ./styles
+import ./table_view
 
 const help = """
   Players   have had time to reach the chosen age. The install day is 0.
@@ -67,14 +66,14 @@ pub fn show(edit app: App) {
     if app.view.measure is some(measure) {
       app.select(grid_view.show(app, measure))
     } else {
-      report_table(edit app)
+      app.select(table_view.show(app))
     }
 
     ui.label(
       "→ ← level  ↵ open  v view  g group  f filter  s sort  +- [] age  ? help  q quit",
       style: styles.muted,
     )
-    table_keys(edit app)
+    row_keys(edit app)
   }
 
   age_keys(edit app)
@@ -119,70 +118,12 @@ fn rule_with_fee(fee: Fee) {
   })
 }
 
-fn report_table(edit app: App) {
-  ui.with_size((width, _) => {
-    report = app.report
-    total = Row { label: "Total", tally: report.total }
-    titles = table_columns.map(column => column_title(app, column))
-
-    // These are fixed, since `:fit` would keep the width of whatever was in that position before.
-    widths = table_columns.map(
-      column => column_width(column, titles[Int(column)], total, report.rows, app.fee)
-    )
-    shown = columns_that_fit(widths, app.order, width)
-    headings = shown.map(column => ui.TableColumn {
-      title: titles[Int(column)],
-      width: if column is :label { :fill } else { :fixed(widths[Int(column)]) },
-      align: alignment(column),
-    })
-
-    selected = ui.table_list("rows", headings, report.rows.size + 1, app.selected, (at, index) => {
-      row = if at == 0 { total } else { report.rows[at - 1] }
-      column = shown[index]
-      ui.label(
-        column.cell(row, app.fee),
-        style: styles.cell_style(row, column, app.fee, is_total: at == 0),
-        align: alignment(column),
-      )
-    })
-
-    app.select(selected)
-  })
-}
-
-fn column_width(column: Column, title: Str, total: Row, rows: [Row], fee: Fee) -> Size {
-  if column is :label { return min_name_width }
-  max(
-    title.char_count(),
-    max(column.cell(total, fee).char_count(), column.widest_figure(rows, fee)),
-  )
-}
-
-// Drops the counts behind the rates until the names have room. Opening a row still shows them.
-fn columns_that_fit(widths: [Size], order: Column, width: Int) -> List<Column> {
-  var shown: List<Column> = table_columns
-  for spare in [Column.returned, :revenue, :cost] {
-    needed = shown.sum(column => widths[Int(column)] + 1)
-    if needed > width and spare != order { shown.retain(column => column != spare) }
-  }
-
-  shown
-}
-
-fn column_title(app: App, column: Column) -> Text {
-  if column is :label { return app.dimension.title }
-  if column == app.order { "↓{column.title}" } else { column.title }
-}
-
-fn alignment(column: Column) -> ui.Align {
-  if column is :label { :left } else { :right }
-}
-
 fn is_back_pressed() -> Bool {
   ui.is_pressed(:left) or ui.is_pressed(:escape) or ui.is_pressed(:backspace)
 }
 
-fn table_keys(edit app: App) {
+// The keys of the table and the grids.
+fn row_keys(edit app: App) {
   if ui.is_pressed(:enter) { app.open() }
   if ui.is_pressed(:right) { app.descend() }
   if is_back_pressed() { app.ascend() }

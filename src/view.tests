@@ -5,6 +5,7 @@ import ./grid
 import ./helpers
 import ./history { Cost, History, Origin, Purchase }
 import ./money { Money }
+import ./report { Row }
 import ./screens {
   Screen, backspace, down, escape, green_words, left, page_down, right, single_spaced, styled_words,
 }
