@@ -1,12 +1,12 @@
 // What the analyst is looking at. This module knows nothing about the screen.
 import ./cohort { Dimension }
-import ./columns { Column, grid_measures, table_columns }
 import ./curve { Curve }
 import ./dataset { Dataset }
 import ./days { Age, Cutoff, usual_ages }
 import ./detail { Detail }
 import ./fee { Fee, no_fee }
 import ./grid { Counting, Grid }
+import ./measures { Measure, Order, by_name, grid_measures, table_measures }
 import ./report { Report }
 import ./scope { Group, Scope }
 
@@ -14,16 +14,16 @@ import ./scope { Group, Scope }
 pub data Picker { dimension: Dimension, labels: List<Text> }
 
 pub data View {
-  measure: Column? = none,  // what the grid shows, or none for the table
+  measure: Measure? = none,  // what the grid shows, or none for the table
   counting: Counting = :all_old_enough,
   sorts_by_figure: Bool = false,  // or else by name
 }
 
 // However a grid counts, its cells at the chosen age are the table's, so the table's rows can be
 // sorted in their place.
-fn View.order(self, table_order: Column) -> Column {
+fn View.order(self, table_order: Order) -> Order {
   measure = @measure else return table_order
-  if @sorts_by_figure { measure } else { :label }
+  if @sorts_by_figure { Order { measure } } else { by_name }
 }
 
 // The state is copied for each key, so whatever is large is frozen.
@@ -34,7 +34,7 @@ pub type App {
   pub readonly scope: Scope = Scope {},
   pub readonly dimension: Dimension = :campaign,
   pub readonly view: View = View {},
-  pub readonly order: Column = :label,  // the table's
+  pub readonly order: Order = by_name,  // the table's
   pub readonly report: Frozen<Report>,  // in the order that's on the screen, in a grid too
   pub readonly grid: Frozen<Grid>? = none,
   pub readonly selected: Size = 0,  // 0 is the total, and the report's rows follow it
@@ -83,7 +83,7 @@ fn sorted_report(
   scope: Scope,
   dimension: Dimension,
   cutoff: Cutoff,
-  order: Column,
+  order: Order,
   fee: Fee,
 ) -> Frozen<Report> {
   claim result.total == Report.new(dataset.cohorts, scope, dimension, cutoff).total
@@ -120,7 +120,7 @@ pub fn App.new(take dataset: Dataset, age: Age, fee: Fee = no_fee) -> App {
   claim result.view.measure is none and result.grid is none
 
   cutoff = Cutoff { age, last_day: dataset.last_day }
-  report = sorted_report(dataset, Scope {}, :campaign, cutoff, :label, fee)
+  report = sorted_report(dataset, Scope {}, :campaign, cutoff, by_name, fee)
   App { dataset: Frozen.of(dataset), cutoff, fee, report }
 }
 
@@ -193,15 +193,15 @@ pub fn App.regroup(edit self) {
   @refresh(none)
 }
 
+// Goes from none through each of the measures, and back to none.
+fn next_after(current: Measure?, choices: [Measure]) -> Measure? {
+  next = if current is some(measure) and choices.find(measure) is some(at) { at + 1 } else { 0 }
+  choices.get(next)
+}
+
 // Steps from the table through each grid, and back to the table.
 pub fn App.next_view(edit self) {
-  next = if @view.measure is some(shown) and grid_measures.find(shown) is some(at) {
-    at + 1
-  } else {
-    0
-  }
-
-  @view.measure = grid_measures.get(next)
+  @view.measure = next_after(@view.measure, grid_measures)
   @refresh(@selected_label())
 }
 
@@ -216,8 +216,7 @@ pub fn App.switch_grid_order(edit self) {
 }
 
 pub fn App.sort_by_next_column(edit self) {
-  at = table_columns.find(@order) else panic("the table is sorted by one of its columns")
-  @order = table_columns[(at + 1) % table_columns.size]
+  @order.measure = next_after(@order.measure, table_measures)
   @refresh(@selected_label())
 }
 

@@ -1,8 +1,8 @@
 // Draws a payback curve in braille dots, with lines at its cost and at the chosen age.
 import extra/tui { Frame, Style }
-import ./columns { rate_text }
 import ./curve { Curve }
 import ./fee { Fee, Revenue, parts_in_a_cent }
+import ./measures { rate_text }
 import ./money { Money, money_text }
 import ./styles
 import ./tally

@@ -2,11 +2,11 @@
 import extra/term_ui as ui
 import ./chart
 import ./cohort { Cohort }
-import ./columns { rate_text }
 import ./curve { Curve }
 import ./days { Age, Cutoff, usual_ages }
 import ./detail { Detail }
 import ./fee { Fee }
+import ./measures { rate_text }
 import ./money { money_text }
 import ./styles
 import ./tally { Tally }

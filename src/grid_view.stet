@@ -2,18 +2,16 @@
 import extra/term_ui as ui
 import extra/tui { Style }
 import ./app { App }
-import ./columns { Column, no_figure }
 import ./days { Age }
 import ./fee { Fee }
 import ./grid { Counting, Grid, GridRow }
-import ./report { Row }
+import ./measures { Measure, no_figure }
 import ./styles { min_name_width, total_label }
-import ./tally { Tally }
 
 type Content =
   | label
-  | start(Column)  // a figure for what the row counts at day 0
-  | cell(measure: Column, at: Size)
+  | start(Measure)  // a figure for what the row counts at day 0
+  | cell(measure: Measure, at: Size)
   | paid_back
 
 data GridColumn {
@@ -25,7 +23,7 @@ data GridColumn {
 }
 
 // Returns the position of the row that's now selected.
-pub fn show(app: App, measure: Column) -> Size {
+pub fn show(app: App, measure: Measure) -> Size {
   counts = app.grid else panic("a measure has a grid")
   var selected = app.selected
   ui.with_size((width, _) => {
@@ -105,7 +103,7 @@ fn legend(counting: Counting, chosen: Age) -> Text {
   }
 }
 
-fn all_columns(app: App, counts: Grid, measure: Column) -> List<GridColumn> {
+fn all_columns(app: App, counts: Grid, measure: Measure) -> List<GridColumn> {
   var rows: List<read GridRow> = [counts.total]
   for _, row in counts.rows { rows.push(row) }
 
@@ -129,16 +127,20 @@ fn name_width(app: App) -> Size {
   min(min_name_width, max(longest, max(app.dimension.title.size, total_label.size)))
 }
 
-fn start_column(rows: [read GridRow], column: Column, fee: Fee) -> GridColumn {
-  widest = column.widest_figure(rows.map(row => unnamed(row.start())), fee)
-  GridColumn { content: :start(column), title: column.title, width: max(column.title.size, widest) }
+fn start_column(rows: [read GridRow], measure: Measure, fee: Fee) -> GridColumn {
+  widest = measure.widest_figure(rows.map(row => row.start()), fee)
+  GridColumn {
+    content: :start(measure),
+    title: measure.title,
+    width: max(measure.title.size, widest),
+  }
 }
 
-fn age_column(app: App, rows: [read GridRow], measure: Column, at: Size, age: Age) -> GridColumn {
+fn age_column(app: App, rows: [read GridRow], measure: Measure, at: Size, age: Age) -> GridColumn {
   is_chosen = age == app.cutoff.age
   arrow = if app.view.sorts_by_figure { "↓" } else { "" }
   var title = if is_chosen { "{arrow}[{age}]" } else { "{age}" }
-  var widest = measure.widest_figure(rows.filter_map(row => unnamed(try row.cells[at])), app.fee)
+  var widest = measure.widest_figure(rows.filter_map(row => row.cells[at]), app.fee)
   has_stars = rows.any(row => has_star(row, measure, at, app.fee))
   if has_stars {
     title.add(" ")
@@ -163,7 +165,7 @@ fn paid_back_text(row: GridRow) -> Text {
 }
 
 // A star marks a figure that leaves out some of those whom day 0 counts.
-fn has_star(row: GridRow, measure: Column, at: Size, fee: Fee) -> Bool {
+fn has_star(row: GridRow, measure: Measure, at: Size, fee: Fee) -> Bool {
   row.cells[at] is some(cell)
     and cell.players < row.start().players
     and measure.figure(cell, fee) is not none
@@ -173,22 +175,22 @@ fn GridColumn.text(self, label: Str, row: GridRow, fee: Fee) -> Text {
   match @content {
     :label => label
     :paid_back => paid_back_text(row)
-    :start(column) => column.cell(unnamed(row.start()), fee)
+    :start(measure) => measure.cell(row.start(), fee)
     :cell(measure, at) => {
       cell = row.cells[at] else return ""
 
       // The space keeps the digits in line with those that have a star.
       mark = if has_star(row, measure, at, fee) { "*" } else if @has_stars { " " } else { "" }
-      measure.cell(unnamed(cell), fee) + mark
+      measure.cell(cell, fee) + mark
     }
   }
 }
 
 fn GridColumn.style(self, row: GridRow, fee: Fee, is_total: Bool) -> Style {
   usual = if @content is :cell(measure, at) and row.cells[at] is some(cell) {
-    styles.cell_style(unnamed(cell), measure, fee, is_total)
+    styles.cell_style(cell, measure, fee, is_total)
   } else {
-    styles.cell_style(unnamed(row.start()), :label, fee, is_total)
+    styles.row_style(row.start(), is_total)
   }
 
   Style { ..usual, bold: usual.bold or @is_chosen }
@@ -197,6 +199,3 @@ fn GridColumn.style(self, row: GridRow, fee: Fee, is_total: Bool) -> Style {
 fn GridColumn.alignment(self) -> ui.Align {
   if @content is :label { :left } else { :right }
 }
-
-// A cell is written and colored as a row of the table with the same counts would be.
-fn unnamed(tally: Tally) -> Row { Row { label: "", tally } }

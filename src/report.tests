@@ -253,7 +253,7 @@ test "whatever rests on revenue agrees with the model, at any fee" (
     tenths = revenue.units.mul_div(1000, cost.units, :half_up)
     expect row.tally.payback_rate(fee)?.tenths
       == tenths.map(nearest => i128(if revenue < cost { min(nearest, 999) } else { nearest }))
-    expect (styles.cell_style(row, :payback_rate, fee, is_total: false).color is :green)
+    expect (styles.cell_style(row.tally, :payback_rate, fee, is_total: false).color is :green)
       == (0 < cost <= revenue)
   }
 }

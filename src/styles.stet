@@ -1,8 +1,8 @@
 // The look that the screens share.
 import extra/tui { Style }
-import ./columns { Column }
 import ./fee { Fee }
-import ./report { Row }
+import ./measures { Measure }
+import ./tally { Tally }
 
 pub const heading = Style { color: :cyan, bold: true }
 pub const muted = Style { dim: true }
@@ -12,21 +12,25 @@ pub const warning = Style { color: :yellow }
 pub const total_label = "Total"
 pub const min_name_width = 15
 
-pub fn cell_style(row: Row, column: Column, fee: Fee, is_total: Bool) -> Style {
+// A name has this style, and a figure starts from it.
+pub fn row_style(tally: Tally, is_total: Bool) -> Style {
+  claim result.color is not :green
+
+  Style { color: :usual, bold: is_total, dim: tally.counts_nothing() }
+}
+
+pub fn cell_style(tally: Tally, measure: Measure, fee: Fee, is_total: Bool) -> Style {
   // The color agrees with the figure that it's on.
   claim (result.color is :green)
-    == (column is :payback_rate
-      and row.tally.payback_rate(fee) is some(rate)
-      and rate.tenths >= 1000)
+    == (measure is :payback_rate and tally.payback_rate(fee) is some(rate) and rate.tenths >= 1000)
 
   // A row that's still losing money, once the store has had its share, is never green.
   claim if result.color is :green {
-    (row.tally.spent.units - row.tally.cost.units) * 10_000
-      >= row.tally.spent.units * fee.percent.units
+    (tally.spent.units - tally.cost.units) * 10_000 >= tally.spent.units * fee.percent.units
   }
 
   is_paid_back =
-    column is :payback_rate and row.tally.cost > 0 and row.tally.revenue(fee).covers(row.tally.cost)
-  is_too_new = row.tally.counts_nothing()
-  Style { color: if is_paid_back { :green } else { :usual }, bold: is_total, dim: is_too_new }
+    measure is :payback_rate and tally.cost > 0 and tally.revenue(fee).covers(tally.cost)
+  usual = row_style(tally, is_total)
+  if is_paid_back { Style { ..usual, color: :green } } else { usual }
 }

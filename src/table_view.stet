@@ -1,11 +1,11 @@
 // The screen for the table: several measures, all at the chosen age.
 import extra/term_ui as ui
 import ./app { App }
-import ./columns { Column, table_columns }
-import ./report { Row }
+import ./measures { Measure, Order, table_measures }
 import ./styles { min_name_width, total_label }
 
-data TableColumn { column: Column, title: Text, width: Size }
+// One of the columns that follow the names.
+data FigureColumn { measure: Measure, title: Text, width: Size }
 
 // Returns the position of the row that's now selected.
 pub fn show(app: App) -> Size {
@@ -17,55 +17,53 @@ pub fn show(app: App) -> Size {
   selected
 }
 
-fn row_list(app: App, shown: [TableColumn]) -> Size {
+fn row_list(app: App, shown: [FigureColumn]) -> Size {
+  names = ui.TableColumn { title: app.dimension.title, width: :fill, align: :left }
+
   // The widths are fixed, since `:fit` would keep that of whatever was in that position before.
-  headings = shown.map(each => ui.TableColumn {
-    title: each.title,
-    width: if each.column is :label { :fill } else { :fixed(each.width) },
-    align: alignment(each.column),
+  headings = [names] + shown.map(column => ui.TableColumn {
+    title: column.title,
+    width: :fixed(column.width),
+    align: :right,
   })
 
-  total = total_row(app)
   ui.table_list("rows", headings, app.report.rows.size + 1, app.selected, (at, index) => {
-    row = if at == 0 { total } else { app.report.rows[at - 1] }
-    column = shown[index].column
+    is_total = at == 0
+    label: Str = if is_total { total_label } else { app.report.rows[at - 1].label }
+    tally = if is_total { app.report.total } else { app.report.rows[at - 1].tally }
+    if index == 0 {
+      return ui.label(label, style: styles.row_style(tally, is_total))
+    }
+
+    measure = shown[index - 1].measure
     ui.label(
-      column.cell(row, app.fee),
-      style: styles.cell_style(row, column, app.fee, is_total: at == 0),
-      align: alignment(column),
+      measure.cell(tally, app.fee),
+      style: styles.cell_style(tally, measure, app.fee, is_total),
+      align: :right,
     )
   })
 }
 
-fn total_row(app: App) -> Row { Row { label: total_label, tally: app.report.total } }
-
-fn alignment(column: Column) -> ui.Align {
-  if column is :label { :left } else { :right }
-}
-
-fn all_columns(app: App) -> List<TableColumn> {
-  total = total_row(app)
-  table_columns.map(column => {
-    if column is :label {
-      return TableColumn { column, title: app.dimension.title, width: min_name_width }
-    }
-
-    title: Text = if column == app.order { "↓{column.title}" } else { column.title }
-    widest =
-      max(column.cell(total, app.fee).char_count(), column.widest_figure(app.report.rows, app.fee))
-    TableColumn { column, width: max(title.char_count(), widest), title }
+fn all_columns(app: App) -> List<FigureColumn> {
+  var tallies = app.report.rows.map(row => row.tally)
+  tallies.push(app.report.total)
+  table_measures.map(measure => {
+    arrow = if app.order.measure == measure { "↓" } else { "" }
+    title = "{arrow}{measure.title}"
+    width = max(title.char_count(), measure.widest_figure(tallies, app.fee))
+    FigureColumn { measure, title, width }
   })
 }
 
 // Drops the counts behind the rates until the names have room. Opening a row still shows them.
 fn columns_that_fit(
-  take shown: List<TableColumn>,
-  order: Column,
+  take shown: List<FigureColumn>,
+  order: Order,
   width: Size,
-) -> List<TableColumn> {
-  for spare in [Column.returned, :revenue, :cost] {
-    needed = shown.sum(each => each.width + 1)
-    if needed > width and spare != order { shown.retain(each => each.column != spare) }
+) -> List<FigureColumn> {
+  for spare in [Measure.returned, :revenue, :cost] {
+    needed = min_name_width + 1 + shown.sum(column => column.width + 1)
+    if needed > width and order.measure != spare { shown.retain(column => column.measure != spare) }
   }
 
   shown

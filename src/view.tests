@@ -5,7 +5,7 @@ import ./grid
 import ./helpers
 import ./history { Cost, History, Origin, Purchase }
 import ./money { Money }
-import ./report { Row }
+import ./report
 import ./screens {
   Screen, backspace, down, escape, green_words, left, page_down, right, single_spaced, styled_words,
 }
@@ -46,8 +46,8 @@ test "only a payback of 100% or more is green" {
 
 test "payback turns green on the very cent that covers the cost" {
   for (spent, is_green) in [(Money(999.99), false), (Money(1000), true)] {
-    row = Row { label: "A", tally: tally.Tally { players: 1, cost: 1000, spent } }
-    expect (styles.cell_style(row, :payback_rate, no_fee, is_total: false).color is :green)
+    counts = tally.Tally { players: 1, cost: 1000, spent }
+    expect (styles.cell_style(counts, :payback_rate, no_fee, is_total: false).color is :green)
       == is_green
   }
 }
@@ -55,7 +55,7 @@ test "payback turns green on the very cent that covers the cost" {
 test "only a row in which nothing counts yet is dimmed" {
   expect styled_words(example_rows("gg"), style => style.dim) == "2026-12-14 0 0 – 0.00 0.00 – 1"
 
-  bought_nobody = Row { label: "A", tally: tally.Tally { cost: 5 } }
+  bought_nobody = tally.Tally { cost: 5 }
   expect not styles.cell_style(bought_nobody, :cost, no_fee, is_total: false).dim
 }
 

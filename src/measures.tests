@@ -11,14 +11,14 @@ const sample_rows = [
   },
 ]
 
-fn order_by(column: Column) -> Text {
+fn order_by(measure: Measure?) -> Text {
   var sorted: List<Row> = sample_rows
-  column.sort(edit sorted, no_fee)
+  Order { measure }.sort(edit sorted, no_fee)
   sorted.map(row => row.label).join("")
 }
 
 test order_by {
-  :label              => "abcd"
+  none                => "abcd"
   :players            => "bacd"
   :returned           => "bcad"
   :return_rate        => "cbad"
@@ -31,20 +31,19 @@ test order_by {
   :cost_per_player    => "cabd"
 }
 
-test "no figure is wider than its column" (rows: List<Row>, fee: Fee) {
-  for column in Column.all[1..] {
-    widths = rows.map(row => column.cell(row, fee).char_count())
-    expect column.widest_figure(rows, fee) == (widths.max() else 0)
+test "no figure is wider than its column" (tallies: List<Tally>, fee: Fee) {
+  for measure in Measure.all {
+    widths = tallies.map(tally => measure.cell(tally, fee).char_count())
+    expect measure.widest_figure(tallies, fee) == (widths.max() else 0)
   }
 }
 
 test "a zero has room below a row with no figure" {
-  rows = [Row { label: "a", tally: Tally {} }, Row { label: "b", tally: Tally { cost: 1 } }]
-  expect Column.payback_rate.widest_figure(rows, no_fee) == "0.0%".size
+  expect Measure.payback_rate.widest_figure([Tally {}, Tally { cost: 1 }], no_fee) == "0.0%".size
 }
 
 fn per_player(spent: Money, players: Int) -> Text {
-  Column.revenue_per_player.cell(Row { label: "a", tally: Tally { players, spent } }, no_fee)
+  Measure.revenue_per_player.cell(Tally { players, spent }, no_fee)
 }
 
 test per_player {
@@ -58,9 +57,9 @@ test per_player {
 
 // Returns Revenue, Payback and Revenue per player, for two players and a fee of 30%.
 fn after_fee(spent: Money, cost: Money) -> Text {
-  row = Row { label: "a", tally: Tally { players: 2, cost, spent } }
-  [Column.revenue, :payback_rate, :revenue_per_player]
-    .map(column => column.cell(row, Fee { percent: 30 }))
+  tally = Tally { players: 2, cost, spent }
+  [Measure.revenue, :payback_rate, :revenue_per_player]
+    .map(measure => measure.cell(tally, Fee { percent: 30 }))
     .join(" ")
 }
 
@@ -75,6 +74,7 @@ test after_fee {
 
 test "a fee that leaves rows with the same figure leaves them in order of name" {
   var sorted: List<Row> = sample_rows
-  each(Column.revenue, :payback_rate, :revenue_per_player).sort(edit sorted, Fee { percent: 100 })
+  order = Order { measure: each(Measure.revenue, :payback_rate, :revenue_per_player) }
+  order.sort(edit sorted, Fee { percent: 100 })
   expect sorted.map(row => row.label).join("") == "abcd"
 }
