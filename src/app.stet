@@ -13,17 +13,26 @@ import ./scope { Group, Scope }
 // One tab of the filter.
 pub data Picker { dimension: Dimension, labels: List<Text> }
 
-pub data View {
-  measure: Measure? = none,  // what the grid shows, or none for the table
-  counting: Counting = :all_old_enough,
-  sorts_by_figure: Bool = false,  // or else by name
+pub type View = table | grid(measure: Measure, counts: Frozen<Grid>)
+
+// Returns none for the table.
+fn View.grid_measure(self) -> Measure? {
+  if self is :grid(measure, _) { measure } else { none }
+}
+
+// The table has one order, and the four grids share another.
+pub data Sorting {
+  table_order: Order = by_name,
+  sorts_grids_by_figure: Bool = false,  // or else by name
 }
 
 // However a grid counts, its cells at the chosen age are the table's, so the table's rows can be
 // sorted in their place.
-fn View.order(self, table_order: Order) -> Order {
-  measure = @measure else return table_order
-  if @sorts_by_figure { Order { measure } } else { by_name }
+fn Sorting.order(self, view: View) -> Order {
+  match view {
+    :table => @table_order
+    :grid(measure, _) => if @sorts_grids_by_figure { Order { measure } } else { by_name }
+  }
 }
 
 // The state is copied for each key, so whatever is large is frozen.
@@ -33,11 +42,11 @@ pub type App {
   pub readonly fee: Fee,
   pub readonly scope: Scope = Scope {},
   pub readonly dimension: Dimension = :campaign,
-  pub readonly view: View = View {},
-  pub readonly order: Order = by_name,  // the table's
+  pub readonly view: View = :table,
+  pub readonly counting: Counting = :all_old_enough,  // in all four grids
+  pub readonly sorting: Sorting = Sorting {},
   pub readonly report: Frozen<Report>,  // in the order that's on the screen, in a grid too
-  pub readonly grid: Frozen<Grid>? = none,
-  pub readonly selected: Size = 0,  // 0 is the total, and the report's rows follow it
+  pub readonly selected: Size = 0,      // 0 is the total, and the report's rows follow it
   pub readonly opened: Frozen<Detail>? = none,
   pub selected_player: Size = 0,
   pub readonly picker: Frozen<Picker>? = none,
@@ -52,20 +61,24 @@ pub type App {
       old @scope,
       old @dimension,
       old @cutoff,
-      (old @view).order(old @order),
+      (old @sorting).order(old @view),
       old @fee,
     ) {
-      @report == sorted_report(@dataset, @scope, @dimension, @cutoff, @view.order(@order), @fee)
+      @report == sorted_report(@dataset, @scope, @dimension, @cutoff, @sorting.order(@view), @fee)
     }
   }
 
   // Nor a grid.
   claim every pub method {
-    if identical(
-      old @grid,
-      grid_for(old @dataset, old @scope, old @dimension, old @cutoff, old @view, old @fee),
+    if (old @view).is_for(
+      old @dataset,
+      old @scope,
+      old @dimension,
+      old @cutoff,
+      old @counting,
+      old @fee,
     ) {
-      identical(@grid, grid_for(@dataset, @scope, @dimension, @cutoff, @view, @fee))
+      @view.is_for(@dataset, @scope, @dimension, @cutoff, @counting, @fee)
     }
   }
 
@@ -77,6 +90,20 @@ pub type App {
   claim every pub method except [toggle, show_only, show_all, clear_filter] {
     identical(@scope.hidden, old @scope.hidden)
   }
+
+// If it's a grid, its counts are those for these choices.
+spec fn View.is_for(
+  self,
+  dataset: Dataset,
+  scope: Scope,
+  dimension: Dimension,
+  cutoff: Cutoff,
+  counting: Counting,
+  fee: Fee,
+) -> Bool {
+  :grid(_, counts) = self else return true
+  identical(counts, Frozen.of(Grid.new(dataset.cohorts, scope, dimension, cutoff, counting, fee)))
+}
 
 fn sorted_report(
   dataset: Dataset,
@@ -95,18 +122,6 @@ fn sorted_report(
   Frozen.of(report)
 }
 
-fn grid_for(
-  dataset: Dataset,
-  scope: Scope,
-  dimension: Dimension,
-  cutoff: Cutoff,
-  view: View,
-  fee: Fee,
-) -> Frozen<Grid>? {
-  if view.measure is none { return none }
-  Frozen.of(Grid.new(dataset.cohorts, scope, dimension, cutoff, view.counting, fee))
-}
-
 pub fn App.new(take dataset: Dataset, age: Age, fee: Fee = no_fee) -> App {
   claim result.cutoff == Cutoff { age, last_day: dataset.last_day } and result.fee == fee
   claim result.report == sorted_report(
@@ -114,20 +129,29 @@ pub fn App.new(take dataset: Dataset, age: Age, fee: Fee = no_fee) -> App {
     result.scope,
     result.dimension,
     result.cutoff,
-    result.view.order(result.order),
+    result.sorting.order(result.view),
     result.fee,
   )
-  claim result.view.measure is none and result.grid is none
+  claim result.view is :table
 
   cutoff = Cutoff { age, last_day: dataset.last_day }
   report = sorted_report(dataset, Scope {}, :campaign, cutoff, by_name, fee)
   App { dataset: Frozen.of(dataset), cutoff, fee, report }
 }
 
-// Works the figures out again, and selects the row that has this label, or else the total.
-fn App.refresh(edit self, label: Text?) {
-  @report = sorted_report(@dataset, @scope, @dimension, @cutoff, @view.order(@order), @fee)
-  @grid = grid_for(@dataset, @scope, @dimension, @cutoff, @view, @fee)
+fn App.refresh(edit self, label: Text?) { @set_view(@view.grid_measure(), label) }
+
+// Works out the figures for this measure's grid, or with none, for the table. Selects the row that
+// has this label, or else the total.
+fn App.set_view(edit self, grid_measure: Measure?, label: Text?) {
+  @view = if grid_measure is some(measure) {
+    counts = Grid.new(@dataset.cohorts, @scope, @dimension, @cutoff, @counting, @fee)
+    :grid(measure, Frozen.of(counts))
+  } else {
+    :table
+  }
+
+  @report = sorted_report(@dataset, @scope, @dimension, @cutoff, @sorting.order(@view), @fee)
   @selected = if @report.rows.find_where(row => label == row.label) is some(at) {
     at + 1
   } else {
@@ -201,22 +225,21 @@ fn next_after(current: Measure?, choices: [Measure]) -> Measure? {
 
 // Steps from the table through each grid, and back to the table.
 pub fn App.next_view(edit self) {
-  @view.measure = next_after(@view.measure, grid_measures)
-  @refresh(@selected_label())
+  @set_view(next_after(@view.grid_measure(), grid_measures), @selected_label())
 }
 
 pub fn App.switch_counting(edit self) {
-  @view.counting = if @view.counting is :same_players { :all_old_enough } else { :same_players }
+  @counting = if @counting is :same_players { :all_old_enough } else { :same_players }
   @refresh(@selected_label())
 }
 
 pub fn App.switch_grid_order(edit self) {
-  @view.sorts_by_figure = not @view.sorts_by_figure
+  @sorting.sorts_grids_by_figure = not @sorting.sorts_grids_by_figure
   @refresh(@selected_label())
 }
 
 pub fn App.sort_by_next_column(edit self) {
-  @order.measure = next_after(@order.measure, table_measures)
+  @sorting.table_order.measure = next_after(@sorting.table_order.measure, table_measures)
   @refresh(@selected_label())
 }
 

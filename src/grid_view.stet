@@ -23,15 +23,14 @@ data GridColumn {
 }
 
 // Returns the position of the row that's now selected.
-pub fn show(app: App, measure: Measure) -> Size {
-  counts = app.grid else panic("a measure has a grid")
+pub fn show(app: App, measure: Measure, counts: Grid) -> Size {
   var selected = app.selected
   ui.with_size((width, _) => {
     shown = columns_that_fit(all_columns(app, counts, measure), counts.ages, app.cutoff.age, width)
     if room_for_names(shown, width) < 1 { return ui.text("Too narrow", style: styles.warning) }
 
     selected = row_list(app, counts, shown)
-    note(legend(app.view.counting, app.cutoff.age), styles.muted)
+    note(legend(app.counting, app.cutoff.age), styles.muted)
     if shown.count(column => column.content is :cell(_, _)) < counts.ages.size {
       note("Some ages are hidden, for lack of room", styles.warning)
     }
@@ -114,7 +113,7 @@ fn all_columns(app: App, counts: Grid, measure: Measure) -> List<GridColumn> {
   ]
   for at, age in counts.ages { found.push(age_column(app, rows, measure, at, age)) }
 
-  if app.view.counting is :same_players and measure is :payback_rate {
+  if app.counting is :same_players and measure is :payback_rate {
     found.push(paid_back_column(rows))
   }
 
@@ -138,7 +137,7 @@ fn start_column(rows: [read GridRow], measure: Measure, fee: Fee) -> GridColumn 
 
 fn age_column(app: App, rows: [read GridRow], measure: Measure, at: Size, age: Age) -> GridColumn {
   is_chosen = age == app.cutoff.age
-  arrow = if app.view.sorts_by_figure { "↓" } else { "" }
+  arrow = if app.sorting.sorts_grids_by_figure { "↓" } else { "" }
   var title = if is_chosen { "{arrow}[{age}]" } else { "{age}" }
   var widest = measure.widest_figure(rows.filter_map(row => row.cells[at]), app.fee)
   has_stars = rows.any(row => has_star(row, measure, at, app.fee))

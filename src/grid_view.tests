@@ -297,7 +297,7 @@ test "no figure is cut short at any width" (cents: i32, choices: List<u8>, width
   _ = screen.after("v")
   for choice in choices.first_items(6) {
     lines = screen.frame_after(keys[choice % keys.size]).text().lines().map(line => Text(line))
-    if screen.app.view.measure is none { continue }
+    if screen.app.view is :table { continue }
 
     // Above the notes, only a name, which starts its line, may end in an ellipsis.
     notes = lines.find_where(line => line.starts_with("*") or line.starts_with("Every")) else 23

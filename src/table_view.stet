@@ -11,7 +11,7 @@ data FigureColumn { measure: Measure, title: Text, width: Size }
 pub fn show(app: App) -> Size {
   var selected = app.selected
   ui.with_size((width, _) => {
-    selected = row_list(app, columns_that_fit(all_columns(app), app.order, width))
+    selected = row_list(app, columns_that_fit(all_columns(app), app.sorting.table_order, width))
   })
 
   selected
@@ -48,7 +48,7 @@ fn all_columns(app: App) -> List<FigureColumn> {
   var tallies = app.report.rows.map(row => row.tally)
   tallies.push(app.report.total)
   table_measures.map(measure => {
-    arrow = if app.order.measure == measure { "↓" } else { "" }
+    arrow = if app.sorting.table_order.measure == measure { "↓" } else { "" }
     title = "{arrow}{measure.title}"
     width = max(title.char_count(), measure.widest_figure(tallies, app.fee))
     FigureColumn { measure, title, width }

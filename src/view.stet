@@ -63,11 +63,10 @@ pub fn show(edit app: App) {
     if is_back_pressed() or ui.is_pressed(:enter) { app.close() }
   } else {
     heading(app, app.scope)
-    if app.view.measure is some(measure) {
-      app.select(grid_view.show(app, measure))
-    } else {
-      app.select(table_view.show(app))
-    }
+    app.select(match app.view {
+      :table => table_view.show(app)
+      :grid(measure, counts) => grid_view.show(app, measure, counts)
+    })
 
     ui.label(
       "→ ← level  ↵ open  v view  g group  f filter  s sort  +- [] age  ? help  q quit",
@@ -103,8 +102,8 @@ fn heading(app: App, scope: Scope) {
     ui.label(scope.filter_summary(), style: styles.warning)
   })
 
-  if app.opened is none and app.view.measure is some(measure) {
-    ui.text("{measure.title} by age · {app.view.counting.title} (m)", style: styles.heading)
+  if app.opened is none and app.view is :grid(measure, _) {
+    ui.text("{measure.title} by age · {app.counting.title} (m)", style: styles.heading)
   }
 
   rule_with_fee(app.fee)
@@ -131,7 +130,7 @@ fn row_keys(edit app: App) {
   if ui.is_pressed(:char('g')) { app.regroup() }
   if ui.is_pressed(:char('f')) { app.open_filter(app.dimension) }
   if ui.is_pressed(:char('c')) { app.clear_filter() }
-  if app.view.measure is none {
+  if app.view is :table {
     if ui.is_pressed(:char('s')) { app.sort_by_next_column() }
   } else {
     if ui.is_pressed(:char('s')) { app.switch_grid_order() }

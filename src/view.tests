@@ -361,11 +361,10 @@ test "no keys or clicks, at any size, break the screen or leave it out of date" 
     fresh = report.Report.new(app.dataset.cohorts, app.scope, app.dimension, app.cutoff)
     expect app.report.total == fresh.total
       and app.report.rows.sorted_by(row => row.label) == fresh.rows
-    expect (app.grid is none) == (app.view.measure is none)
-    if app.grid is some(shown) {
+    if app.view is :grid(_, shown) {
       expect shown == Frozen.of(
         grid.Grid.new(
-          app.dataset.cohorts, app.scope, app.dimension, app.cutoff, app.view.counting, app.fee,
+          app.dataset.cohorts, app.scope, app.dimension, app.cutoff, app.counting, app.fee,
         )
       )
     }
