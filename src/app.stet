@@ -51,7 +51,7 @@ pub type App {
   pub selected_player: Size = 0,
   pub readonly picker: Frozen<Picker>? = none,
   pub selected_filter: Size = 0,
-  pub shows_caveats: Bool = false,
+  pub shows_warnings: Bool = false,
   pub shows_help: Bool = false,
 }
   // No key leaves the table showing the figures for another age, filter or level.

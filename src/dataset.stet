@@ -1,5 +1,4 @@
 // A history, gathered into cohorts that each carry their share of the costs.
-import ./caveats
 import ./cohort { Cohort, Dimension }
 import ./cohort_index { CohortIndex, is_by_campaign_and_day }
 import ./coverage { uncovered_by }
@@ -9,8 +8,9 @@ import ./sharing {
   charged_through, charged_to, ended_by, has_fair_cost, has_unmatched_cost, share_costs, spent_on,
   total_cost, total_players,
 }
+import ./warnings
 
-pub data Dataset { cohorts: List<Cohort>, last_day: Day, caveats: List<Text> }
+pub data Dataset { cohorts: List<Cohort>, last_day: Day, warnings: List<Text> }
 
 pub fn Dataset.new(history: History, last_day: Day) -> Dataset {
   claim result.last_day == last_day
@@ -42,7 +42,7 @@ pub fn Dataset.new(history: History, last_day: Day) -> Dataset {
   index = CohortIndex.new(cohorts)
   uncovered = uncovered_by(history.costs, cohorts, index)
   share_costs(edit cohorts, index, cut_costs(history.costs, last_day))
-  Dataset { caveats: caveats.caveats(history, cohorts, uncovered, last_day), cohorts, last_day }
+  Dataset { warnings: warnings.find(history, cohorts, uncovered, last_day), cohorts, last_day }
 }
 
 fn cut_costs(costs: [Cost], last_day: Day) -> List<Cost> {

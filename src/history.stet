@@ -64,11 +64,8 @@ pub fn Cost.cut_after(self, day: Day) -> List<Cost> {
 pub data TooMuchMoney {}
 pub data MixedCurrencies { first: Text, other: Text }
 
-pub table Oddity   | text: Str {
-  repeated_install | "Repeated installs, left out"
-  stray_play       | "Plays with no install on or before their day, left out"
-  stray_purchase   | "Purchases with no install on or before their day, left out"
-}
+// Why a row was left out. A stray one has no install on or before its day.
+pub type Oddity = repeated_install | stray_play | stray_purchase
 
 // Every install has to be added before anything that players did.
 pub type History {

@@ -77,8 +77,8 @@ pub fn show(edit app: App) {
 
   age_keys(edit app)
   if ui.is_pressed(:char('q')) { ui.quit() }
-  if ui.is_pressed(:char('w')) { app.shows_caveats = true }
-  if app.shows_caveats { caveats_dialog(edit app) }
+  if ui.is_pressed(:char('w')) { app.shows_warnings = true }
+  if app.shows_warnings { warnings_dialog(edit app) }
   if ui.is_pressed(:char('?')) { app.shows_help = true }
   if app.shows_help { help_dialog(edit app) }
 
@@ -89,7 +89,7 @@ pub fn show(edit app: App) {
 fn heading(app: App, scope: Scope) {
   ui.row(gap: 2, () => {
     ui.label("Day {app.cutoff.age} after installing", style: styles.heading, width: :fill)
-    count = app.dataset.caveats.size
+    count = app.dataset.warnings.size
     if count > 0 {
       ui.label("{count.with_noun("warning", "warnings")} (w)", style: styles.warning)
     }
@@ -145,11 +145,11 @@ fn age_keys(edit app: App) {
   if ui.is_pressed(:char('[')) { app.previous_usual_age() }
 }
 
-fn caveats_dialog(edit app: App) {
-  ui.dialog("caveats", "Warnings about the data", width: :fixed(76), gap: 1, () => {
-    for caveat in app.dataset.caveats { ui.text(caveat) }
-    if app.dataset.caveats.is_empty() { ui.text("There are none.") }
-    if is_dismissed('w') { app.shows_caveats = false }
+fn warnings_dialog(edit app: App) {
+  ui.dialog("warnings", "Warnings about the data", width: :fixed(76), gap: 1, () => {
+    for warning in app.dataset.warnings { ui.text(warning) }
+    if app.dataset.warnings.is_empty() { ui.text("There are none.") }
+    if is_dismissed('w') { app.shows_warnings = false }
   })
 }
 

@@ -438,7 +438,7 @@ test "the longest fee has room at 80 columns, and takes none from the rest of th
 
 test "Page Down reaches the warnings that don't fit" {
   var screen = Screen(untidy())
-  expect screen.app.dataset.caveats.size == 12
+  expect screen.app.dataset.warnings.size == 12
   for (keys, shown) in [("w", "Repeated installs"), (page_down, "The purchases stop")] {
     expect screen.frame_after(keys).text().contains(shown)
   }

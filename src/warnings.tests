@@ -11,7 +11,7 @@ fn tidy_history() -> History {
   history
 }
 
-test "tidy data has no caveats" { expect Dataset.new(tidy_history(), 5).caveats == [] }
+test "tidy data has no warnings" { expect Dataset.new(tidy_history(), 5).warnings == [] }
 
 test "every row that's left out is reported, and so is a cost that bought nobody" {
   var history = tidy_history()
@@ -22,7 +22,7 @@ test "every row that's left out is reported, and so is a cost that bought nobody
   }
 
   history.add_cost(Cost { campaign: "B", country: none, first_day: 2, last_day: 2, amount: 1500 })
-  expect Dataset.new(history, 5).caveats == [
+  expect Dataset.new(history, 5).warnings == [
     "Repeated installs, left out: 1",
     "Plays with no install on or before their day, left out: 3",
     "Purchases with no install on or before their day, left out: 3",
@@ -36,7 +36,7 @@ test "cost for later days is reported once, and never as matching no install" {
   history.add_cost(Cost { campaign: "A", country: none, first_day: 6, last_day: 6, amount: 1000 })
   history.add_cost(Cost { campaign: "B", country: none, first_day: 6, last_day: 9, amount: 200 })
   history.add_cost(Cost { campaign: "B", country: none, first_day: 5, last_day: 8, amount: 40 })
-  expect Dataset.new(history, 5).caveats == [
+  expect Dataset.new(history, 5).warnings == [
     "Cost that matches no install, and still counts: 10.00",
     "Cost for days after 1970-01-06, which isn't counted yet: 1,230.00",
   ]
@@ -47,7 +47,7 @@ test "an export that stops early is reported, even if it has a date far in the f
   history.add_play("a", 6)
   history.add_play("a", 50_000)
   history.add_purchase("a", Purchase { day: 50_000, amount: 1 })
-  expect Dataset.new(history, 6).caveats == [
+  expect Dataset.new(history, 6).warnings == [
     "Plays go on to 2106-11-24, but nothing after 1970-01-07 counts.",
     "The purchases stop after 1970-01-06. If their export does, use an earlier --through.",
   ]
@@ -56,7 +56,7 @@ test "an export that stops early is reported, even if it has a date far in the f
 test "the days on which nobody played are counted, and the latest gap is named" {
   var history = tidy_history()
   for day in [20, 7] { history.add_play("a", day) }
-  expect Dataset.new(history, 20).caveats[0]
+  expect Dataset.new(history, 20).warnings[0]
     .starts_with("Nobody played on 13 days, most recently between 1970-01-08 and 1970-01-21.")
 }
 
@@ -81,7 +81,7 @@ test "there's a warning just when a player's return could be judged by a day wit
     }
   }
 
-  warnings = Dataset.new(history, last_day).caveats.join("\n")
+  warnings = Dataset.new(history, last_day).warnings.join("\n")
   expect ["Nobody played", "The plays stop", "no plays"].any(words => warnings.contains(words))
     == is_incomplete
 
@@ -139,7 +139,7 @@ test "no player from a campaign is taken to be free without a cost row or a warn
     .filter(row => row.day <= last_day and not bills.any(bill => bill.covers(row)))
     .map(row => campaigns[row.campaign])
     .filter(name => name != "(organic)")
-  warnings = Dataset.new(history_of(installs, bills), last_day).caveats
+  warnings = Dataset.new(history_of(installs, bills), last_day).warnings
     .filter(line => line.starts_with("No cost row"))
   if missed.is_empty() {
     expect warnings == []
@@ -161,8 +161,8 @@ test "there's a warning just when purchases start after the first install, and b
   for day in purchase_days { history.add_purchase("0", Purchase { day, amount: 1 }) }
 
   for last_day in 0..=7 {
-    warnings =
-      Dataset.new(history, last_day).caveats.filter(line => line.starts_with("The purchases start"))
+    warnings = Dataset.new(history, last_day).warnings
+      .filter(line => line.starts_with("The purchases start"))
     if purchase_days.sorted() is [bought, ..]
         and installs.map(row => row.day).sorted() is [installed, ..]
         and installed < bought <= last_day {
@@ -189,7 +189,7 @@ test "a warning counts the costs that run from before any install into the first
 
   for last_day in 0..=7 {
     warnings =
-      Dataset.new(history, last_day).caveats.filter(line => line.starts_with("The installs start"))
+      Dataset.new(history, last_day).warnings.filter(line => line.starts_with("The installs start"))
     if count > 0 and few.map(row => row.day).sorted() is [first, ..] and first <= last_day {
       expect warnings is [line]
         and line.contains("on {date_text(first)}, partway through {count} cost row")
