@@ -79,11 +79,19 @@ pub proof fn fee_changes_only_revenue(measure: Measure, tally: Tally, fee: Fee, 
 }
 
 // The widest figure is the largest or the smallest, so the others needn't be written out. A tally
-// with no figure is the last choice for both, since a zero is wider.
+// with no figure counts only if none has one, since a zero is wider. This runs for every key, so it
+// finds both in one pass.
 pub fn Measure.widest_figure(self, tallies: [Tally], fee: Fee) -> Size {
-  largest = tallies.max_by(tally => @figure(tally, fee) else i128.min_value()) else return 0
-  smallest = tallies.min_by(tally => @figure(tally, fee) else i128.max_value()) else return 0
-  max(@cell(largest, fee).char_count(), @cell(smallest, fee).char_count())
+  if tallies.is_empty() { return 0 }
+
+  var largest = i128.min_value(), smallest = i128.max_value(), largest_at = 0, smallest_at = 0
+  for at, tally in tallies {
+    figure = @figure(tally, fee) else continue
+    if figure > largest { (largest, largest_at) = (figure, at) }
+    if figure < smallest { (smallest, smallest_at) = (figure, at) }
+  }
+
+  max(@cell(tallies[largest_at], fee).char_count(), @cell(tallies[smallest_at], fee).char_count())
 }
 
 pub fn rate_text(rate: Rate?) -> Text {
