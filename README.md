@@ -1,32 +1,155 @@
 # Player Cohort Drill Down
 
-A full-screen terminal program that opens a game's advertising results by campaign, country and
-install week, comparing players only at ages they have all had time to reach.
+This is a full-screen terminal program for an analyst who wants to know which of a game's
+advertising pays for itself. It reads exports of installs, plays, purchases and costs. For each
+campaign, country and install week, it shows how many players came back and how much of the cost
+they have paid back.
 
-    Day 7 after installing                                   Data through 2026-12-31
+Last week's advertising always looks worse than last month's, because its players haven't had time
+to spend anything. So you choose an age, such as seven days after installing, and the program
+compares only the players who have reached it.
+
+Start with [a first run](#a-first-run). Before you trust it with [your own exports](#your-own-exports),
+read its [limits](#limits) and [what's proved](#whats-proved-and-whats-tested).
+
+## A first run
+
+**Build it and load example/,** which has the exports for eight players. From this folder, run:
+
+    stet release
+    out/main example --through 2026-12-15
+
+`--through` is the last day that the exports cover in full. The program shows this table:
+
+    Day 7 after installing                   3 warnings (w)  Data through 2026-12-15
     All
     ────────────────────────────────────────────────────────────────────────────────
-    Campaign            Players Returned Return      Cost   Revenue Payback Too new
-    Total                44,061    6,046  13.7% 35,490.87 23,852.20   67.2%   6,126
-    (organic)             4,386      685  15.6%      0.00  2,113.31       –     430
-    Brand search          5,180      954  18.4%  4,942.84  4,867.72   98.5%     493
-    …
-    Winter holiday            0        0      –      0.00      0.00       –   1,239
+    Campaign                  Players Returned Return  Cost Revenue Payback Too new
+    Total                           6        4  66.7% 14.50   13.95   96.2%       2
+    (organic)                       1        1 100.0%  0.00    0.99       –       0
+    Search                          1        0   0.0%  2.50    4.99  199.6%       1
+    Video                           4        3  75.0% 12.00    7.97   66.4%       1
 
-The install day is day 0. At day 7, **Returned** is who played on exactly that day, and **Payback**
-is what they had spent by the end of it, over their share of the cost. Players who are **Too new**
-are left out of both, along with their cost.
+**Read the table.** The install day is day 0, and the chosen age is day 7. In Video's row:
 
-Opening a row shows its payback curve, and lists the players who are too new. The curve follows the
-players that the row counts, to the chosen age and then as far as the youngest of them has got.
-Its line reaches every day's value in that day's column, and where days share a column, it covers
-their highest and lowest. The figures beneath it always include the chosen age.
+- Four **Players** have had time to reach day 7.
+- Three of them **Returned**, which means that they played on exactly that day. That's a **Return**
+  of 75.0%.
+- Their share of the campaign's **Cost** is 12.00, and their **Revenue** is the 7.97 that they had
+  spent by the end of day 7, less refunds. That's a **Payback** of 66.4%.
+- One more player is **Too new**, and is left out of all those figures, along with their cost.
+
+"(organic)" has the players who came from no campaign. Players who cost nothing count in the Total's
+payback, so filter them out with `f` to see the advertising alone. The three warnings are there
+because so few players leave days with no plays or purchases. `w` shows them, and closes them again.
+
+**Descend.** Press ↓ three times to select Video, and then → to see its countries:
+
+    All › Video
+    ────────────────────────────────────────────────────────────────────────────────
+    Country                   Players Returned Return  Cost Revenue Payback Too new
+    Total                           4        3  75.0% 12.00    7.97   66.4%       1
+    DE                              1        1 100.0%  2.00    0.99   49.5%       0
+    US                              3        2  66.7% 10.00    6.98   69.8%       1
+
+From a country, → would go on to its install weeks, and ← goes back up.
+
+**Open a row.** Press ↓ twice to select US, and then Enter:
+
+    All › Video › US
+    ────────────────────────────────────────────────────────────────────────────────
+    2 of 3 returned (66.7%)    6.98 of 10.00 recovered (69.8%)
+    ╭ Payback: not yet, by day 7 ──────────────────────────────────────────────────╮
+    │ 100.0% ┤╌╌╌╌╌╌╌╌╌╌╌╌╌╌╌╌╌╌╌╌╌╌╌╌╌╌╌╌╌╌╌╌╌╌╌╌╌╌╌╌╌╌╌╌╌╌╌╌╌╌╌╌╌╌╌╌╌╌╌╌╌╌╌╌╌╌╌┊ │
+    │        │                                                                   ⢀ │
+    │        │                                                                ⣀⠔⠊⠁ │
+    │        │      ⢀⡠⠒⠉⠉⠒⠢⠤⣀⡀                                            ⢀⡠⠒⠉   ┊ │
+    │        │   ⣀⠤⠊⠁        ⠈⠉⠒⠤⠤⠤⠤⠤⠤⠤⠤⠤⠤⠤⠤⠤⠤⠤⠤⠤⠤⠤⠤⠤⠤⠤⠤⠤⠤⠤⠤⠤⠤⠤⠤⠤⠤⠤⠤⠤⠤⠤⠤⠤⠊⠁      ┊ │
+    │   0.0% ┤⡠⠔⠊                                                                ┊ │
+    │        └┬────────┬─────────┬────────┬─────────┬─────────┬────────┬─────────┬ │
+    │         0        1         2        3         4         5        6     day 7 │
+    │                        day 0: 0.0%  day 1: 49.8%  day 3: 19.9%  day 7: 69.8% │
+    ╰──────────────────────────────────────────────────────────────────────────────╯
+    ╭ Too new to count: 1 player, and 4.00 of cost ────────────────────────────────╮
+    │ Player               Campaign              Country Installed   Counts from   │
+    │ ed                   Video                 US      2026-12-10  2026-12-17    │
+
+This is the row's payback curve, with the players who are too new listed below it. It dips on day 2
+because of a refund. The curve follows the players that the row counts, to the chosen age and then as
+far as the youngest of them has got. Its line reaches every day's value in that day's column, and
+where days share a column, it covers their highest and lowest. The figures beneath it always include
+the chosen age.
+
+Press ← to go back, or `q` to quit. For more to explore, `out/main --demo` has 50,000 made-up players.
+
+## The keys
+
+| Key | What it does |
+|-|-|
+| ↑ ↓ | Chooses a row |
+| → ← | Descends into it, and goes back |
+| Enter | Opens it |
+| `+` `-` | Changes the age by a day |
+| `]` `[` | Steps the age through 0, 1, 3, 7, 14, 30, 60, 90, 180 and 365 |
+| `g` | Groups by campaign, country or week. A week is named by its Monday |
+| `f` `c` | Filters, and clears the filter. It holds at every level, for the total and for an opened row |
+| `v` | Steps through the four grids, and back to the table |
+| `m` | In a grid, switches who is counted |
+| `s` | Sorts the table by the next column, or the grids by name or by their figure at the chosen age |
+| `w` | Shows warnings about the data, such as rows that were left out or seem to be missing. Page Down scrolls them |
+| `?` `q` | Shows help, which Page Down scrolls, and quits |
+
+## Your own exports
+
+Put the four files in a folder, and name it in place of `example`:
+
+    out/main example --through 2026-12-10 --age 3
+
+`--age` is 7 unless you say. [`--fee`](#the-stores-fee) is 0 unless you say, and is a number from 0
+to 100 with at most two decimal places.
+
+A folder needs `--through`, the last day that its exports cover in full. Choose the last whole day,
+in UTC, before the oldest of the four was made: for exports made at noon on the 16th, that's the
+15th. If a source reports late, or an export was set to stop sooner, go back to the last day that it
+has all of. Don't go by the latest date in the files, which may be part of a day, or misdated.
+
+### The files
+
+They are CSV files in UTF-8, like those in example/, and each has a header.
+
+| File | Columns | |
+|-|-|-|
+| installs.csv | player, date, campaign, country | A blank campaign is "(organic)", and a blank country is "(unknown)". |
+| plays.csv | player, date | It may have a row for each day or for each session. |
+| purchases.csv | player, date, amount, and optionally currency | A refund is negative. |
+| costs.csv | campaign, date, cost, and optionally country, end_date and currency | A cost is shared equally among that campaign's installs on those days in that country. **Here a blank or missing country means every country,** and not "(unknown)". |
+
+A date is like `2026-12-31`, or is a timestamp, which falls on its day in UTC. Amounts are in one
+currency, like `1234.50`.
+
+A cost that starts by the `--through` day and ends after it is cut in two. The first part has its days
+up to and including that day, and their proportion of the money, rounded down to a cent. The second
+has the rest, and is too new at every age. Each is then shared as a cost of its own.
+
+### What's refused
+
+The program stops, and names the file and line, if it finds any of these:
+
+- A row can't be understood.
+- In a file with semicolons between its cells, an amount has exactly three digits after its point,
+  such as `1.500`. Write it like `1500` or `1.50`.
+- costs.csv has no `country` column, but has a heading that starts with `country`, ignoring case and
+  everything but letters. The same goes for `end_date` and a heading that starts with `enddate`. That
+  catches `Country Code` and `End Date`.
+- The `currency` columns of purchases.csv and costs.csv together name more than one currency. Blank
+  cells, case and surrounding spaces are ignored. Every row counts, even one that's left out or after
+  the last day.
 
 ## The grids
 
 `v` steps from the table through four grids, which show its rows at several ages side by side:
 **Payback**, **Return**, **Payers** (the share who had bought something by that age) and **Revenue
-per player**.
+per player**. For this one, run `out/main --demo`, press `g` twice to group by week, and press `v`:
 
     Payback by age · All old enough (m)
     ────────────────────────────────────────────────────────────────────────────────
@@ -59,6 +182,8 @@ percent. `--fee 30` takes that off, and the table, the grids and an opened row t
 `after 30% fee`. **It's for exports that don't already have the fee taken off.** With ones that do,
 you'd lose it twice.
 
+    out/main example --through 2026-12-15 --fee 12.5
+
 Revenue is then what the players spent, less refunds, less that percentage, so a refund gives its fee
 back. Payback and its green, Revenue per player, the sorting, the curves and the day that a row paid
 back all follow. Payers still goes by what the player paid.
@@ -66,81 +191,33 @@ back all follow. Payers still goes by what the player paid.
 Nothing is rounded until it's shown: at 30, a thousand purchases of 0.99 leave 693.00. So the rows'
 Revenue, in whole cents, can add up to a little more or less than the Total's.
 
-## Running it
+## Limits
 
-Build it with `stet release`, and then:
+### Mistakes that it may not notice
 
-    out/main --demo                                # made-up players
-    out/main example --through 2026-12-15          # a folder of exports
-    out/main example --through 2026-12-10 --age 3
-    out/main example --through 2026-12-15 --fee 12.5
+- **It can't check the `--through` day.** If that's too late, players count before they've had their
+  time, and there may be no warning.
+- **Repeated rows get no warning,** apart from repeated installs, so a purchase or a cost that's there
+  twice counts twice.
+- **Days missing from the middle of the purchases get no warning.**
+- **One campaign's installs starting late get no warning.** If the installs start partway through a
+  cost, the players that they have carry all of it. There's a warning for that, but it goes by the
+  earliest install of any campaign.
+- **Headings that it doesn't know are ignored,** unless they're refused as above. So with the
+  countries under `Geo`, each cost is shared among all of them, with no warning.
+- **No currency is converted, and no heading but `currency` is checked for them.** Yen under
+  `currency_code` would be added to dollars.
+- **Between tabs or commas, `1.500` is read as 1.50.**
 
-`--age` is 7 unless you say. `--fee` is 0 unless you say, and is a number from 0 to 100 with at most
-two decimal places.
+### Files, dates and names
 
-A folder needs `--through`, the last day that its exports cover in full. Choose the last whole day,
-in UTC, before the oldest of the four was made: for exports made at noon on the 16th, that's the
-15th. If a source reports late, or an export was set to stop sooner, go back to the last day that it
-has all of. Don't go by the latest date in the files, which may be part of a day, or misdated.
+- The four files can't be links to files outside their folder.
+- A leap second, `23:59:60Z`, falls on the next day.
+- An `end_date` takes in its whole day, even if it's written as midnight.
+- The filter cuts long names short, at about 52 characters, however wide the screen is. Two names that
+  differ only after that look alike there.
 
-The program can't check that day. If it's too late, players count before they've had their time, and
-there may be no warning.
-
-| Key | What it does |
-|-|-|
-| ↑ ↓ | Chooses a row |
-| → ← | Descends into it, and goes back |
-| Enter | Opens it |
-| `+` `-` | Changes the age by a day |
-| `]` `[` | Steps the age through 0, 1, 3, 7, 14, 30, 60, 90, 180 and 365 |
-| `g` | Groups by campaign, country or week. A week is named by its Monday |
-| `f` `c` | Filters, and clears the filter |
-| `v` | Steps through the four grids, and back to the table |
-| `m` | In a grid, switches who is counted |
-| `s` | Sorts the table by the next column, or the grids by name or by their figure at the chosen age |
-| `w` | Shows warnings about the data, such as rows that were left out or seem to be missing. Page Down scrolls them |
-| `?` `q` | Shows help, which Page Down scrolls, and quits |
-
-## The files
-
-A folder holds four CSV files in UTF-8, as example/ does. They can't be links to files outside it.
-Each has a header.
-
-| File | Columns | |
-|-|-|-|
-| installs.csv | player, date, campaign, country | A blank campaign is "(organic)", and a blank country "(unknown)". |
-| plays.csv | player, date | A row for each day or for each session. |
-| purchases.csv | player, date, amount, and optionally currency | A refund is negative. |
-| costs.csv | campaign, date, cost, and optionally country, end_date and currency | A cost is shared equally among that campaign's installs on those days, in that country or in all. |
-
-If costs.csv has no `country` column, a heading that starts with `country` is refused, ignoring case
-and everything but letters. If it has no `end_date`, so is one that starts with `enddate`. That catches
-`Country Code` and `End Date`. **Other headings are ignored,** so with the countries under `Geo`, each
-cost is shared among all of them, with no warning.
-
-A date is like `2026-12-31`, or is a timestamp, which falls on its day in UTC. The exception is a leap
-second, `23:59:60Z`, which falls on the next day. An `end_date` takes in its whole day, even if it's
-written as midnight.
-
-Amounts are in one currency, like `1234.50`. A row that can't be understood stops the program, with its
-file and line. In a file with semicolons between its cells, so does an amount with exactly three digits
-after its point, such as `1.500`. Write it like `1500` or `1.50`. Between tabs or commas, it's 1.50.
-
-Nothing is converted. purchases.csv and costs.csv may each have a `currency` column, and a folder is
-refused if the two together name more than one currency. Blank cells, case and surrounding spaces are
-ignored. Every row counts, even one that's left out or after the last day. **No other heading is
-checked for currencies,** so yen under `currency_code` would be added to dollars.
-
-**Repeated rows get no warning,** apart from repeated installs, so a purchase or a cost that's there
-twice counts twice. **Nor do days missing from the middle of the purchases.**
-
-If the installs start partway through a cost, the players that they have carry all of it, and there's
-a warning. That goes by the earliest install of any campaign, so there's none if just one
-campaign starts late.
-
-A cost that starts by the `--through` day and ends after it is cut in two. The first part has its days
-up to and including that day, and their proportion of the money, rounded down to a cent. The second
-has the rest, and is too new at every age. Each is then shared as a cost of its own.
+### Size and speed
 
 Everything is held in memory. Two million players with ten million plays took 10 seconds and 2 GB to
 load, and then under a second for any key in the table. With a million players, a key in a grid took
@@ -153,11 +230,22 @@ among them all, so with 200 countries, a thousand such rows take about as long.
 
 ## What's proved, and what's tested
 
-Players who share a campaign, a country and an install day form a cohort. Each part below says
-what's proved, and then where the proof stops.
+What's proved has been checked by Stet's prover for every possible input. What's only tested has
+been tried on examples and on generated data, so it could still be wrong in a case that nobody tried.
 
-The proofs are about the figures, and not the screen. **In every part, these are only tested:** which
-key does what, which count goes in which column, and how figures, colors and curves are drawn.
+**The counting is proved.** Once the files have been read, no player and no cent of cost is lost or
+counted twice. A player who is too new is in neither half of a rate, and nor is their cost. A player
+counts once per day, however often they play. A total comes from its rows' counts, and never from
+their percentages. The curves and the grids agree with the table, and the fee comes off just once.
+
+**Reading the files, the warnings and the screen are only tested.** That includes which key does
+what, which count goes in which column, and how figures, colors and curves are drawn. Nothing can
+prove that your exports are complete.
+
+### In detail
+
+Players who share a campaign, a country and an install day form a cohort. Each part below says
+what's proved of the figures, and then where the proof stops.
 
 **Loading**
 - A player belongs to their earliest install day. A play or a purchase goes to its own player and no
@@ -168,8 +256,8 @@ key does what, which count goes in which column, and how figures, colors and cur
 - A player counts once per day however often they play, and as one payer from their first purchase
   above zero.
 
-Only tested: reading the files and the command line, including which day a timestamp falls on,
-which headings and amounts are refused, and that a folder with two currencies is.
+These are only tested: reading the files and the command line, including which day a timestamp falls
+on, which headings and amounts are refused, and that a folder with two currencies is.
 
 **Costs**
 - A cost that runs past the last day is cut in two, as "The files" says, and any other is left whole.
@@ -182,7 +270,7 @@ which headings and amounts are refused, and that a folder with two currencies is
 - A cost that bought nobody is kept whole, on its last day, unless it's 0.00.
 - The search for cohorts that no cost row covers finds them all, and no others.
 
-Only tested:
+These are only tested:
 - that each cost keeps its own days and country between being cut and being shared
 - which cohort gets an odd cent, and that those cents don't pile up over many costs
 - that installs, plays and purchases after the last day change nothing that any row counts
@@ -205,7 +293,7 @@ Only tested:
   leave its other two tabs alone, and showing only one name hides every other in its tab.
 - The table's figures are always those for the current age, level and filter.
 
-Only tested:
+These are only tested:
 - a cohort's names, including which week a day is in
 - that you descend into the row that you selected, and sort by the column that you chose
 - which way half a tenth is rounded
@@ -220,8 +308,8 @@ Only tested:
   only if it ends below its cost.
 - The list has each player who is too new, once, and nobody else, in order of install day.
 
-Only tested: that it follows a change of age, the percentages beside and under the curve, and the
-names in the list.
+These are only tested: that it follows a change of age, the percentages beside and under the curve,
+and the names in the list.
 
 **The grids**
 - The ages are the chosen one and the usual ones that a player in the total has reached, in order.
@@ -233,11 +321,10 @@ names in the list.
   curve. The payback day is the curve's.
 - Payers is rounded like any rate. CPI and revenue per player are the nearest cent, with a half away
   from zero.
-- No key forgets to bring the grid up to date.
+- A grid's counts are always those for the current age, level, filter, way of counting and fee.
 
-These are proved of a grid made for any age, level, filter, way of counting and fee. **That it's made
-for the ones you chose is only tested.** So are the stars, the "–" under Paid back, which figure a
-grid is sorted by, what a change of view keeps, and what a narrow screen hides.
+These are only tested: the stars, the "–" under Paid back, which figure a grid is sorted by, what a
+change of view keeps, and what a narrow screen hides.
 
 **The fee**
 - The revenue of a row, a cell or a day of a curve is exactly what was spent, less the percentage
@@ -247,8 +334,8 @@ grid is sorted by, what a change of view keeps, and what a narrow screen hides.
 - With a fee of 0, revenue, payback and revenue per player are those of what was spent.
 - The fee never changes players, returns, payers, cost, CPI or who is too new. No key changes the fee.
 
-Only tested: that each screen uses the fee that you gave and names it, and that the fee leaves the
-warnings alone.
+These are only tested: that each screen uses the fee that you gave and names it, and that the fee
+leaves the warnings alone.
 
 **Tests.** A slow model works out the rows, grids, curves and lists from generated files, whose
 costs needn't divide evenly. It takes any fee off each purchase, exactly. Examples test the program

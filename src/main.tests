@@ -10,7 +10,7 @@ import ./folders {
   write_june_with_costs_to_the_4th, write_june_with_one_cost, write_late_november, write_november,
   write_november_in_dollars, write_shop, write_small,
 }
-import ./screens { down, green_words, single_spaced }
+import ./screens { down, green_words, right, single_spaced }
 
 with Env = FakeEnv { vars: Map(), arguments: ["game", "--through", "2026-12-15"] },
   Fs, Disk = folders.disk_with_example(),
@@ -82,6 +82,19 @@ test "it says so if there's no terminal" {
 }
 
 // ---- The command line, and the demo ----
+
+test "README.md's first run descends to a country and opens it" {
+  screen = screen_after("{down}{down}{down}{right}{down}{down}\r")
+  for shown in [
+    "All › Video › US",
+    "2 of 3 returned (66.7%) 6.98 of 10.00 recovered (69.8%)",
+    "day 0: 0.0% day 1: 49.8% day 3: 19.9% day 7: 69.8%",
+    "Too new to count: 1 player, and 4.00 of cost",
+    "ed Video US 2026-12-10 2026-12-17",
+  ] {
+    expect screen.contains(shown)
+  }
+}
 
 test "the options choose the age and the last day" {
   Env.arguments = ["game", "--age", "3", "--through", "2026-12-09"]
