@@ -180,7 +180,7 @@ the chosen one.
 Purchases are often exported at the price that the player paid, of which the store keeps 15 or 30
 percent. `--fee 30` takes that off, and the table, the grids and an opened row then say
 `after 30% fee`. **It's for exports that don't already have the fee taken off.** With ones that do,
-you'd lose it twice.
+you'd lose it twice. This takes 12.5 percent off the example's purchases:
 
     out/main example --through 2026-12-15 --fee 12.5
 
@@ -200,8 +200,8 @@ Revenue, in whole cents, can add up to a little more or less than the Total's.
 - **Repeated rows get no warning,** apart from repeated installs, so a purchase or a cost that's there
   twice counts twice.
 - **Days missing from the middle of the purchases get no warning.**
-- **One campaign's installs starting late get no warning.** If the installs start partway through a
-  cost, the players that they have carry all of it. There's a warning for that, but it goes by the
+- **There's no warning if just one campaign's installs start late.** If the installs start partway
+  through a cost, the players that they have carry all of it. The warning for that goes by the
   earliest install of any campaign.
 - **Headings that it doesn't know are ignored,** unless they're refused as above. So with the
   countries under `Geo`, each cost is shared among all of them, with no warning.
@@ -233,14 +233,16 @@ among them all, so with 200 countries, a thousand such rows take about as long.
 What's proved has been checked by Stet's prover for every possible input. What's only tested has
 been tried on examples and on generated data, so it could still be wrong in a case that nobody tried.
 
-**The counting is proved.** Once the files have been read, no player and no cent of cost is lost or
-counted twice. A player who is too new is in neither half of a rate, and nor is their cost. A player
-counts once per day, however often they play. A total comes from its rows' counts, and never from
-their percentages. The curves and the grids agree with the table, and the fee comes off just once.
+**The main rules of the counting are proved.** Once the files have been read, no player and no cent
+of cost is lost or counted twice. A player who is too new is in neither half of a rate, and nor is
+their cost. A player counts once per day, however often they play. A total comes from its rows'
+counts, and never from their percentages. A curve agrees with its row, and a grid agrees with the
+table or with the curves, depending on who it counts. The fee comes off just once.
 
 **Reading the files, the warnings and the screen are only tested.** That includes which key does
-what, which count goes in which column, and how figures, colors and curves are drawn. Nothing can
-prove that your exports are complete.
+what, which count goes in which column, and how figures, colors and curves are drawn. So are a few
+steps of the counting, which are named below, such as which week a day is in. Nothing can prove that
+your exports are complete.
 
 ### In detail
 
